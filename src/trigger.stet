@@ -1,0 +1,125 @@
+// The history that a seed waits for, and how far along it a seed has come.
+import ./weather { Day, Light, Warmth, Water }
+
+pub const max_spells = 3
+pub const max_spell_days = 14
+
+// A part that's none doesn't matter.
+pub data Condition { warmth: Warmth? = none, water: Water? = none, light: Light? = none }
+
+pub type SpellDays = Int where 1 <= it <= max_spell_days
+pub data Spell { condition: Condition, days: SpellDays }
+pub type Trigger = List<Spell> where 1 <= it.size <= max_spells
+
+pub fn Condition.allows(self, day: Day) -> Bool {
+  (@warmth is none or @warmth == some(day.warmth))
+    and (@water is none or @water == some(day.water))
+    and (@light is none or @light == some(day.light))
+}
+
+// The rule for sprouting. These days end with the spells, in order and with nothing between them,
+// and each spell lasted at least its number of days.
+pub spec fn has_met(spells: [Spell], days: [Day]) -> Bool {
+  last = spells.last() else return true
+  any start in 0..=(days.size - last.days) {
+    lasts_from(last.condition, days, start) and has_met(spells[..spells.size - 1], days[..start])
+  }
+}
+
+spec fn lasts_from(condition: Condition, days: [Day], start: Int) -> Bool {
+  0 <= start and every at in start..days.size { suits(condition, days[at]) }
+}
+
+spec fn suits(condition: Condition, day: Day) -> Bool {
+  not (condition.warmth is some(warmth) and warmth != day.warmth)
+    and not (condition.water is some(water) and water != day.water)
+    and not (condition.light is some(light) and light != day.light)
+}
+
+// For each spell, the number of days that it has held since the spells before it were complete.
+// Several can be under way at once, since a day may suit more than one.
+pub type Progress { held: [Size; max_spells] = [0; max_spells] }
+
+// The progress is right for a seed that has been through exactly these days.
+pub spec fn Progress.follows(self, trigger: Trigger, days: [Day]) -> Bool {
+  every index in 0..trigger.size { is_longest_hold(@held[index], trigger, index, days) }
+}
+
+spec fn is_longest_hold(held: Int, spells: [Spell], index: Int, days: [Day]) -> Bool {
+  0 <= held <= days.size
+    and (held == 0 or began_at(spells, index, days, days.size - held))
+    and every start in 0..(days.size - held) { not began_at(spells, index, days, start) }
+}
+
+// The spell at this index has held since `start`, when those before it had just been met.
+spec fn began_at(spells: [Spell], index: Int, days: [Day], start: Int) -> Bool {
+  0 <= index < spells.size
+    and 0 <= start <= days.size
+    and lasts_from(spells[index].condition, days, start)
+    and has_met(spells[..index], days[..start])
+}
+
+pub fn Progress.new() -> Progress {
+  claim every trigger: Trigger { result.follows(trigger, []) }
+
+  Progress {}
+}
+
+// Returns whether the first `count` spells have been met as of the latest day.
+pub fn Progress.has_finished(self, trigger: Trigger, count: Size) -> Bool {
+  require count <= trigger.size
+
+  count == 0 or @held[count - 1] >= trigger[count - 1].days
+}
+
+pub fn Progress.after(self, trigger: Trigger, day: Day) -> Progress {
+  var next = Progress {}
+  for index in 0..trigger.size {
+    invariant every done in 0..index { next.held[done] == @held_after(trigger, done, day) }
+
+    next.held[index] = @held_after(trigger, index, day)
+  }
+
+  next
+}
+
+fn Progress.held_after(self, trigger: Trigger, index: Size, day: Day) -> Size {
+  may_hold = @held[index] > 0 or @has_finished(trigger, index)
+  if may_hold and trigger[index].condition.allows(day) { @held[index] + 1 } else { 0 }
+}
+
+// Returns how many spells are behind a seed that's still on its way.
+pub fn Progress.spells_done(self, trigger: Trigger) -> Size {
+  for count in reverse 1..trigger.size {
+    if @has_finished(trigger, count) or @held[count] > 0 { return count }
+  }
+
+  0
+}
+
+pub proof fn finished_means_met(progress: Progress, trigger: Trigger, count: Size, days: [Day]) {
+  require count <= trigger.size and progress.follows(trigger, days)
+  claim progress.has_finished(trigger, count) == has_met(trigger[..count], days)
+
+  if count > 0 {
+    prove is_longest_hold(progress.held[count - 1], trigger, count - 1, days)
+    prove trigger[..count][..count - 1] == trigger[..count - 1]
+  }
+}
+
+pub proof fn keeps_following(progress: Progress, trigger: Trigger, days: [Day], day: Day) {
+  require progress.follows(trigger, days)
+  claim progress.after(trigger, day).follows(trigger, days + [day])
+
+  prove every index in 0..trigger.size {
+    is_longest_hold(progress.after(trigger, day).held[index], trigger, index, days + [day])
+  } by {
+    finished_means_met(progress, trigger, index, days)
+    prove every start in 0..=days.size {
+      began_at(trigger, index, days + [day], start)
+        == (began_at(trigger, index, days, start) and suits(trigger[index].condition, day))
+    } by {
+      prove (days + [day])[..start] == days[..start]
+    }
+  }
+}
