@@ -17,6 +17,13 @@ pub fn Condition.allows(self, day: Day) -> Bool {
     and (@light is none or @light == some(day.light))
 }
 
+// Returns true if no day could suit both.
+pub fn Condition.rules_out(self, other: Condition) -> Bool {
+  (@warmth is not none and other.warmth is not none and @warmth != other.warmth)
+    or (@water is not none and other.water is not none and @water != other.water)
+    or (@light is not none and other.light is not none and @light != other.light)
+}
+
 // The rule for sprouting. These days end with the spells, in order and with nothing between them,
 // and each spell lasted at least its number of days.
 pub spec fn has_met(spells: [Spell], days: [Day]) -> Bool {

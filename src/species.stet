@@ -1,0 +1,128 @@
+// The kinds of seed in the soil, and the triggers that they're dealt at the start of a game.
+import random
+import ./calendar { year_days }
+import ./trigger { Condition, Progress, Spell, SpellDays, Trigger }
+import ./weather { Covers, Warmth, Weather }
+
+// A species is established once it has reseeded in that many different years.
+pub table Rarity | first_seeds: Size | years_to_establish: Int {
+  common         | 7                 | 1
+  scarce         | 5                 | 1
+  rare           | 3                 | 2
+}
+
+// Until a species has sprouted, the gardener knows it only by how its seed looks.
+pub table Species | title: Str     | seed: Str  | rarity: Rarity | spell_count: Size {
+  puddlewort      | "Puddlewort"   | "round"    | :common        | 1
+  button_daisy    | "Button daisy" | "flat"     | :common        | 1
+  thawbell        | "Thawbell"     | "striped"  | :scarce        | 2
+  foxlantern      | "Foxlantern"   | "hooked"   | :scarce        | 2
+  mistflax        | "Mistflax"     | "winged"   | :scarce        | 2
+  ember_poppy     | "Ember poppy"  | "speckled" | :rare          | 2
+  moon_thistle    | "Moon thistle" | "silver"   | :rare          | 3
+  ghost_orchid    | "Ghost orchid" | "tiny"     | :rare          | 3
+}
+
+pub const species_count = 8
+
+// Each species' trigger, in the order of `Species.all`.
+pub type Triggers = List<Trigger> where it.size == species_count
+
+pub fn deal_triggers(edit rng: random.Rng, garden_number: Int) -> Triggers {
+  var dealt = List<Trigger>()
+  for kind in Species.all {
+    var proposed = propose(edit rng, kind)
+    while not is_good_puzzle(proposed, kind, dealt, garden_number) {
+      proposed = propose(edit rng, kind)
+    }
+
+    dealt.push(proposed)
+  }
+
+  dealt
+}
+
+// Puddlewort is a first lesson, which drizzle alone can wake, and the old gardener's letter gives
+// the shape of Thawbell's trigger. The others may be anything.
+fn propose(edit rng: random.Rng, kind: Species) -> Trigger {
+  match kind {
+    :puddlewort => [random_spell(edit rng, Condition { warmth: :mild, water: :wet })]
+    :thawbell => [
+      random_spell(edit rng, Condition { warmth: :cold, water: :wet }),
+      Spell { condition: Condition { water: :dry }, days: 14 },
+    ]
+    else => {
+      var spells = List<Spell>()
+      for _ in 0..kind.spell_count {
+        condition = random_condition(edit rng)
+        spells.push(random_spell(edit rng, condition))
+      }
+
+      spells
+    }
+  }
+}
+
+// Returns a condition on two of the three parts of a day.
+fn random_condition(edit rng: random.Rng) -> Condition {
+  warmth = Warmth.all[rng.below(3)]
+  water = weather.Water.all[rng.below(2)]
+  light = weather.Light.all[rng.below(2)]
+  match rng.below(4) {
+    0 => Condition { warmth, light }
+    1 => Condition { water, light }
+    else => Condition { warmth, water }
+  }
+}
+
+// A wet spell is shorter, since the other beds go thirsty while it has the machine.
+fn random_spell(edit rng: random.Rng, condition: Condition) -> Spell {
+  days = if condition.water == :wet { rng.between(3, 5) } else { rng.between(4, 7) }
+  Spell { condition, days: SpellDays(days) }
+}
+
+fn is_good_puzzle(proposed: Trigger, kind: Species, others: [Trigger], garden_number: Int) -> Bool {
+  can_be_staged(proposed)
+    and has_distinct_spells(proposed)
+    and not others.any(other => conditions(other) == conditions(proposed))
+    and (kind.rarity is :common or not wakes_untended(proposed, garden_number))
+}
+
+fn conditions(spells: Trigger) -> List<Condition> { spells.map(spell => spell.condition) }
+
+// Returns whether covers and drizzle can make this history within one season, however it rains.
+fn can_be_staged(spells: Trigger) -> Bool {
+  spells.sum(spell => Int(spell.days)) <= weather.settled_days
+    and Warmth.all.any(air => spells.all(spell => covers_for(spell.condition, air) is not none))
+}
+
+// Returns covers that, with drizzle, give a patch this condition in that air.
+pub fn covers_for(condition: Condition, air: Warmth) -> Covers? {
+  for has_glass in [false, true] {
+    for has_cloth in [false, true] {
+      covers = Covers { has_glass, has_cloth }
+      day = Weather { air, is_raining: false }.under(covers, true)
+      if condition.allows(day) { return covers }
+    }
+  }
+
+  none
+}
+
+// If one kind of day suited two spells in a row, no record could show where the first one ends.
+fn has_distinct_spells(spells: Trigger) -> Bool {
+  every index in 1..spells.size {
+    spells[index - 1].condition.rules_out(spells[index].condition)
+  }
+}
+
+// Returns whether the weather alone would wake this seed in the first three years.
+fn wakes_untended(spells: Trigger, garden_number: Int) -> Bool {
+  var progress = Progress.new()
+  for day in 0..(3 * year_days) {
+    progress = progress.after(spells, weather.on(garden_number, day).under(Covers {}, false))
+    if progress.has_finished(spells, spells.size) { return true }
+  }
+
+  false
+}
