@@ -31,12 +31,13 @@ pub type Triggers = List<Trigger> where it.size == species_count
 pub fn deal_triggers(edit rng: random.Rng, garden_number: Int) -> Triggers {
   var dealt = List<Trigger>()
   for kind in Species.all {
-    var proposed = propose(edit rng, kind)
-    while not is_good_puzzle(proposed, kind, dealt, garden_number) {
+    loop {
       proposed = propose(edit rng, kind)
+      if is_good_puzzle(proposed, kind, dealt, garden_number) {
+        dealt.push(proposed)
+        break
+      }
     }
-
-    dealt.push(proposed)
   }
 
   dealt
