@@ -1,0 +1,162 @@
+// One species' place in one patch: the seed or plant that's there, and all that has happened to it.
+//
+// A patch's `diary` lists the days that it has had, so the diary's size is today's number.
+import ./trigger { Progress, Trigger, has_met }
+import ./weather { Day }
+
+// A plant grows on each day that isn't cold.
+pub const days_to_bloom = 8
+pub const days_to_reseed = 20
+pub const dry_days_to_wilt = 8
+
+pub type Life = empty | seed(Seed) | plant(Plant)
+
+// `sown` is the first day that counts toward its trigger.
+pub data Seed { sown: Size, progress: Progress }
+pub data Plant { growth: Size = 0, dry_days: Size = 0 }
+
+pub type Origin = inherited | scattered | bird
+
+pub type Event =
+  | arrived(Origin)
+  | stirred(sown: Size, spells_done: Size)
+  | sprouted(sown: Size)
+  | bloomed
+  | wilted
+  | reseeded
+
+// `day` is the morning when it was seen, so what led to it is in the days before that.
+pub data Note { day: Size, event: Event }
+
+pub type Spot { pub readonly life: Life = :empty, pub readonly notes: List<Note> = [] }
+
+// A seed's progress comes from this diary, and the diary bears out the notes.
+pub spec fn Spot.agrees_with(self, spells: Trigger, diary: [Day]) -> Bool {
+  (if @life is :seed(seed) {
+    seed.sown <= diary.size and seed.progress.follows(spells, diary[seed.sown..])
+  }) and every note in @notes { is_borne_out(note, spells, diary) }
+}
+
+spec fn is_borne_out(note: Note, spells: Trigger, diary: [Day]) -> Bool {
+  note.day <= diary.size and match note.event {
+    :sprouted(sown) => sown <= note.day and has_met(spells, diary[sown..note.day])
+    :stirred(sown, done) =>
+      sown <= note.day and 0 < done < spells.size and has_met(spells[..done], diary[sown..note.day])
+    else => true
+  }
+}
+
+// Over the diary's last day, a seed sprouts if its trigger is met, and otherwise goes on waiting.
+// Nothing else becomes a plant.
+pub spec fn sprouts_by_the_rule(before: Life, after: Life, spells: Trigger, diary: [Day]) -> Bool {
+  match before {
+    :empty => after is not :plant(_)
+    :plant(_) => true
+    :seed(seed) => seed.sown <= diary.size
+      and if has_met(spells, diary[seed.sown..]) {
+        after is :plant(_)
+      } else {
+        after is :seed(same) and same.sown == seed.sown
+      }
+  }
+}
+
+spec fn describes(event: Event?, before: Life, after: Life) -> Bool {
+  match (before, after) {
+    (:seed(seed), :plant(_)) => event == some(:sprouted(seed.sown))
+    (:seed(seed), :seed(_)) =>
+      event is none or (event is some(:stirred(sown, _)) and sown == seed.sown)
+    (:plant(was), :plant(now)) => if now.is_in_bloom() and not was.is_in_bloom() {
+      event == some(:bloomed)
+    } else {
+      event is none
+    }
+    (:plant(_), :seed(_)) => event == some(:reseeded)
+    (:plant(_), :empty) => event == some(:wilted)
+    else => event is none and before == after
+  }
+}
+
+pub fn Spot.new() -> Spot { Spot {} }
+
+// Puts a seed here, unless the spot is taken.
+pub fn Spot.sow(edit self, origin: Origin, today: Size) {
+  if @life is not :empty { return }
+  @life = :seed(Seed { sown: today, progress: Progress.new() })
+  @notes.push(Note { day: today, event: :arrived(origin) })
+}
+
+// Lives through the last day in the diary, and returns what came of it.
+pub fn Spot.pass_day(edit self, spells: Trigger, diary: [Day]) -> Event? {
+  require diary.size > 0
+  proved require @agrees_with(spells, diary[..diary.size - 1])
+
+  claim @agrees_with(spells, diary)
+  claim sprouts_by_the_rule(old @life, @life, spells, diary)
+  claim describes(result, old @life, @life)
+  claim @notes == match result {
+    some(event) => old @notes + [Note { day: diary.size, event }]
+    none => old @notes
+  }
+
+  spec earlier = diary[..diary.size - 1]
+  prove every note in @notes { is_borne_out(note, spells, diary) } by {
+    prove every from in 0..=note.day { diary[from..note.day] == earlier[from..note.day] }
+  }
+
+  (life, event) = match @life {
+    :empty => return none
+    :seed(seed) => seed.after(spells, diary)
+    :plant(plant) => plant.after(diary[diary.size - 1], diary.size)
+  }
+
+  @life = life
+  if event is some(seen) { @notes.push(Note { day: diary.size, event: seen }) }
+  event
+}
+
+fn Seed.after(self, spells: Trigger, diary: [Day]) -> (Life, Event?) {
+  require @sown < diary.size
+  proved require @progress.follows(spells, diary[@sown..diary.size - 1])
+
+  claim sprouts_by_the_rule(:seed(self), result.0, spells, diary)
+  claim describes(result.1, :seed(self), result.0)
+  claim if result.0 is :seed(next) { next.progress.follows(spells, diary[@sown..]) }
+  claim if result.1 is some(event) { is_borne_out(Note { day: diary.size, event }, spells, diary) }
+
+  day = diary[diary.size - 1]
+  progress = @progress.after(spells, day)
+  proof trigger.keeps_following(@progress, spells, diary[@sown..diary.size - 1], day)
+  prove diary[@sown..] == diary[@sown..diary.size - 1] + [day]
+  proof trigger.finished_means_met(progress, spells, spells.size, diary[@sown..])
+  if progress.has_finished(spells, spells.size) { return (:plant(Plant {}), :sprouted(@sown)) }
+
+  life: Life = :seed(Seed { sown: @sown, progress })
+  for count in 1..spells.size {
+    if progress.has_finished(spells, count) and not @progress.has_finished(spells, count) {
+      proof trigger.finished_means_met(progress, spells, count, diary[@sown..])
+      return (life, :stirred(@sown, count))
+    }
+  }
+
+  (life, none)
+}
+
+// A plant that reseeds leaves a seed in its own place.
+fn Plant.after(self, day: Day, tomorrow: Size) -> (Life, Event?) {
+  dry_days = if day.water is :dry { @dry_days + 1 } else { 0 }
+  if dry_days >= dry_days_to_wilt { return (:empty, :wilted) }
+
+  growth = if day.warmth is :cold { @growth } else { @growth + 1 }
+  if growth >= days_to_reseed {
+    return (:seed(Seed { sown: tomorrow, progress: Progress.new() }), :reseeded)
+  }
+
+  has_bloomed = @growth < days_to_bloom <= growth
+  (:plant(Plant { growth, dry_days }), if has_bloomed { :bloomed } else { none })
+}
+
+pub fn Plant.is_in_bloom(self) -> Bool { @growth >= days_to_bloom }
+
+// Returns how many more dry days in a row would kill it.
+pub fn Plant.days_of_water(self) -> Int { dry_days_to_wilt - @dry_days }
