@@ -1,5 +1,6 @@
 // The whole garden, and the passing of a day in it.
 import random
+import ./calendar { year_days }
 import ./plot { Place, patch_count }
 import ./schedule { Ahead, Schedule }
 import ./species { Species, Triggers, species_count }
@@ -88,6 +89,29 @@ pub fn Garden.pass_day(edit self) {
 
   @today += 1
   @schedule.pass_day()
+  @spread_seeds()
+}
+
+// A plant that has just reseeded also throws a seed onto a patch beside it. Each spring, a bird
+// brings back any species that has died out.
+fn Garden.spread_seeds(edit self) {
+  for kind in Species.all {
+    for place in 0..patch_count {
+      if @patches[place].spot(kind).has_just_reseeded(@today) { @scatter(place, kind) }
+    }
+
+    if @today % year_days == 0 and @is_lost(kind) {
+      place = @rng.below(patch_count)
+      @sow(place, kind, :bird)
+    }
+  }
+}
+
+fn Garden.scatter(edit self, from: Place, kind: Species) {
+  free = plot.Direction.all
+    .filter_map(direction => plot.neighbor(from, direction))
+    .filter(place => @patches[place].spot(kind).life is :empty)
+  if @rng.choice(free) is some(place) { @sow(place, kind, :scattered) }
 }
 
 fn Patch.pass_day(edit self, triggers: Triggers, day: Day) {
@@ -98,3 +122,29 @@ fn Patch.pass_day(edit self, triggers: Triggers, day: Day) {
 fn Garden.sow(edit self, place: Place, kind: Species, origin: Origin) {
   @patches[place].spots[Int(kind)].sow(origin, @today)
 }
+
+pub fn Garden.is_lost(self, kind: Species) -> Bool {
+  @patches.all(patch => patch.spot(kind).life is :empty)
+}
+
+pub fn Garden.has_sprouted(self, kind: Species) -> Bool {
+  @patches.any(patch => patch.spot(kind).notes.any(note => note.event is :sprouted(_)))
+}
+
+// Returns in how many different years this species has reseeded.
+pub fn Garden.years_reseeded(self, kind: Species) -> Size {
+  var years = Set<Int>()
+  for patch in @patches {
+    for note in patch.spot(kind).notes {
+      if note.event is :reseeded { years.add(calendar.year_of(note.day)) }
+    }
+  }
+
+  years.size
+}
+
+pub fn Garden.is_established(self, kind: Species) -> Bool {
+  @years_reseeded(kind) >= kind.rarity.years_to_establish
+}
+
+pub fn Garden.is_restored(self) -> Bool { Species.all.all(kind => @is_established(kind)) }

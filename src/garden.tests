@@ -1,3 +1,5 @@
+import ./trigger { Trigger }
+
 fn living(garden: Garden, kind: Species) -> List<Place> {
   List
     .filled_by(patch_count, place => Place(place))
@@ -56,4 +58,105 @@ test "two weeks of drizzle wake the Puddlewort in that bed" (number: Int) {
   }
 
   expect garden.patches[place].spot(:puddlewort).life is :plant(_)
+}
+
+// The rest of these tests play as a gardener who knows the triggers, and has only a player's tools.
+
+fn Garden.lift_covers(edit self, place: Place) {
+  for cover in Cover.all {
+    if @patches[place].has(cover) { _ = @toggle_cover(place, cover) }
+  }
+}
+
+// Waits for a season that suits the trigger, and then plays its spells on this patch.
+fn Garden.stage(edit self, place: Place, spells: Trigger) {
+  while @today % 28 != 7 or spells.any(spell => {
+    species.covers_for(spell.condition, @forecast(0).air) is none
+  }) {
+    @pass_day()
+  }
+
+  for spell in spells {
+    covers = species.covers_for(spell.condition, @forecast(0).air) else panic("it was checked")
+    if covers.has_glass { expect @toggle_cover(place, :glass) }
+    if covers.has_cloth { expect @toggle_cover(place, :cloth) }
+    for _ in 0..spell.days {
+      @drizzle_today(plot.bed_of(place))
+      @pass_day()
+    }
+
+    @lift_covers(place)
+  }
+}
+
+// Wakes a seed of this species, and returns its place.
+fn Garden.wake(edit self, kind: Species) -> Place {
+  loop {
+    place = living(self, kind).first() else {
+      @pass_day()
+      continue
+    }
+
+    @stage(place, copy @triggers[Int(kind)])
+    if @patches[place].spot(kind).life is :plant(_) { return place }
+    expect @today < 20 * year_days
+  }
+}
+
+fn Garden.raise(edit self, kind: Species) -> Place {
+  place = @wake(kind)
+  while @patches[place].spot(kind).life is :plant(_) {
+    @drizzle_today(plot.bed_of(place))
+    @pass_day()
+  }
+
+  place
+}
+
+test "a watered flower reseeds its own patch and one beside it" {
+  var garden = Garden.new(1)
+  before = living(garden, :ghost_orchid)
+  place = garden.raise(:ghost_orchid)
+  [gained] = living(garden, :ghost_orchid).filter(now => not before.has(now)) else panic("not one")
+  expect plot.Direction.all.any(direction => plot.neighbor(place, direction) == gained)
+  expect garden.patches[place].spot(:ghost_orchid).life is :seed(_)
+}
+
+test "a rare flower is established by reseeding in two different years" {
+  var garden = Garden.new(1)
+  expect not garden.has_sprouted(:ghost_orchid)
+  _ = garden.raise(:ghost_orchid)
+  expect garden.has_sprouted(:ghost_orchid) and not garden.is_established(:ghost_orchid)
+  while garden.today % year_days != 0 { garden.pass_day() }
+  _ = garden.raise(:ghost_orchid)
+  expect garden.is_established(:ghost_orchid) and not garden.is_restored()
+}
+
+test "a bird brings back a lost species on the first day of spring" {
+  var garden = Garden.new(1)
+  while not garden.is_lost(:thawbell) {
+    place = garden.wake(:thawbell)
+    _ = garden.toggle_cover(place, :glass)
+    for _ in 0..8 { garden.pass_day() }
+    garden.lift_covers(place)
+  }
+
+  while garden.today % year_days != 0 {
+    expect garden.is_lost(:thawbell)
+    garden.pass_day()
+  }
+
+  [place] = living(garden, :thawbell) else panic("not one seed")
+  expect garden.patches[place].spot(:thawbell).notes.last()
+    == spot.Note { day: garden.today, event: :arrived(:bird) }
+}
+
+test "any garden can be restored" (number: Int) {
+  set_time_limit(120s)
+  var garden = Garden.new(number)
+  for kind in Species.all {
+    while not garden.is_established(kind) { _ = garden.raise(kind) }
+  }
+
+  expect garden.is_restored()
 }

@@ -156,6 +156,10 @@ fn Plant.after(self, day: Day, tomorrow: Size) -> (Life, Event?) {
   (:plant(Plant { growth, dry_days }), if has_bloomed { :bloomed } else { none })
 }
 
+pub fn Spot.has_just_reseeded(self, today: Size) -> Bool {
+  @notes.last() == Note { day: today, event: :reseeded }
+}
+
 pub fn Plant.is_in_bloom(self) -> Bool { @growth >= days_to_bloom }
 
 // Returns how many more dry days in a row would kill it.
