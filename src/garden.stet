@@ -2,7 +2,7 @@
 import random
 import ./calendar { year_days }
 import ./plot { Place, patch_count }
-import ./schedule { Ahead, Schedule }
+import ./schedule { Ahead, Schedule, days_ahead }
 import ./species { Species, Triggers, species_count }
 import ./spot { Origin, Spot }
 import ./weather { Covers, Day, Weather }
@@ -22,6 +22,50 @@ pub type Garden {
   // This is private so that nothing on the screen can give a trigger away.
   triggers: Triggers,
   rng: random.Rng,
+}
+  // Each sprouting and stirring in the notes followed its spells, in that patch's own diary.
+  claim every patch in @patches { patch.diary.size == @today and patch.agrees_with(@triggers) }
+
+  claim @patches.count(patch => patch.covers.has_glass) <= covers_of_each_kind
+  claim @patches.count(patch => patch.covers.has_cloth) <= covers_of_each_kind
+
+  // A species never changes its trigger.
+  claim every method { @triggers == old @triggers and @number == old @number }
+
+  // Nothing in a diary or the notes is ever rewritten.
+  claim every method {
+    every place in 0..patch_count { @patches[place].continues((old @patches)[place]) }
+  }
+
+spec fn Patch.agrees_with(self, triggers: Triggers) -> Bool {
+  every index in 0..species_count { @spots[index].agrees_with(triggers[index], @diary) }
+}
+
+spec fn Patch.continues(self, earlier: Patch) -> Bool {
+  earlier.diary.size <= @diary.size
+    and @diary[..earlier.diary.size] == earlier.diary
+    and every index in 0..species_count { @spots[index].continues(earlier.spots[index]) }
+}
+
+spec fn Patch.sprouts_by_the_rule(self, earlier: Patch, triggers: Triggers) -> Bool {
+  every index in 0..species_count {
+    spot.sprouts_by_the_rule(earlier.spots[index].life, @spots[index].life, triggers[index], @diary)
+  }
+}
+
+// Nothing has changed, but for new seeds in empty spots.
+spec fn Patch.has_only_gained_seeds(self, earlier: Patch) -> Bool {
+  @covers == earlier.covers and @diary == earlier.diary and every index in 0..species_count {
+    @spots[index].continues(earlier.spots[index])
+      and (@spots[index] == earlier.spots[index]
+        or (earlier.spots[index].life is :empty and @spots[index].life is :seed(_)))
+  }
+}
+
+spec fn Garden.has_only_gained_seeds(self, earlier: Garden) -> Bool {
+  @today == earlier.today and @schedule == earlier.schedule and every place in 0..patch_count {
+    @patches[place].has_only_gained_seeds(earlier.patches[place])
+  }
 }
 
 pub fn Garden.new(number: Int) -> Garden {
@@ -71,6 +115,10 @@ pub fn Garden.spare(self, cover: Cover) -> Int {
 
 // Lifts the cover if it's there, and otherwise lays one. Returns false if there's none to spare.
 pub fn Garden.toggle_cover(edit self, place: Place, cover: Cover) -> Bool {
+  claim every at in 0..patch_count {
+    @patches[at] == Patch { ..(old @patches)[at], covers: @patches[at].covers }
+  }
+
   is_laying = not @patches[place].has(cover)
   if is_laying and @spare(cover) == 0 { return false }
   match cover {
@@ -82,9 +130,29 @@ pub fn Garden.toggle_cover(edit self, place: Place, cover: Cover) -> Bool {
 }
 
 pub fn Garden.pass_day(edit self) {
+  // Each patch has the forecast's weather, under its own covers and with its bed's drizzle.
+  claim every place in 0..patch_count {
+    @patches[place].diary
+      == (old @patches)[place].diary + [
+        (old self).forecast(0)
+          .under((old @patches)[place].covers, (old @schedule).beds[0] == place / 5),
+      ]
+  }
+
+  claim every place in 0..patch_count {
+    @patches[place].sprouts_by_the_rule((old @patches)[place], @triggers)
+  }
+
+  claim every day in 1..days_ahead { @schedule.beds[day - 1] == (old @schedule).beds[day] }
+
+  days = List.filled_by(patch_count, place => @outlook(place))
   for place in 0..patch_count {
-    day = @outlook(place)
-    @patches[place].pass_day(@triggers, day)
+    invariant every later in place..patch_count { @patches[later] == (old @patches)[later] }
+    invariant every done in 0..place {
+      @patches[done].has_lived_through(days[done], (old @patches)[done], @triggers)
+    }
+
+    @patches[place].pass_day(@triggers, days[place])
   }
 
   @today += 1
@@ -95,8 +163,14 @@ pub fn Garden.pass_day(edit self) {
 // A plant that has just reseeded also throws a seed onto a patch beside it. Each spring, a bird
 // brings back any species that has died out.
 fn Garden.spread_seeds(edit self) {
+  claim @has_only_gained_seeds(old self)
+
   for kind in Species.all {
+    invariant @has_only_gained_seeds(old self)
+
     for place in 0..patch_count {
+      invariant @has_only_gained_seeds(old self)
+
       if @patches[place].spot(kind).has_just_reseeded(@today) { @scatter(place, kind) }
     }
 
@@ -108,18 +182,48 @@ fn Garden.spread_seeds(edit self) {
 }
 
 fn Garden.scatter(edit self, from: Place, kind: Species) {
+  claim @has_only_gained_seeds(old self)
+
   free = plot.Direction.all
     .filter_map(direction => plot.neighbor(from, direction))
     .filter(place => @patches[place].spot(kind).life is :empty)
   if @rng.choice(free) is some(place) { @sow(place, kind, :scattered) }
 }
 
+spec fn Patch.has_lived_through(self, day: Day, earlier: Patch, triggers: Triggers) -> Bool {
+  @diary == earlier.diary + [day]
+    and @covers == earlier.covers
+    and @agrees_with(triggers)
+    and @continues(earlier)
+    and @sprouts_by_the_rule(earlier, triggers)
+}
+
 fn Patch.pass_day(edit self, triggers: Triggers, day: Day) {
+  proved require @agrees_with(triggers)
+  claim @has_lived_through(day, old self, triggers)
+
   @diary.push(day)
-  for index in 0..species_count { _ = @spots[index].pass_day(triggers[index], @diary) }
+  prove @diary[..@diary.size - 1] == old @diary
+  for index in 0..species_count {
+    invariant every later in index..species_count { @spots[later] == (old @spots)[later] }
+    invariant every done in 0..index {
+      @spots[done].agrees_with(triggers[done], @diary)
+        and @spots[done].continues((old @spots)[done])
+        and spot.sprouts_by_the_rule(
+          (old @spots)[done].life,
+          @spots[done].life,
+          triggers[done],
+          @diary,
+        )
+    }
+
+    _ = @spots[index].pass_day(triggers[index], @diary)
+  }
 }
 
 fn Garden.sow(edit self, place: Place, kind: Species, origin: Origin) {
+  claim @has_only_gained_seeds(old self)
+
   @patches[place].spots[Int(kind)].sow(origin, @today)
 }
 

@@ -61,6 +61,10 @@ pub spec fn sprouts_by_the_rule(before: Life, after: Life, spells: Trigger, diar
   }
 }
 
+pub spec fn Spot.continues(self, earlier: Spot) -> Bool {
+  earlier.notes.size <= @notes.size and @notes[..earlier.notes.size] == earlier.notes
+}
+
 spec fn describes(event: Event?, before: Life, after: Life) -> Bool {
   match (before, after) {
     (:seed(seed), :plant(_)) => event == some(:sprouted(seed.sown))
