@@ -227,6 +227,12 @@ fn Garden.sow(edit self, place: Place, kind: Species, origin: Origin) {
   @patches[place].spots[Int(kind)].sow(origin, @today)
 }
 
+// A seed shows how many of its spells are behind it, by swelling and then splitting.
+pub fn Garden.spells_done(self, place: Place, kind: Species) -> Size {
+  :seed(seed) = @patches[place].spot(kind).life else return 0
+  seed.progress.spells_done(@triggers[Int(kind)])
+}
+
 pub fn Garden.is_lost(self, kind: Species) -> Bool {
   @patches.all(patch => patch.spot(kind).life is :empty)
 }

@@ -168,3 +168,5 @@ pub fn Plant.is_in_bloom(self) -> Bool { @growth >= days_to_bloom }
 
 // Returns how many more dry days in a row would kill it.
 pub fn Plant.days_of_water(self) -> Int { dry_days_to_wilt - @dry_days }
+
+pub fn Plant.is_thirsty(self) -> Bool { @days_of_water() <= 3 }
