@@ -18,7 +18,7 @@ pub type Garden {
   pub readonly number: Int,
   pub readonly today: Size,
   pub readonly patches: [Patch; patch_count],
-  pub readonly schedule: Schedule,
+  pub schedule: Schedule,
   // This is private so that nothing on the screen can give a trigger away.
   triggers: Triggers,
   rng: random.Rng,
@@ -99,8 +99,6 @@ pub fn Garden.forecast(self, day: Ahead) -> Weather { weather.on(@number, @today
 pub fn Garden.outlook(self, place: Place) -> Day {
   @forecast(0).under(@patches[place].covers, @schedule.beds[0] == plot.bed_of(place))
 }
-
-pub fn Garden.set_schedule(edit self, schedule: Schedule) { @schedule = schedule }
 
 fn Patch.has(self, cover: Cover) -> Bool {
   match cover {

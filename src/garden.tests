@@ -6,11 +6,7 @@ fn living(garden: Garden, kind: Species) -> List<Place> {
     .filter(place => garden.patches[place].spot(kind).life is not :empty)
 }
 
-fn Garden.drizzle_today(edit self, bed: plot.Bed) {
-  var booked = Schedule.new()
-  booked.toggle(0, bed)
-  @set_schedule(booked)
-}
+fn Garden.drizzle_today(edit self, bed: plot.Bed) { @schedule.toggle(0, bed) }
 
 test "a new plot is bare, with seeds of every species in the soil" (number: Int) {
   garden = Garden.new(number)
@@ -28,13 +24,12 @@ test "a fourth cover has to come from another patch" {
 }
 
 test "drizzle wets only its own bed, on the day that was booked, and not under glass" {
-  var garden = Garden.new(1), booked = Schedule.new()
+  var garden = Garden.new(1)
   dry_day = List
       .filled_by(28, day => garden.forecast(Ahead(day)))
       .find_last_where(sky => not sky.is_raining)
     else panic("it rains every day")
-  booked.toggle(Ahead(dry_day), 1)
-  garden.set_schedule(booked)
+  garden.schedule.toggle(Ahead(dry_day), 1)
   _ = garden.toggle_cover(6, :glass)
   for _ in 0..=dry_day { garden.pass_day() }
   for place, patch in garden.patches {

@@ -44,6 +44,9 @@ fn press_in_garden(edit app: App, key: Key) {
   match key {
     :char('g') => app.toggle_cover(:glass)
     :char('s') => app.toggle_cover(:cloth)
+    :char('d') => app.book_drizzle()
+    :char('x') => app.cancel_drizzle()
+    :tab => app.switch_cursor()
     :char(' ') => app.pass_day()
     :char('q') => ui.quit()
     else => {}

@@ -43,3 +43,27 @@ test "a screen of any size can be drawn" (columns: u8, rows: u8) {
   screen = render(edit app, "", (Int(columns), Int(rows)))
   expect screen.contains("Spring") == (columns >= 80 and rows >= 24)
 }
+
+test "d books the next free day for the cursor's bed, and x cancels that bed's days" {
+  expect screen_after("ddkd").contains("drizzle A · · ≈ ·")
+  expect screen_after("ddkd").contains("drizzle B ≈ ≈ · ·")
+  expect app_after("ddkdjx").garden.schedule.beds[..3] == [none, none, some(0)]
+  expect screen_after("d".repeat(29)).contains("fully booked")
+}
+
+test "in the schedule, d books or frees the day under the cursor" {
+  expect screen_after("\tlldddhhd").contains("drizzle B · · ≈ ·[≈]·")
+  expect app_after("\thjd").garden.schedule.beds[0] == 2
+  expect app_after("\t{"l".repeat(40)}").schedule_cursor == 27
+}
+
+test "bookings come closer as the days pass" {
+  expect screen_after("\tlld\t ").contains("drizzle B · ≈ ·")
+}
+
+test "the panel shows the patch's day, its recent days and its seeds" {
+  screen = screen_after("g  gsd")
+  expect screen.contains("Patch B3, under cloth") and screen.contains("today   cold, wet and shady")
+  expect screen.contains("water   __") and screen.contains("light   **")
+  expect screen.contains("seed") and screen.contains("asleep")
+}
