@@ -1,13 +1,23 @@
 // The state of the interface, and what the player can do to it. Nothing here draws or reads keys.
+import ./calendar
 import ./garden { Cover, Garden }
+import ./news
 import ./plot { Bed, Direction, Place }
 import ./schedule { Ahead }
+import ./species { Species }
+import ./spot
+
+pub const headline_count = 3
+
+pub data Headline { day: Size, text: Text, is_important: Bool }
 
 pub data App {
   garden: Garden,
   cursor: Place = 7,
   // The day that the cursor is on, while it's in the schedule. Its row there is the patch's bed.
   schedule_cursor: Ahead? = none,
+  // The latest few, oldest first.
+  headlines: List<Headline> = [],
   // Why the last key did nothing.
   refusal: Text = "",
 }
@@ -47,4 +57,33 @@ pub fn App.toggle_cover(edit self, cover: Cover) {
   }
 }
 
-pub fn App.pass_day(edit self) { @garden.pass_day() }
+// Returns true if the morning brings something that the player may want to act on.
+pub fn App.pass_day(edit self) -> Bool {
+  unfinished = Species.all.filter(kind => not @garden.is_established(kind))
+  @garden.pass_day()
+
+  day = @garden.today
+  var fresh = news.this_morning(@garden).map(item => Headline {
+    day,
+    text: item.text(@garden),
+    is_important: item.needs_attention(@garden),
+  })
+
+  for text in news.thirst_warnings(@garden, spot.thirsty_days) {
+    fresh.push(Headline { day, text, is_important: true })
+  }
+
+  for kind in unfinished.filter(kind => @garden.is_established(kind)) {
+    fresh.push(Headline { day, text: "{kind.title} is established!", is_important: true })
+  }
+
+  @headlines = copy (@headlines + fresh).last_items(headline_count)
+  fresh.any(headline => headline.is_important)
+}
+
+// Passes a week, or stops sooner for important news.
+pub fn App.wait(edit self) {
+  for _ in 0..calendar.week_days {
+    if @pass_day() { return }
+  }
+}

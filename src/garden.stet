@@ -4,7 +4,7 @@ import ./calendar { year_days }
 import ./plot { Place, patch_count }
 import ./schedule { Ahead, Schedule, days_ahead }
 import ./species { Species, Triggers, species_count }
-import ./spot { Origin, Spot }
+import ./spot { Life, Origin, Spot }
 import ./weather { Covers, Day, Weather }
 
 pub const covers_of_each_kind = 3
@@ -81,9 +81,8 @@ pub fn Garden.new(number: Int) -> Garden {
     rng,
   }
 
-  places = List.filled_by(patch_count, place => Place(place))
   for kind in Species.all {
-    for place in garden.rng.sample(places, kind.rarity.first_seeds) {
+    for place in garden.rng.sample(plot.places, kind.rarity.first_seeds) {
       garden.sow(place, kind, :inherited)
     }
   }
@@ -229,6 +228,10 @@ fn Garden.sow(edit self, place: Place, kind: Species, origin: Origin) {
 pub fn Garden.spells_done(self, place: Place, kind: Species) -> Size {
   :seed(seed) = @patches[place].spot(kind).life else return 0
   seed.progress.spells_done(@triggers[Int(kind)])
+}
+
+pub fn Garden.places_where(self, kind: Species, is_wanted: fn(Life) -> Bool) -> List<Place> {
+  plot.places.filter(place => is_wanted(@patches[place].spot(kind).life))
 }
 
 pub fn Garden.is_lost(self, kind: Species) -> Bool {

@@ -1,9 +1,7 @@
 import ./trigger { Trigger }
 
 fn living(garden: Garden, kind: Species) -> List<Place> {
-  List
-    .filled_by(patch_count, place => Place(place))
-    .filter(place => garden.patches[place].spot(kind).life is not :empty)
+  garden.places_where(kind, life => life is not :empty)
 }
 
 fn Garden.drizzle_today(edit self, bed: plot.Bed) { @schedule.toggle(0, bed) }

@@ -1,11 +1,13 @@
 // The main screen.
 import extra/tui { Frame }
-import ./app { App }
+import ./app { App, headline_count }
 import ./calendar
+import ./garden { Garden }
 import ./page
 import ./patch_view
 import ./plot_view
 import ./schedule_view
+import ./species { Species }
 
 pub fn draw(edit frame: Frame, app: App) {
   page.put_line(edit frame, 1, 0, [
@@ -16,12 +18,35 @@ pub fn draw(edit frame: Frame, app: App) {
   plot_view.draw(edit frame, app.garden, app.cursor, cursor_style)
   patch_view.draw(edit frame, app.garden, app.cursor)
   schedule_view.draw(edit frame, app.garden, app.bed(), app.schedule_cursor)
-  frame.put(1, page.rows - 2, app.refusal, page.alarm)
+  draw_tally(edit frame, app.garden)
+  draw_headlines(edit frame, app)
   page.put_keys(edit frame, [
     ("g", "glass ×{app.garden.spare(:glass)}"),
     ("s", "shade ×{app.garden.spare(:cloth)}"),
     ("d", "drizzle"),
     ("tab", if app.schedule_cursor is none { "plan" } else { "plot" }),
     ("space", "day"),
+    ("w", "week"),
   ])
+}
+
+fn draw_tally(edit frame: Frame, garden: Garden) {
+  established = Species.all.filter(kind => garden.is_established(kind))
+  frame.put(47, 0, "established {established.size}/{Species.all.size}", page.faint)
+  for index, kind in Species.all {
+    mark = if established.has(kind) { page.flower(kind) } else { page.blank_mark }
+    page.put_mark(edit frame, 64 + 2 * index, 0, mark)
+  }
+}
+
+fn draw_headlines(edit frame: Frame, app: App) {
+  top = page.rows - 1 - headline_count
+  if not app.refusal.is_empty() { return frame.put(1, top + 1, app.refusal, page.alarm) }
+  for down, headline in app.headlines {
+    is_fresh = headline.is_important and headline.day == app.garden.today
+    page.put_line(edit frame, 1, top + down, [
+      (calendar.short_date(headline.day), page.faint),
+      (" {headline.text}", if is_fresh { page.heading } else { page.faint }),
+    ])
+  }
 }

@@ -41,6 +41,8 @@ pub fn put_keys(edit frame: Frame, keys: [(Str, Str)]) {
 
 pub data Mark { glyph: Char, color: u8 }
 
+pub const blank_mark = Mark { glyph: '·', color: 241 }
+
 pub fn put_mark(edit frame: Frame, column: Int, row: Int, mark: Mark) {
   frame.put(column, row, "{mark.glyph}", ink(mark.color))
 }

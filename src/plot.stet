@@ -9,6 +9,8 @@ pub type Bed = Size where it < bed_count
 // Patches are numbered along each bed in turn.
 pub type Place = Size where it < patch_count
 
+pub const places: List<Place> = List.filled_by(patch_count, place => Place(place))
+
 pub type Direction = up | down | left | right
 
 pub fn bed_of(place: Place) -> Bed { place / bed_length }

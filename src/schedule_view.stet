@@ -20,11 +20,7 @@ pub fn draw(edit frame: Frame, garden: Garden, current_bed: Bed, cursor: Ahead?)
     style = if bed == current_bed { page.accent } else { page.faint }
     frame.put(1, row, "drizzle {plot.bed_name(bed)}", style)
     for ahead, booked in garden.schedule.beds {
-      mark = if booked == bed {
-        page.water_mark(:wet)
-      } else {
-        page.Mark { glyph: '·', color: 241 }
-      }
+      mark = if booked == bed { page.water_mark(:wet) } else { page.blank_mark }
 
       page.put_mark(edit frame, left + 2 * ahead, row, mark)
     }

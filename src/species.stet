@@ -13,14 +13,14 @@ pub table Rarity | first_seeds: Size | years_to_establish: Int {
 
 // Until a species has sprouted, the gardener knows it only by how its seed looks.
 pub table Species | title: Str     | seed: Str  | rarity: Rarity | spell_count: Size {
-  puddlewort      | "Puddlewort"   | "round"    | :common        | 1
-  button_daisy    | "Button daisy" | "flat"     | :common        | 1
-  thawbell        | "Thawbell"     | "striped"  | :scarce        | 2
-  foxlantern      | "Foxlantern"   | "hooked"   | :scarce        | 2
-  mistflax        | "Mistflax"     | "winged"   | :scarce        | 2
-  ember_poppy     | "Ember poppy"  | "speckled" | :rare          | 2
-  moon_thistle    | "Moon thistle" | "silver"   | :rare          | 3
-  ghost_orchid    | "Ghost orchid" | "tiny"     | :rare          | 3
+  puddlewort      | "Puddlewort"   | "Round"    | :common        | 1
+  button_daisy    | "Button daisy" | "Flat"     | :common        | 1
+  thawbell        | "Thawbell"     | "Striped"  | :scarce        | 2
+  foxlantern      | "Foxlantern"   | "Hooked"   | :scarce        | 2
+  mistflax        | "Mistflax"     | "Winged"   | :scarce        | 2
+  ember_poppy     | "Ember poppy"  | "Speckled" | :rare          | 2
+  moon_thistle    | "Moon thistle" | "Silver"   | :rare          | 3
+  ghost_orchid    | "Ghost orchid" | "Tiny"     | :rare          | 3
 }
 
 pub const species_count = 8

@@ -9,6 +9,9 @@ pub const days_to_bloom = 8
 pub const days_to_reseed = 20
 pub const dry_days_to_wilt = 8
 
+// A plant droops for its last few dry days.
+pub const thirsty_days = 3
+
 pub type Life = empty | seed(Seed) | plant(Plant)
 
 // `sown` is the first day that counts toward its trigger.
@@ -169,4 +172,4 @@ pub fn Plant.is_in_bloom(self) -> Bool { @growth >= days_to_bloom }
 // Returns how many more dry days in a row would kill it.
 pub fn Plant.days_of_water(self) -> Int { dry_days_to_wilt - @dry_days }
 
-pub fn Plant.is_thirsty(self) -> Bool { @days_of_water() <= 3 }
+pub fn Plant.is_thirsty(self) -> Bool { @days_of_water() <= thirsty_days }

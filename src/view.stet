@@ -47,7 +47,8 @@ fn press_in_garden(edit app: App, key: Key) {
     :char('d') => app.book_drizzle()
     :char('x') => app.cancel_drizzle()
     :tab => app.switch_cursor()
-    :char(' ') => app.pass_day()
+    :char(' ') => _ = app.pass_day()
+    :char('w') => app.wait()
     :char('q') => ui.quit()
     else => {}
   }

@@ -67,3 +67,34 @@ test "the panel shows the patch's day, its recent days and its seeds" {
   expect screen.contains("water   __") and screen.contains("light   **")
   expect screen.contains("seed") and screen.contains("asleep")
 }
+
+test "w passes a week, but stops for a sprouting" {
+  var app = App.new(1)
+  _ = render(edit app, "k{"d".repeat(14)}")
+  while not app.garden.has_sprouted(:puddlewort) {
+    before = app.garden.today
+    _ = render(edit app, "w")
+    expect app.garden.today == before + 7 or app.headlines.last()?.is_important == true
+  }
+
+  expect app.headlines.any(line => line.day == app.garden.today and line.text.contains("sprouted"))
+  expect render(edit app, "").contains("Puddlewort sprouted in A1, A3 and A4.")
+}
+
+test "waiting stops with a warning before a plant dies of thirst" {
+  var app = App.new(1)
+  _ = render(edit app, "k{"d".repeat(14)}")
+  while not app.garden.has_sprouted(:puddlewort) { _ = render(edit app, "w") }
+  sprouted = app.garden.today
+  _ = render(edit app, "lg")
+  while app.garden.today < sprouted + 5 { _ = render(edit app, "w") }
+  expect app.garden.today == sprouted + 5
+  expect render(edit app, "").contains("Puddlewort needs water within 3 days in A4.")
+}
+
+test "a species that's established is announced, and counted" {
+  var app = App.new(1)
+  while not app.garden.is_established(:puddlewort) { _ = render(edit app, "dddddddw") }
+  screen = render(edit app, "")
+  expect screen.contains("Puddlewort is established!") and screen.contains("established 1/8  ✽ ·")
+}

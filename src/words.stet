@@ -1,10 +1,20 @@
 // How things are put into words, for every screen.
 import ./garden { Garden }
+import ./plot { Place }
 import ./species { Species }
 import ./weather { Day }
 
 pub fn name(garden: Garden, kind: Species) -> Text {
   if garden.has_sprouted(kind) { kind.title } else { "{kind.seed} seed" }
+}
+
+pub fn seed_name(garden: Garden, kind: Species) -> Text {
+  "{if garden.has_sprouted(kind) { kind.title } else { kind.seed }} seed"
+}
+
+// More than a line's worth are just counted.
+pub fn places(all: [Place]) -> Text {
+  if all.size > 7 { "{all.size} patches" } else { listed(all.map(place => plot.name(place))) }
 }
 
 // Joins them as in "A1, A2 and B4".

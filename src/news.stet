@@ -1,0 +1,83 @@
+// The garden's notes, told as a story: one item for each thing that a species did on a day.
+import ./garden { Garden }
+import ./plot { Place }
+import ./species { Species }
+import ./spot { Event }
+import ./words
+
+// These are in order of importance, with the least first.
+pub table Happening | verb: Str {
+  inherited         | "was found in"
+  scattered         | "fell on"
+  bloomed           | "bloomed in"
+  swelled           | "swelled in"
+  split             | "split in"
+  brought           | "was dropped by a bird on"
+  wilted            | "wilted in"
+  reseeded          | "reseeded in"
+  sprouted          | "sprouted in"
+}
+
+pub table happening_of(event: Event) -> Happening {
+  :arrived(:inherited) => :inherited
+  :arrived(:scattered) => :scattered
+  :arrived(:bird)      => :brought
+  :stirred(_, 1)       => :swelled
+  :stirred(_, _)       => :split
+  :sprouted(_)         => :sprouted
+  :bloomed             => :bloomed
+  :wilted              => :wilted
+  :reseeded            => :reseeded
+}
+
+pub data Item { day: Size, kind: Species, happening: Happening, places: List<Place> }
+
+// Returns what this species has done since the day `first`, oldest first.
+pub fn about(garden: Garden, kind: Species, first: Size) -> List<Item> {
+  var places = Map<(Size, Happening), List<Place>>()
+  for place, patch in garden.patches {
+    notes = patch.spot(kind).notes
+    for note in notes[notes.partition_point(earlier => earlier.day < first)..] {
+      places.get_or_insert((note.day, happening_of(note.event)), []).push(place)
+    }
+  }
+
+  places
+    .map(((day, happening), where_seen) => Item { day, kind, happening, places: where_seen })
+    .sorted_by(item => (item.day, Int(item.happening)))
+}
+
+// Returns this morning's items, with the most important last.
+pub fn this_morning(garden: Garden) -> List<Item> {
+  Species.all
+    .flat_map(kind => about(garden, kind, garden.today))
+    .sorted_by(item => (item.needs_attention(garden), Int(item.happening), Int(item.kind)))
+}
+
+// An established species can be left to itself.
+pub fn Item.needs_attention(self, garden: Garden) -> Bool {
+  @happening is :swelled | :split | :brought | :wilted | :reseeded | :sprouted
+    and not garden.is_established(@kind)
+}
+
+pub fn Item.text(self, garden: Garden) -> Text {
+  is_plant = @happening is :bloomed | :wilted | :reseeded | :sprouted
+  subject = if is_plant { copy @kind.title } else { words.seed_name(garden, @kind) }
+  "{subject} {@happening.verb} {words.places(@places)}."
+}
+
+// Returns a warning for each species that has a plant with just this long to live.
+pub fn thirst_warnings(garden: Garden, days_left: Int) -> List<Text> {
+  var warnings = List<Text>()
+  for kind in Species.all {
+    thirsty = garden.places_where(kind, life => {
+      life is :plant(plant) and plant.days_of_water() == days_left
+    })
+
+    if not thirsty.is_empty() and not garden.is_established(kind) {
+      warnings.push("{kind.title} needs water within {days_left} days in {words.places(thirsty)}.")
+    }
+  }
+
+  warnings
+}
