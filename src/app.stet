@@ -2,6 +2,7 @@
 import ./calendar
 import ./garden { Cover, Garden }
 import ./news
+import ./notebook { Milestone }
 import ./plot { Bed, Direction, Place }
 import ./schedule { Ahead }
 import ./species { Species }
@@ -11,8 +12,22 @@ pub const headline_count = 3
 
 pub data Headline { day: Size, text: Text, is_important: Bool }
 
+pub type Screen = garden | notebook
+
+pub table Section | milestone: Milestone? {
+  sprouted        | :sprouted
+  swelled         | :swelled
+  split           | :split
+  story           | none
+}
+
+// Where the notebook is open.
+pub data Bookmark { kind: Species = :puddlewort, section: Section = :sprouted, scroll: Size = 0 }
+
 pub data App {
   garden: Garden,
+  screen: Screen = :garden,
+  bookmark: Bookmark = Bookmark {},
   cursor: Place = 7,
   // The day that the cursor is on, while it's in the schedule. Its row there is the patch's bed.
   schedule_cursor: Ahead? = none,
@@ -63,7 +78,8 @@ pub fn App.pass_day(edit self) -> Bool {
   @garden.pass_day()
 
   day = @garden.today
-  var fresh = news.this_morning(@garden).map(item => Headline {
+  items = news.this_morning(@garden)
+  var fresh = items.map(item => Headline {
     day,
     text: item.text(@garden),
     is_important: item.needs_attention(@garden),
@@ -71,6 +87,11 @@ pub fn App.pass_day(edit self) -> Bool {
 
   for text in news.thirst_warnings(@garden, spot.thirsty_days) {
     fresh.push(Headline { day, text, is_important: true })
+  }
+
+  // The notebook will open at the latest clue.
+  if items.last_where(item => item.needs_attention(@garden)) is some(item) {
+    @bookmark = Bookmark { kind: item.kind, section: section_for(item.happening) }
   }
 
   for kind in unfinished.filter(kind => @garden.is_established(kind)) {
@@ -81,9 +102,25 @@ pub fn App.pass_day(edit self) -> Bool {
   fresh.any(headline => headline.is_important)
 }
 
+table section_for(happening: news.Happening) -> Section {
+  :sprouted => :sprouted
+  :swelled  => :swelled
+  :split    => :split
+  else      => :story
+}
+
 // Passes a week, or stops sooner for important news.
 pub fn App.wait(edit self) {
   for _ in 0..calendar.week_days {
     if @pass_day() { return }
   }
+}
+
+// Turns to the species at this position, going around at either end.
+pub fn Bookmark.turn_to(edit self, position: Int) {
+  self = Bookmark { kind: Species.all[position.floor_mod(Species.all.size)], section: @section }
+}
+
+pub fn Bookmark.next_section(edit self) {
+  self = Bookmark { kind: @kind, section: Section.all[(Int(@section) + 1) % Section.all.size] }
 }

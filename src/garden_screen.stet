@@ -27,6 +27,7 @@ pub fn draw(edit frame: Frame, app: App) {
     ("tab", if app.schedule_cursor is none { "plan" } else { "plot" }),
     ("space", "day"),
     ("w", "week"),
+    ("n", "notes"),
   ])
 }
 

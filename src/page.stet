@@ -1,6 +1,7 @@
 // What every screen draws with. Each mark has its own glyph, so nothing depends on color alone.
 import extra/tui { Color, Frame, Style }
 import ./species { Species }
+import ./trigger { Condition }
 import ./weather { Day, Light, Warmth, Water }
 
 pub const columns = 80
@@ -27,6 +28,12 @@ pub fn put_line(edit frame: Frame, column: Int, row: Int, pieces: [(Str, Style)]
   for (text, style) in pieces {
     frame.put(at, row, text, style)
     at += text.char_count()
+  }
+}
+
+pub fn put_wrapped(edit frame: Frame, column: Int, row: Int, width: Size, text: Str, style: Style) {
+  for down, line in tui.wrap([tui.Run { text, style }], width) {
+    frame.put_row(column, row + down, line)
   }
 }
 
@@ -76,4 +83,12 @@ pub table light_mark(light: Light) -> Mark {
 
 pub fn day_marks(day: Day) -> [Mark; 3] {
   [warmth_mark(day.warmth), water_mark(day.water), light_mark(day.light)]
+}
+
+pub fn condition_marks(condition: Condition) -> [Mark; 3] {
+  [
+    condition.warmth.map(warmth => warmth_mark(warmth)) else blank_mark,
+    condition.water.map(water => water_mark(water)) else blank_mark,
+    condition.light.map(light => light_mark(light)) else blank_mark,
+  ]
 }

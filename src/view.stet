@@ -3,6 +3,7 @@ import extra/term_ui as ui
 import extra/tui { Frame, Key }
 import ./app { App }
 import ./garden_screen
+import ./notebook_screen
 import ./page
 import ./plot { Direction }
 
@@ -11,7 +12,11 @@ pub fn show(edit app: App) {
   ui.intercept_keys(event => {
     :key(key, :plain) = event else return false
     app.refusal.clear()
-    press_in_garden(edit app, key)
+    match app.screen {
+      :garden => press_in_garden(edit app, key)
+      :notebook => press_in_notebook(edit app, key)
+    }
+
     true
   })
 
@@ -27,7 +32,11 @@ fn draw(edit frame: Frame, app: App) {
 
   var sheet = Frame.new((page.columns, page.rows))
   page.clear(edit sheet)
-  garden_screen.draw(edit sheet, app)
+  match app.screen {
+    :garden => garden_screen.draw(edit sheet, app)
+    :notebook => notebook_screen.draw(edit sheet, app.garden, app.bookmark)
+  }
+
   frame.put_frame((frame.columns - page.columns) / 2, (frame.rows - page.rows) / 2, sheet)
 }
 
@@ -49,7 +58,29 @@ fn press_in_garden(edit app: App, key: Key) {
     :tab => app.switch_cursor()
     :char(' ') => _ = app.pass_day()
     :char('w') => app.wait()
+    :char('n') => app.screen = :notebook
     :char('q') => ui.quit()
+    else => {}
+  }
+}
+
+fn press_in_notebook(edit app: App, key: Key) {
+  edit bookmark = app.bookmark
+  if direction_of(key) is some(direction) {
+    return match direction {
+      :left => bookmark.turn_to(Int(bookmark.kind) - 1)
+      :right => bookmark.turn_to(Int(bookmark.kind) + 1)
+      :up => if bookmark.scroll > 0 { bookmark.scroll -= 1 }
+      :down => if bookmark.scroll < notebook_screen.last_scroll(app.garden, bookmark) {
+        bookmark.scroll += 1
+      }
+    }
+  }
+
+  match key {
+    :char(digit) if digit is '1'..='8' => bookmark.turn_to(Int(digit) - Int('1'))
+    :tab => bookmark.next_section()
+    :char('n' | 'q') | :escape => app.screen = :garden
     else => {}
   }
 }

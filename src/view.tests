@@ -98,3 +98,32 @@ test "a species that's established is announced, and counted" {
   screen = render(edit app, "")
   expect screen.contains("Puddlewort is established!") and screen.contains("established 1/8  ✽ ·")
 }
+
+test "the notebook opens at the latest clue, and shows the days before it" {
+  var app = App.new(1)
+  _ = render(edit app, "k{"d".repeat(14)}")
+  while not app.garden.has_sprouted(:puddlewort) { _ = render(edit app, " ") }
+  screen = render(edit app, "n")
+  expect screen.contains("Puddlewort, common") and screen.contains("[sprouted 3]")
+  days = app.garden.today
+  expect screen.lines().any(line => line.contains("×3") and line.contains(" {"≈".repeat(days)} "))
+  expect screen.contains("One record proves little")
+  expect render(edit app, "\t\t\t").contains("Puddlewort sprouted in A1, A3 and A4.")
+  expect render(edit app, "n").contains("The Drizzle Machine")
+}
+
+test "the notebook says where an unknown seed lies, and no more" {
+  screen = screen_after("n6")
+  expect screen.contains("Speckled seed, rare") and screen.contains("Buried in B5, C1 and C3.")
+  expect screen.contains("None of these seeds has sprouted yet") and not screen.contains("poppy")
+  expect app_after("nh").bookmark.kind == :ghost_orchid
+}
+
+test "a long section scrolls, as far as its last line" {
+  var app = App.new(1)
+  while app.garden.today < 400 { _ = render(edit app, "dddddddw") }
+  _ = render(edit app, "n1")
+  while app.bookmark.section is not :story { _ = render(edit app, "\t") }
+  expect not render(edit app, "k").contains("was found")
+  expect render(edit app, "j".repeat(200)).contains("Y1 Spr 01 Puddlewort seed was found")
+}

@@ -1,7 +1,9 @@
 // How things are put into words, for every screen.
 import ./garden { Garden }
+import ./notebook { Stretch }
 import ./plot { Place }
 import ./species { Species }
+import ./trigger { Condition }
 import ./weather { Day }
 
 pub fn name(garden: Garden, kind: Species) -> Text {
@@ -24,5 +26,27 @@ pub fn listed(items: [Text]) -> Text {
 }
 
 pub fn day(had: Day) -> Text { "{had.warmth.name}, {had.water.name} and {had.light.name}" }
+
+pub fn condition(wanted: Condition) -> Text {
+  parts = [wanted.warmth?.name, wanted.water?.name, wanted.light?.name].filter_map(
+    part => part.map(word => copy word)
+  )
+  if parts.is_empty() { "of anything" } else { listed(parts) }
+}
+
+// The strips show the rest, so this tells only of the last few stretches.
+pub fn summary(stretches: [Stretch]) -> Text {
+  if stretches.is_empty() { return "These have no day in common." }
+  told = stretches.last_items(3)
+  parts =
+    told.map(stretch => "{stretch.days.with_noun("day", "days")} {condition(stretch.condition)}")
+  "All {if told.size < stretches.size { "ended with" } else { "came after" }} {parts.join(", then ")}."
+}
+
+expect summary([
+  Stretch { condition: Condition { warmth: :cold, water: :wet }, days: 5 },
+  Stretch { condition: Condition {}, days: 1 },
+  Stretch { condition: Condition { water: :dry }, days: 14 },
+]) == "All came after 5 days cold and wet, then 1 day of anything, then 14 days dry."
 
 expect listed([]) == "" and listed(["A1"]) == "A1" and listed(["A1", "A2", "B4"]) == "A1, A2 and B4"
