@@ -1,0 +1,100 @@
+// The player's guess at a trigger, and how it stands up to the records. It's judged by what
+// happened and never by the real trigger, so a wrong guess can fit until an experiment shows it up.
+import ./garden { Garden }
+import ./plot { Place }
+import ./species { Species }
+import ./spot { Spot }
+import ./trigger { Condition, Progress, Spell, SpellDays, Trigger, max_spell_days, max_spells }
+import ./weather { Day, Light, Warmth, Water }
+
+// A line with no days isn't part of the guess.
+pub data Line { condition: Condition = Condition {}, days: SpellDays? = none }
+pub data Guess { lines: [Line; max_spells] = [Line {}; max_spells] }
+
+pub type Part = warmth | water | light
+
+// Steps this part through its choices, and then back to not mattering.
+pub fn Line.cycle(edit self, part: Part) {
+  match part {
+    :warmth => @condition.warmth = following(Warmth.all, @condition.warmth)
+    :water => @condition.water = following(Water.all, @condition.water)
+    :light => @condition.light = following(Light.all, @condition.light)
+  }
+
+  if @days is none { @days = 1 }
+}
+
+fn following<T: Equal + Copy>(choices: [T], current: T?) -> T? {
+  chosen = current else return choices.first()
+  choices.get((try choices.find(chosen)) + 1)
+}
+
+pub fn Line.lengthen(edit self) { @days = SpellDays(min((@days else 0) + 1, max_spell_days)) }
+
+pub fn Line.shorten(edit self) {
+  days = @days else return
+  if days > 1 { @days = days - 1 } else { self = Line {} }
+}
+
+pub fn Guess.spells(self) -> Trigger? {
+  Trigger.of(@lines.filter_map(line => line.days.map(days => Spell {
+    condition: line.condition,
+    days,
+  })))
+}
+
+pub type Mistake = expected_a_sprouting | missed_a_sprouting
+
+pub data Objection { day: Size, place: Place, mistake: Mistake }
+
+// `explained` counts the sproutings that the guess predicts to the day.
+pub data Verdict { sproutings: Size = 0, explained: Size = 0, latest_objection: Objection? = none }
+
+// The days that one seed lay in the soil.
+data Burial { sown: Size, end: Size, has_sprouted: Bool }
+
+fn burials(spot: Spot, today: Size) -> List<Burial> {
+  var found = List<Burial>()
+  for note in spot.notes {
+    if note.event is :sprouted(sown) {
+      found.push(Burial { sown, end: note.day, has_sprouted: true })
+    }
+  }
+
+  if spot.life is :seed(seed) {
+    found.push(Burial { sown: seed.sown, end: today, has_sprouted: false })
+  }
+
+  found
+}
+
+// Returns after how many of these days a seed with this trigger would sprout.
+fn days_to_wake(spells: Trigger, days: [Day]) -> Size? {
+  var progress = Progress.new()
+  for at, day in days {
+    progress = progress.after(spells, day)
+    if progress.has_finished(spells, spells.size) { return at + 1 }
+  }
+
+  none
+}
+
+pub fn judge(spells: Trigger, garden: Garden, kind: Species) -> Verdict {
+  var verdict = Verdict {}, objections = List<Objection>()
+  for place, patch in garden.patches {
+    for burial in burials(patch.spot(kind), garden.today) {
+      if burial.has_sprouted { verdict.sproutings += 1 }
+      predicted =
+        days_to_wake(spells, patch.diary[burial.sown..burial.end]).map(days => burial.sown + days)
+      if burial.has_sprouted and predicted == burial.end {
+        verdict.explained += 1
+      } else if predicted is some(day) {
+        objections.push(Objection { day, place, mistake: :expected_a_sprouting })
+      } else if burial.has_sprouted {
+        objections.push(Objection { day: burial.end, place, mistake: :missed_a_sprouting })
+      }
+    }
+  }
+
+  Verdict { ..verdict, latest_objection: objections.max_by(objection => objection.day) }
+}

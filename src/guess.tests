@@ -1,0 +1,69 @@
+import random
+
+fn mild_and_wet(days: SpellDays) -> Trigger {
+  [Spell { condition: Condition { warmth: :mild, water: :wet }, days }]
+}
+
+// Drizzles on bed A until its three Puddlewort seeds sprout.
+fn first_sprouting() -> Garden {
+  var garden = Garden.new(1)
+  while not garden.has_sprouted(:puddlewort) {
+    garden.schedule.toggle(0, 0)
+    garden.pass_day()
+  }
+
+  garden
+}
+
+test "of the guesses with the right condition, only one length fits" {
+  garden = first_sprouting()
+  verdicts = List.filled_by(14, at => judge(mild_and_wet(SpellDays(at + 1)), garden, :puddlewort))
+  right = verdicts.find_where(verdict => verdict.latest_objection is none) else panic("none fits")
+  expect verdicts[right] == Verdict { sproutings: 3, explained: 3 }
+  expect verdicts[..right].all(
+    verdict => verdict.latest_objection?.mistake == :expected_a_sprouting
+  )
+  expect verdicts[right + 1..].all(
+    verdict => verdict == Verdict {
+      sproutings: 3,
+      latest_objection: Objection { day: garden.today, place: 0, mistake: :missed_a_sprouting },
+    }
+  )
+}
+
+test "a seed that stayed asleep counts against a guess" {
+  verdict = judge(mild_and_wet(1), first_sprouting(), :ghost_orchid)
+  expect verdict.sproutings == 0 and verdict.latest_objection?.mistake == :expected_a_sprouting
+}
+
+test "the real trigger always fits the records" (
+  number: Int,
+  moves: List<(Place, garden.Cover, u8)>,
+) {
+  var played = Garden.new(number), rng = random.new(number)
+  for (place, cover, days) in moves.first_items(30) {
+    _ = played.toggle_cover(place, cover)
+    for _ in 0..(days % 8) { _ = played.schedule.book_next(plot.bed_of(place)) }
+    for _ in 0..(days % 23) { played.pass_day() }
+  }
+
+  triggers = species.deal_triggers(edit rng, number)
+  for index, kind in Species.all {
+    verdict = judge(triggers[index], played, kind)
+    expect verdict.latest_objection is none and verdict.explained == verdict.sproutings
+  }
+}
+
+test "a line is written a part at a time, and rubbed out by shortening it" {
+  var guess = Guess {}
+  expect guess.spells() is none
+  guess.lines[1].cycle(:water)
+  guess.lines[1].cycle(:water)
+  for _ in 0..2 { guess.lines[1].cycle(:warmth) }
+  for _ in 0..20 { guess.lines[1].lengthen() }
+  expect guess.spells() == mild_and_wet(14)
+  guess.lines[1].cycle(:water)
+  expect guess.lines[1].condition == Condition { warmth: :mild }
+  for _ in 0..20 { guess.lines[1].shorten() }
+  expect guess == Guess {}
+}
