@@ -1,11 +1,12 @@
 // The state of the interface, and what the player can do to it. Nothing here draws or reads keys.
 import ./calendar
 import ./garden { Cover, Garden }
+import ./guess { Guess, LineNumber }
 import ./news
 import ./notebook { Milestone }
 import ./plot { Bed, Direction, Place }
 import ./schedule { Ahead }
-import ./species { Species }
+import ./species { Species, species_count }
 import ./spot
 
 pub const headline_count = 3
@@ -28,6 +29,9 @@ pub data App {
   garden: Garden,
   screen: Screen = :garden,
   bookmark: Bookmark = Bookmark {},
+  guesses: [Guess; species_count] = [Guess {}; species_count],
+  // The line of a guess that's being written.
+  pencil: LineNumber? = none,
   cursor: Place = 7,
   // The day that the cursor is on, while it's in the schedule. Its row there is the patch's bed.
   schedule_cursor: Ahead? = none,

@@ -11,6 +11,8 @@ import ./weather { Day, Light, Warmth, Water }
 pub data Line { condition: Condition = Condition {}, days: SpellDays? = none }
 pub data Guess { lines: [Line; max_spells] = [Line {}; max_spells] }
 
+pub type LineNumber = Size where it < max_spells
+
 pub type Part = warmth | water | light
 
 // Steps this part through its choices, and then back to not mattering.

@@ -1,8 +1,9 @@
 // The notebook, which is open at one species.
 import extra/tui { Frame, Style }
-import ./app { Bookmark, Section }
+import ./app { App, Bookmark, Section }
 import ./calendar
 import ./garden { Garden }
+import ./guess_view
 import ./news
 import ./notebook { Milestone, Record, days_compared }
 import ./page { Mark }
@@ -16,7 +17,27 @@ const list_top = 6
 const list_rows = 8
 const strips_left = 15
 
-pub fn draw(edit frame: Frame, garden: Garden, open_at: Bookmark) {
+const reading_keys: List<(Str, Str)> = [
+  ("←→", "species"),
+  ("tab", "section"),
+  ("↑↓", "scroll"),
+  ("e", "edit guess"),
+  ("n", "close"),
+]
+
+const writing_keys: List<(Str, Str)> = [
+  ("↑↓", "spell"),
+  ("←→", "days"),
+  ("1", "warmth"),
+  ("2", "water"),
+  ("3", "light"),
+  ("x", "rub out"),
+  ("enter", "done"),
+]
+
+pub fn draw(edit frame: Frame, app: App) {
+  garden = app.garden
+  open_at = app.bookmark
   draw_index(edit frame, garden, open_at.kind)
   draw_summary(edit frame, garden, open_at.kind)
   draw_sections(edit frame, garden, open_at)
@@ -26,12 +47,8 @@ pub fn draw(edit frame: Frame, garden: Garden, open_at: Bookmark) {
     draw_story(edit frame, garden, open_at)
   }
 
-  page.put_keys(edit frame, [
-    ("←→", "species"),
-    ("tab", "section"),
-    ("↑↓", "scroll"),
-    ("n", "close"),
-  ])
+  guess_view.draw(edit frame, garden, open_at.kind, app.guesses[Int(open_at.kind)], app.pencil)
+  page.put_keys(edit frame, if app.pencil is none { reading_keys } else { writing_keys })
 }
 
 // Returns how far this section can be scrolled.

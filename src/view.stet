@@ -3,6 +3,7 @@ import extra/term_ui as ui
 import extra/tui { Frame, Key }
 import ./app { App }
 import ./garden_screen
+import ./guess { Line, LineNumber }
 import ./notebook_screen
 import ./page
 import ./plot { Direction }
@@ -14,6 +15,7 @@ pub fn show(edit app: App) {
     app.refusal.clear()
     match app.screen {
       :garden => press_in_garden(edit app, key)
+      :notebook if app.pencil is some(number) => press_in_guess(edit app, number, key)
       :notebook => press_in_notebook(edit app, key)
     }
 
@@ -34,7 +36,7 @@ fn draw(edit frame: Frame, app: App) {
   page.clear(edit sheet)
   match app.screen {
     :garden => garden_screen.draw(edit sheet, app)
-    :notebook => notebook_screen.draw(edit sheet, app.garden, app.bookmark)
+    :notebook => notebook_screen.draw(edit sheet, app)
   }
 
   frame.put_frame((frame.columns - page.columns) / 2, (frame.rows - page.rows) / 2, sheet)
@@ -79,8 +81,30 @@ fn press_in_notebook(edit app: App, key: Key) {
 
   match key {
     :char(digit) if digit is '1'..='8' => bookmark.turn_to(Int(digit) - Int('1'))
+    :char('e') => app.pencil = 0
     :tab => bookmark.next_section()
     :char('n' | 'q') | :escape => app.screen = :garden
+    else => {}
+  }
+}
+
+fn press_in_guess(edit app: App, number: LineNumber, key: Key) {
+  edit line = app.guesses[Int(app.bookmark.kind)].lines[number]
+  if direction_of(key) is some(direction) {
+    return match direction {
+      :left => line.shorten()
+      :right => line.lengthen()
+      :up => app.pencil = LineNumber.of(number - 1) else number
+      :down => app.pencil = LineNumber.of(number + 1) else number
+    }
+  }
+
+  match key {
+    :char('1') => line.cycle(:warmth)
+    :char('2') => line.cycle(:water)
+    :char('3') => line.cycle(:light)
+    :char('x') => line = Line {}
+    :enter | :escape | :char('e' | 'q') => app.pencil = none
     else => {}
   }
 }

@@ -127,3 +127,24 @@ test "a long section scrolls, as far as its last line" {
   expect not render(edit app, "k").contains("was found")
   expect render(edit app, "j".repeat(200)).contains("Y1 Spr 01 Puddlewort seed was found")
 }
+
+test "a guess is kept on its species' page, and judged as it's written" {
+  var app = App.new(1)
+  _ = render(edit app, "k{"d".repeat(14)}")
+  while not app.garden.has_sprouted(:puddlewort) { _ = render(edit app, " ") }
+  screen = render(edit app, "ne1122")
+  expect screen.contains(">first 1 day mild and wet") and screen.contains("It was met in")
+  expect "llll".chars.any(
+    key => render(edit app, "{key}").contains("It fits the records: 3 sprout")
+  )
+  expect render(edit app, "l").contains("It wasn't met in A1")
+  expect render(edit app, "\r2").contains("Press e to write one")
+  expect render(edit app, "1").contains("days mild and wet")
+  expect render(edit app, "ex\r").contains("Press e to write one")
+}
+
+test "a guess that nothing has tried is called untested" {
+  screen = screen_after("n3e122lllj2l")
+  expect screen.contains("first 4 days cold and wet") and screen.contains(">then  2 days dry")
+  expect screen.contains("Untested")
+}

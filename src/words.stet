@@ -27,11 +27,15 @@ pub fn listed(items: [Text]) -> Text {
 
 pub fn day(had: Day) -> Text { "{had.warmth.name}, {had.water.name} and {had.light.name}" }
 
-pub fn condition(wanted: Condition) -> Text {
+fn condition(wanted: Condition) -> Text {
   parts = [wanted.warmth?.name, wanted.water?.name, wanted.light?.name].filter_map(
     part => part.map(word => copy word)
   )
   if parts.is_empty() { "of anything" } else { listed(parts) }
+}
+
+pub fn run_of_days(days: Int, had: Condition) -> Text {
+  "{days.with_noun("day", "days")} {condition(had)}"
 }
 
 // The strips show the rest, so this tells only of the last few stretches.

@@ -1,0 +1,59 @@
+// The foot of a notebook page, where the player pencils in a guess.
+import extra/tui { Frame }
+import ./calendar
+import ./garden { Garden }
+import ./guess { Guess, LineNumber, Verdict }
+import ./page
+import ./plot
+import ./species { Species }
+import ./words
+
+const top = 18
+const verdict_left = 42
+
+// `pencil` is the line that's being written.
+pub fn draw(edit frame: Frame, garden: Garden, kind: Species, written: Guess, pencil: LineNumber?) {
+  frame.put(1, top, "Your guess", page.heading)
+  if pencil is none and written.spells() is none {
+    return frame.put(12, top, "Press e to write one, and see if it fits the records.", page.faint)
+  }
+
+  for number, line in written.lines {
+    text = if line.days is some(days) { words.run_of_days(days, line.condition) } else { "-" }
+    page.put_line(edit frame, 1, top + 1 + number, [
+      (if pencil == number { ">" } else { " " }, page.accent),
+      (if number == 0 { "first " } else { "then  " }, page.faint),
+      (text, if pencil == number { page.accent } else { page.plain }),
+    ])
+  }
+
+  if written.spells() is some(spells) {
+    verdict = guess.judge(spells, garden, kind)
+    style = if verdict.latest_objection is none { page.plain } else { page.alarm }
+    width = page.columns - verdict_left
+    page.put_wrapped(edit frame, verdict_left, top + 1, width, verdict_text(verdict), style)
+  }
+}
+
+fn verdict_text(verdict: Verdict) -> Text {
+  sproutings = verdict.sproutings.with_noun("sprouting", "sproutings")
+  objection = verdict.latest_objection else {
+    if verdict.sproutings == 0 {
+      return "Untested: none of these seeds has had that history yet."
+    }
+
+    return "It fits the records: {sproutings}, and no false alarms."
+  }
+
+  occasion = "{plot.name(objection.place)} on {calendar.short_date(objection.day)}"
+  reason = match objection.mistake {
+    :expected_a_sprouting => "It was met in {occasion}, but the seed didn't sprout."
+    :missed_a_sprouting => "It wasn't met in {occasion}, but the seed sprouted."
+  }
+
+  if verdict.sproutings == 0 {
+    reason
+  } else {
+    "{reason} It explains {verdict.explained} of {sproutings}."
+  }
+}
