@@ -13,7 +13,7 @@ pub const headline_count = 3
 
 pub data Headline { day: Size, text: Text, is_important: Bool }
 
-pub type Screen = garden | notebook
+pub type Screen = letter | garden | notebook | ending | farewell
 
 pub table Section | milestone: Milestone? {
   sprouted        | :sprouted
@@ -27,7 +27,7 @@ pub data Bookmark { kind: Species = :puddlewort, section: Section = :sprouted, s
 
 pub data App {
   garden: Garden,
-  screen: Screen = :garden,
+  screen: Screen = :letter,
   bookmark: Bookmark = Bookmark {},
   guesses: [Guess; species_count] = [Guess {}; species_count],
   // The line of a guess that's being written.
@@ -102,6 +102,7 @@ pub fn App.pass_day(edit self) -> Bool {
     fresh.push(Headline { day, text: "{kind.title} is established!", is_important: true })
   }
 
+  if not unfinished.is_empty() and @garden.is_restored() { @screen = :ending }
   @headlines = copy (@headlines + fresh).last_items(headline_count)
   fresh.any(headline => headline.is_important)
 }

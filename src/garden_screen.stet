@@ -21,13 +21,14 @@ pub fn draw(edit frame: Frame, app: App) {
   draw_tally(edit frame, app.garden)
   draw_headlines(edit frame, app)
   page.put_keys(edit frame, [
-    ("g", "glass ×{app.garden.spare(:glass)}"),
-    ("s", "shade ×{app.garden.spare(:cloth)}"),
+    ("g", "glass×{app.garden.spare(:glass)}"),
+    ("s", "shade×{app.garden.spare(:cloth)}"),
     ("d", "drizzle"),
     ("tab", if app.schedule_cursor is none { "plan" } else { "plot" }),
     ("space", "day"),
     ("w", "week"),
     ("n", "notes"),
+    ("?", "help"),
   ])
 }
 

@@ -10,11 +10,11 @@ with Env = FakeEnv.new(),
   Stdout, Console = FakeStdout.new(),
   Terminal = FakeTerminal.new()
 
-test "q quits, and the terminal is put back" {
+test "q and y quit, and the terminal is put back" {
   // If the q were lost, the program would rightly keep running.
   run_as_written()
-  Stdin.after(1s, " ")
-  Stdin.after(2s, "q")
+  Stdin.after(1s, "\r ")
+  Stdin.after(2s, "qy")
   expect main() == 0 and Terminal.mode is :normal
   expect Stdout.out.contains("The Drizzle Machine")
 }
@@ -35,4 +35,17 @@ test "the terminal is put back after SIGTERM" {
 test "it says so if there's no terminal" {
   Terminal.attached = false
   expect main() == 1 and Log.lines.any(line => line.contains("can't use the terminal"))
+}
+
+test "--garden chooses the garden" {
+  run_as_written()
+  Env.arguments = ["--garden", "31415"]
+  Stdin.after(1s, "qy")
+  expect main() == 0 and Stdout.out.contains("garden 31415")
+}
+
+test "a garden that isn't a number is refused" {
+  run_as_written()
+  Env.arguments = ["--garden", "kew"]
+  expect main() == 2
 }

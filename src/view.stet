@@ -4,6 +4,7 @@ import extra/tui { Frame, Key }
 import ./app { App }
 import ./garden_screen
 import ./guess { Line, LineNumber }
+import ./letter
 import ./notebook_screen
 import ./page
 import ./plot { Direction }
@@ -14,6 +15,8 @@ pub fn show(edit app: App) {
     :key(key, :plain) = event else return false
     app.refusal.clear()
     match app.screen {
+      :letter | :ending => press_on_page(edit app, key)
+      :farewell => if key is :char('y') { ui.quit() } else { app.screen = :garden }
       :garden => press_in_garden(edit app, key)
       :notebook if app.pencil is some(number) => press_in_guess(edit app, number, key)
       :notebook => press_in_notebook(edit app, key)
@@ -35,6 +38,9 @@ fn draw(edit frame: Frame, app: App) {
   var sheet = Frame.new((page.columns, page.rows))
   page.clear(edit sheet)
   match app.screen {
+    :letter => letter.draw_letter(edit sheet, app.garden)
+    :ending => letter.draw_ending(edit sheet, app.garden)
+    :farewell => letter.draw_farewell(edit sheet, app.garden)
     :garden => garden_screen.draw(edit sheet, app)
     :notebook => notebook_screen.draw(edit sheet, app)
   }
@@ -50,6 +56,15 @@ table direction_of(key: Key) -> Direction? {
   else                 => none
 }
 
+// Space and w do nothing here, so a held key can't skip past the ending.
+fn press_on_page(edit app: App, key: Key) {
+  match key {
+    :enter | :escape | :char('?') => app.screen = :garden
+    :char('q') => app.screen = :farewell
+    else => {}
+  }
+}
+
 fn press_in_garden(edit app: App, key: Key) {
   if direction_of(key) is some(direction) { return app.move_cursor(direction) }
   match key {
@@ -61,7 +76,8 @@ fn press_in_garden(edit app: App, key: Key) {
     :char(' ') => _ = app.pass_day()
     :char('w') => app.wait()
     :char('n') => app.screen = :notebook
-    :char('q') => ui.quit()
+    :char('?') => app.screen = :letter
+    :char('q') => app.screen = :farewell
     else => {}
   }
 }

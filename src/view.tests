@@ -1,18 +1,25 @@
 // A Session runs the view with no terminal.
 
+import random
+import ./weather
+import ./species
+import ./trigger
+
 fn render(edit app: App, keys: Str, size: (Int, Int) = (80, 24)) -> Text {
   var session = ui.Session.new(size)
   session.send_keys(keys, uses_alt: false)
   session.render((edit provider) => with ui.View = edit provider { show(edit app) }).text()
 }
 
+fn new_game() -> App { App { ..App.new(1), screen: :garden } }
+
 fn screen_after(keys: Str) -> Text {
-  var app = App.new(1)
+  var app = new_game()
   render(edit app, keys)
 }
 
 fn app_after(keys: Str) -> App {
-  var app = App.new(1)
+  var app = new_game()
   _ = render(edit app, keys)
   app
 }
@@ -30,7 +37,7 @@ test "the cursor moves by arrows or letters, and stops at the edge" {
 test "covers are drawn where they're laid, and counted" {
   screen = screen_after("glsggglgs")
   expect screen.contains("╭──────╮ ╭▒▒▒▒▒▒╮┏╭▒▒▒▒▒▒╮┓")
-  expect screen.contains("glass ×0") and screen.contains("shade ×1")
+  expect screen.contains("glass×0") and screen.contains("shade×1")
 }
 
 test "a cover that isn't in the shed is refused, until the next key" {
@@ -39,7 +46,7 @@ test "a cover that isn't in the shed is refused, until the next key" {
 }
 
 test "a screen of any size can be drawn" (columns: u8, rows: u8) {
-  var app = App.new(1)
+  var app = new_game()
   screen = render(edit app, "", (Int(columns), Int(rows)))
   expect screen.contains("Spring") == (columns >= 80 and rows >= 24)
 }
@@ -69,7 +76,7 @@ test "the panel shows the patch's day, its recent days and its seeds" {
 }
 
 test "w passes a week, but stops for a sprouting" {
-  var app = App.new(1)
+  var app = new_game()
   _ = render(edit app, "k{"d".repeat(14)}")
   while not app.garden.has_sprouted(:puddlewort) {
     before = app.garden.today
@@ -82,7 +89,7 @@ test "w passes a week, but stops for a sprouting" {
 }
 
 test "waiting stops with a warning before a plant dies of thirst" {
-  var app = App.new(1)
+  var app = new_game()
   _ = render(edit app, "k{"d".repeat(14)}")
   while not app.garden.has_sprouted(:puddlewort) { _ = render(edit app, "w") }
   sprouted = app.garden.today
@@ -93,14 +100,14 @@ test "waiting stops with a warning before a plant dies of thirst" {
 }
 
 test "a species that's established is announced, and counted" {
-  var app = App.new(1)
+  var app = new_game()
   while not app.garden.is_established(:puddlewort) { _ = render(edit app, "dddddddw") }
   screen = render(edit app, "")
   expect screen.contains("Puddlewort is established!") and screen.contains("established 1/8  ✽ ·")
 }
 
 test "the notebook opens at the latest clue, and shows the days before it" {
-  var app = App.new(1)
+  var app = new_game()
   _ = render(edit app, "k{"d".repeat(14)}")
   while not app.garden.has_sprouted(:puddlewort) { _ = render(edit app, " ") }
   screen = render(edit app, "n")
@@ -120,7 +127,7 @@ test "the notebook says where an unknown seed lies, and no more" {
 }
 
 test "a long section scrolls, as far as its last line" {
-  var app = App.new(1)
+  var app = new_game()
   while app.garden.today < 400 { _ = render(edit app, "dddddddw") }
   _ = render(edit app, "n1")
   while app.bookmark.section is not :story { _ = render(edit app, "\t") }
@@ -129,7 +136,7 @@ test "a long section scrolls, as far as its last line" {
 }
 
 test "a guess is kept on its species' page, and judged as it's written" {
-  var app = App.new(1)
+  var app = new_game()
   _ = render(edit app, "k{"d".repeat(14)}")
   while not app.garden.has_sprouted(:puddlewort) { _ = render(edit app, " ") }
   screen = render(edit app, "ne1122")
@@ -147,4 +154,68 @@ test "a guess that nothing has tried is called untested" {
   screen = screen_after("n3e122lllj2l")
   expect screen.contains("first 4 days cold and wet") and screen.contains(">then  2 days dry")
   expect screen.contains("Untested")
+}
+
+test "the game opens with the letter, and ? brings it back" {
+  var app = App.new(42)
+  expect render(edit app, " ").contains("the last keeper of garden 42")
+  expect render(edit app, "\r").contains("Spring 1, year 1")
+  expect render(edit app, "?").contains("a cold wet spell, then two dry weeks")
+}
+
+test "q asks first, and any key but y goes back to the garden" {
+  expect screen_after("q").contains("Leave the garden?")
+  expect screen_after("q ").contains("Spring 1, year 1")
+}
+
+// Returns the keys that lay these covers on a bare patch, or lift them again.
+fn cover_keys(covers: weather.Covers) -> Text {
+  "{if covers.has_glass { "g" } else { "" }}{if covers.has_cloth { "s" } else { "" }}"
+}
+
+// Plays one attempt at waking this species and watering it until it seeds.
+fn raise_by_keys(edit app: App, kind: species.Species, spells: trigger.Trigger) {
+  air = app.garden.forecast(0).air
+  plan = spells.filter_map(spell => species.covers_for(spell.condition, air))
+  seeds = app.garden.places_where(kind, life => life is :seed(_))
+  if app.garden.today % 28 != 7 or plan.size < spells.size or seeds.is_empty() {
+    _ = render(edit app, " ")
+    return
+  }
+
+  place = seeds[0]
+  var keys = "kkhhhh{"j".repeat(place / 5)}{"l".repeat(place % 5)}"
+  for at, spell in spells {
+    keys.add("{cover_keys(plan[at])}{"d ".repeat(spell.days)}{cover_keys(plan[at])}")
+  }
+
+  _ = render(edit app, keys)
+  while app.screen is :garden and app.garden.patches[place].spot(kind).life is :plant(_) {
+    _ = render(edit app, "d ")
+  }
+}
+
+test "a whole game can be won from the keyboard, and goes on after its ending" {
+  set_time_limit(120s)
+  var app = new_game(), rng = random.new(1)
+  triggers = species.deal_triggers(edit rng, 1)
+  for index, kind in species.Species.all {
+    while not app.garden.is_established(kind) {
+      expect app.screen is :garden and app.garden.today < 2000
+      raise_by_keys(edit app, kind, triggers[index])
+    }
+  }
+
+  expect render(edit app, " w").contains("It took {app.garden.today} days")
+  expect render(edit app, "\rwww").contains("established 8/8")
+}
+
+const every_key = "hjklgsdx\t wwwnne123456789?\r\x1bq"
+
+test "no keys break a screen" (number: Int, choices: List<u8>) {
+  var app = App.new(number)
+  _ = render(edit app, "\r")
+  for choice in choices {
+    expect not render(edit app, "{Char(every_key[choice % every_key.size])}").is_blank()
+  }
 }
