@@ -139,14 +139,9 @@ fn Seed.after(self, spells: Trigger, diary: [Day]) -> (Life, Event?) {
   if progress.has_finished(spells, spells.size) { return (:plant(Plant {}), :sprouted(@sown)) }
 
   life: Life = :seed(Seed { sown: @sown, progress })
-  for count in 1..spells.size {
-    if progress.has_finished(spells, count) and not @progress.has_finished(spells, count) {
-      proof trigger.finished_means_met(progress, spells, count, diary[@sown..])
-      return (life, :stirred(@sown, count))
-    }
-  }
-
-  (life, none)
+  done = progress.spells_done(spells)
+  proof trigger.finished_means_met(progress, spells, done, diary[@sown..])
+  (life, if done > @progress.spells_done(spells) { :stirred(@sown, done) } else { none })
 }
 
 // A plant that reseeds leaves a seed in its own place.

@@ -59,3 +59,15 @@ test "a seed that falls on a taken spot is lost, and isn't noted" {
   spot.sow(:scattered, 2)
   expect spot == spot_after([(2, cold_wet)])
 }
+
+test "a split seed isn't noted as swelling when its last spell repeats its first" {
+  spells: Trigger = [cold_then_hot[0], cold_then_hot[1], Spell { ..cold_then_hot[0], days: 5 }]
+  var spot = Spot.new(), diary = List<Day>()
+  spot.sow(:inherited, 0)
+  for day in List.filled(3, cold_wet) + List.filled(2, hot_dry) + List.filled(5, cold_wet) {
+    diary.push(day)
+    _ = spot.pass_day(spells, diary)
+  }
+
+  expect story(spot)[1..] == [(3, :stirred(0, 1)), (5, :stirred(0, 2)), (10, :sprouted(0))]
+}
