@@ -121,9 +121,16 @@ pub fn App.wait(edit self) {
   }
 }
 
-// Turns to the species at this position, going around at either end.
-pub fn Bookmark.turn_to(edit self, position: Int) {
-  self = Bookmark { kind: Species.all[position.floor_mod(Species.all.size)], section: @section }
+// Turns the notebook to the species at this position, going around at either end, and opens the
+// furthest milestone that it has reached.
+pub fn App.turn_to(edit self, position: Int) {
+  kind = Species.all[position.floor_mod(Species.all.size)]
+  reached = [Section.sprouted, :split, :swelled].first_where(section => {
+    section.milestone is some(milestone)
+      and not notebook.records(@garden, kind, milestone).is_empty()
+  })
+
+  @bookmark = Bookmark { kind, section: reached else :sprouted }
 }
 
 pub fn Bookmark.next_section(edit self) {

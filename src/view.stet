@@ -83,22 +83,21 @@ fn press_in_garden(edit app: App, key: Key) {
 }
 
 fn press_in_notebook(edit app: App, key: Key) {
-  edit bookmark = app.bookmark
   if direction_of(key) is some(direction) {
     return match direction {
-      :left => bookmark.turn_to(Int(bookmark.kind) - 1)
-      :right => bookmark.turn_to(Int(bookmark.kind) + 1)
-      :up => if bookmark.scroll > 0 { bookmark.scroll -= 1 }
-      :down => if bookmark.scroll < notebook_screen.last_scroll(app.garden, bookmark) {
-        bookmark.scroll += 1
+      :left => app.turn_to(Int(app.bookmark.kind) - 1)
+      :right => app.turn_to(Int(app.bookmark.kind) + 1)
+      :up => if app.bookmark.scroll > 0 { app.bookmark.scroll -= 1 }
+      :down => if app.bookmark.scroll < notebook_screen.last_scroll(app.garden, app.bookmark) {
+        app.bookmark.scroll += 1
       }
     }
   }
 
   match key {
-    :char(digit) if digit is '1'..='8' => bookmark.turn_to(Int(digit) - Int('1'))
+    :char(digit) if digit is '1'..='8' => app.turn_to(Int(digit) - Int('1'))
     :char('e') => app.pencil = 0
-    :tab => bookmark.next_section()
+    :tab => app.bookmark.next_section()
     :char('n' | 'q') | :escape => app.screen = :garden
     else => {}
   }

@@ -219,3 +219,11 @@ test "no keys break a screen" (number: Int, choices: List<u8>) {
     expect not render(edit app, "{Char(every_key[choice % every_key.size])}").is_blank()
   }
 }
+
+test "turning to a species opens a section that has something in it" {
+  var app = new_game()
+  app.cursor = app.garden.places_where(:thawbell, life => life is :seed(_))[0]
+  _ = render(edit app, "s{"d ".repeat(7)}")
+  expect render(edit app, "n3").contains("[swelled")
+  expect render(edit app, "8").contains("[sprouted 0]")
+}
