@@ -13,7 +13,8 @@ const letter = """
   Eight kinds of seed are down there. Each waits for one to three spells of
   weather on its own patch, in order and with no gap. The striped ones want
   a cold wet spell, then two dry weeks. I never worked out the others, but
-  a seed swells (o) after its first spell and splits (Ø) after its second.
+  a seed swells (o) after its first spell and splits (Ø) after its second,
+  and it shrinks again on the first day that doesn't suit it.
 
   Plants rest in the cold, and eight dry days in a row kill them. See every
   kind through to seed, and the three rare ones in two different years.
@@ -39,7 +40,7 @@ pub fn draw_letter(edit frame: Frame, garden: Garden) {
   ])
   for down, line in letter.lines() { frame.put(3, 3 + down, line, page.plain) }
   for index, (key, action) in keys {
-    (column, row) = (3 + index / 5 * 40, 16 + index % 5)
+    (column, row) = (3 + index / 5 * 40, 17 + index % 5)
     frame.put(column, row, key, page.accent)
     frame.put(column + 7, row, action, page.faint)
   }
@@ -54,7 +55,7 @@ pub fn draw_ending(edit frame: Frame, garden: Garden) {
     flower = page.flower(kind)
     frame.put(column - 1, head, "{flower.glyph} {flower.glyph}", page.ink(flower.color))
     page.put_mark(edit frame, column, head - 1, flower)
-    frame.put(column - 1, head + 1, "\u{2572}│\u{2571}", page.ink(77))
+    frame.put(column - 1, head + 1, "\\│/", page.ink(77))
     for row in (head + 2)..12 { frame.put(column, row, "│", page.ink(77)) }
   }
 

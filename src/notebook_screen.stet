@@ -135,9 +135,9 @@ fn draw_comparison(edit frame: Frame, records: [Record], open_at: Bookmark) {
     return frame.put(1, list_top + 2, advice(open_at.section), page.faint)
   }
 
-  for strip, title in ["warmth", "water", "light"] {
-    heading = "{title} before ".pad_end(days_compared - 1, '-') + ">"
-    frame.put(strip_end(strip) - days_compared, list_top - 1, heading, page.faint)
+  frame.put(1, list_top - 1, "days before →", page.faint)
+  for strip, legend in ["c cold m mild H hot", "- dry  ≈ wet", "* sunny  ▒ shady"] {
+    frame.put(strip_end(strip) - days_compared, list_top - 1, legend, page.faint)
   }
 
   lines = grouped(records)

@@ -7,7 +7,7 @@ import ./weather { Day, Light, Warmth, Water }
 pub const columns = 80
 pub const rows = 24
 
-const paper: Color = :numbered(234)
+pub const paper: Color = :numbered(234)
 
 pub fn ink(color: u8) -> Style { Style { color: :numbered(color), background: paper } }
 
@@ -72,7 +72,7 @@ pub table warmth_mark(warmth: Warmth) -> Mark {
 }
 
 pub table water_mark(water: Water) -> Mark {
-  :dry => Mark { glyph: '_', color: 180 }
+  :dry => Mark { glyph: '-', color: 180 }
   :wet => Mark { glyph: '≈', color: 75 }
 }
 

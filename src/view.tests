@@ -71,7 +71,7 @@ test "bookings come closer as the days pass" {
 test "the panel shows the patch's day, its recent days and its seeds" {
   screen = screen_after("g  gsd")
   expect screen.contains("Patch B3, under cloth") and screen.contains("today   cold, wet and shady")
-  expect screen.contains("water   __") and screen.contains("light   **")
+  expect screen.contains("water   --") and screen.contains("light   **")
   expect screen.contains("seed") and screen.contains("asleep")
 }
 
