@@ -58,7 +58,9 @@ spec fn Patch.has_only_gained_seeds(self, earlier: Patch) -> Bool {
   @covers == earlier.covers and @diary == earlier.diary and every index in 0..species_count {
     @spots[index].continues(earlier.spots[index])
       and (@spots[index] == earlier.spots[index]
-        or (earlier.spots[index].life is :empty and @spots[index].life is :seed(_)))
+        or (earlier.spots[index].life is :empty
+          and @spots[index].life is :seed(seed)
+          and seed.sown == @diary.size))
   }
 }
 

@@ -50,11 +50,11 @@ spec fn is_borne_out(note: Note, spells: Trigger, diary: [Day]) -> Bool {
 }
 
 // Over the diary's last day, a seed sprouts if its trigger is met, and otherwise goes on waiting.
-// Nothing else becomes a plant.
+// Nothing else becomes a plant, and a new seed counts no day from before it fell.
 pub spec fn sprouts_by_the_rule(before: Life, after: Life, spells: Trigger, diary: [Day]) -> Bool {
   match before {
-    :empty => after is not :plant(_)
-    :plant(_) => true
+    :empty => after is not :plant(_) and is_new_if_seed(after, diary.size)
+    :plant(_) => is_new_if_seed(after, diary.size)
     :seed(seed) => seed.sown <= diary.size
       and if has_met(spells, diary[seed.sown..]) {
         after is :plant(_)
@@ -62,6 +62,10 @@ pub spec fn sprouts_by_the_rule(before: Life, after: Life, spells: Trigger, diar
         after is :seed(same) and same.sown == seed.sown
       }
   }
+}
+
+pub spec fn is_new_if_seed(life: Life, today: Int) -> Bool {
+  not (life is :seed(seed) and seed.sown != today)
 }
 
 pub spec fn Spot.continues(self, earlier: Spot) -> Bool {
@@ -88,6 +92,14 @@ pub fn Spot.new() -> Spot { Spot {} }
 
 // Puts a seed here, unless the spot is taken.
 pub fn Spot.sow(edit self, origin: Origin, today: Size) {
+  claim if old @life is :empty {
+    @life is :seed(seed)
+      and seed.sown == today
+      and @notes == old @notes + [Note { day: today, event: :arrived(origin) }]
+  } else {
+    self == old self
+  }
+
   if @life is not :empty { return }
   @life = :seed(Seed { sown: today, progress: Progress.new() })
   @notes.push(Note { day: today, event: :arrived(origin) })
