@@ -11,3 +11,17 @@
 3. The notebook records only what really happened.
 4. My garden can always be finished: each species can be woken with the tools that I have, and none is lost for good.
 5. The weather does what the forecast said, the machine does what I booked, and I never have more covers than I inherited.
+
+## Other rules that a player would notice
+- A year is four seasons of 28 days. A season's first week may have a snap of other air, and its last three keep their usual air: mild, hot, mild and cold.
+- The forecast is always right, and a patch is wet only on a day when rain or drizzle reaches it.
+- Every trigger can be staged with covers and drizzle in the last three weeks of some season. No scarce or rare seed sprouts on an untouched patch in the first three years.
+- Puddlewort always wants a mild wet spell, and Thawbell a cold wet one and then 14 dry days. Their first spells' lengths, and all other triggers, depend on the garden's number.
+- A patch holds one seed or plant of each species, and species don't crowd each other.
+- A plant that reseeds leaves a seed in its own patch, and one in a patch beside it if any has room. One that wilts leaves none.
+- If a species has died out, a bird drops one seed on the next first day of spring.
+- An event is dated by the morning when it's seen, and the notebook compares at most the 21 days before that, back to when the seed fell.
+- A species is known by its seed's look until it first sprouts.
+- `w` stops early only for a species that isn't established yet: when it stirs, sprouts, reseeds, wilts, is brought by the bird, or has three dry days left. It also stops when one becomes established.
+- A guess is judged only against the records, so a wrong one can fit until an experiment shows it up.
+- The game goes on after it's won. `q` asks before quitting, and Ctrl-C doesn't.
