@@ -165,11 +165,7 @@ fn Garden.spread_seeds(edit self) {
   claim @has_only_gained_seeds(old self)
 
   for kind in Species.all {
-    invariant @has_only_gained_seeds(old self)
-
     for place in 0..patch_count {
-      invariant @has_only_gained_seeds(old self)
-
       if @patches[place].spot(kind).has_just_reseeded(@today) { @scatter(place, kind) }
     }
 
@@ -202,22 +198,7 @@ fn Patch.pass_day(edit self, triggers: Triggers, day: Day) {
   claim @has_lived_through(day, old self, triggers)
 
   @diary.push(day)
-  prove @diary[..@diary.size - 1] == old @diary
-  for index in 0..species_count {
-    invariant every later in index..species_count { @spots[later] == (old @spots)[later] }
-    invariant every done in 0..index {
-      @spots[done].agrees_with(triggers[done], @diary)
-        and @spots[done].continues((old @spots)[done])
-        and spot.sprouts_by_the_rule(
-          (old @spots)[done].life,
-          @spots[done].life,
-          triggers[done],
-          @diary,
-        )
-    }
-
-    _ = @spots[index].pass_day(triggers[index], @diary)
-  }
+  for index in 0..species_count { _ = @spots[index].pass_day(triggers[index], @diary) }
 }
 
 fn Garden.sow(edit self, place: Place, kind: Species, origin: Origin) {

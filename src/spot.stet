@@ -118,11 +118,6 @@ pub fn Spot.pass_day(edit self, spells: Trigger, diary: [Day]) -> Event? {
     none => old @notes
   }
 
-  spec earlier = diary[..diary.size - 1]
-  prove every note in @notes { is_borne_out(note, spells, diary) } by {
-    prove every from in 0..=note.day { diary[from..note.day] == earlier[from..note.day] }
-  }
-
   (life, event) = match @life {
     :empty => return none
     :seed(seed) => seed.after(spells, diary)
@@ -146,13 +141,11 @@ fn Seed.after(self, spells: Trigger, diary: [Day]) -> (Life, Event?) {
   day = diary[diary.size - 1]
   progress = @progress.after(spells, day)
   proof trigger.keeps_following(@progress, spells, diary[@sown..diary.size - 1], day)
-  prove diary[@sown..] == diary[@sown..diary.size - 1] + [day]
   proof trigger.finished_means_met(progress, spells, spells.size, diary[@sown..])
   if progress.has_finished(spells, spells.size) { return (:plant(Plant {}), :sprouted(@sown)) }
 
   life: Life = :seed(Seed { sown: @sown, progress })
   done = progress.spells_done(spells)
-  proof trigger.finished_means_met(progress, spells, done, diary[@sown..])
   (life, if done > @progress.spells_done(spells) { :stirred(@sown, done) } else { none })
 }
 

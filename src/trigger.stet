@@ -81,11 +81,7 @@ pub fn Progress.has_finished(self, trigger: Trigger, count: Size) -> Bool {
 
 pub fn Progress.after(self, trigger: Trigger, day: Day) -> Progress {
   var next = Progress {}
-  for index in 0..trigger.size {
-    invariant every done in 0..index { next.held[done] == @held_after(trigger, done, day) }
-
-    next.held[index] = @held_after(trigger, index, day)
-  }
+  for index in 0..trigger.size { next.held[index] = @held_after(trigger, index, day) }
 
   next
 }
@@ -107,11 +103,6 @@ pub fn Progress.spells_done(self, trigger: Trigger) -> Size {
 pub proof fn finished_means_met(progress: Progress, trigger: Trigger, count: Size, days: [Day]) {
   require count <= trigger.size and progress.follows(trigger, days)
   claim progress.has_finished(trigger, count) == has_met(trigger[..count], days)
-
-  if count > 0 {
-    prove is_longest_hold(progress.held[count - 1], trigger, count - 1, days)
-    prove trigger[..count][..count - 1] == trigger[..count - 1]
-  }
 }
 
 pub proof fn keeps_following(progress: Progress, trigger: Trigger, days: [Day], day: Day) {
@@ -125,8 +116,6 @@ pub proof fn keeps_following(progress: Progress, trigger: Trigger, days: [Day], 
     prove every start in 0..=days.size {
       began_at(trigger, index, days + [day], start)
         == (began_at(trigger, index, days, start) and suits(trigger[index].condition, day))
-    } by {
-      prove (days + [day])[..start] == days[..start]
     }
   }
 }
