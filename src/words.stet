@@ -14,10 +14,17 @@ pub fn seed_name(garden: Garden, kind: Species) -> Text {
   "{if garden.has_sprouted(kind) { kind.title } else { kind.seed }} seed"
 }
 
-// More than a line's worth are just counted.
+// A long list is packed or counted, so that the line it's on still fits the screen.
 pub fn places(all: [Place]) -> Text {
-  if all.size > 7 { "{all.size} patches" } else { listed(all.map(place => plot.name(place))) }
+  names = all.map(place => plot.name(place))
+  match names.size {
+    0..=4 => listed(names)
+    5..=8 => names.join(" ")
+    else => "{names.size} patches"
+  }
 }
+
+expect places(plot.places[..each(0..=15)]).size <= 23
 
 // Joins them as in "A1, A2 and B4".
 pub fn listed(items: [Text]) -> Text {
