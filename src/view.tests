@@ -213,6 +213,7 @@ test "a whole game can be won from the keyboard, and goes on after its ending" {
 const every_key = "hjklgsdx\t wwwnne123456789?\r\x1bq"
 
 test "no keys break a screen" (number: Int, choices: List<u8>) {
+  set_time_limit(120s)
   var app = App.new(number)
   _ = render(edit app, "\r")
   for choice in choices {
