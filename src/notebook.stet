@@ -1,6 +1,6 @@
 // Lays the days before each sprouting side by side, and finds what they have in common. It reads
 // only diaries and notes, and can't see a trigger.
-import ./garden { Garden }
+import ./garden { Garden, Patch }
 import ./plot { Place, patch_count }
 import ./species { Species }
 import ./spot { Event, Note }
@@ -27,10 +27,29 @@ table sown_if(milestone: Milestone, event: Event) -> Size? {
 pub fn records(garden: Garden, kind: Species, milestone: Milestone) -> List<Record> {
   claim every record in result { really_happened(record, garden, kind, milestone) }
 
+  // None is left out, and none is there twice.
+  claim every place in 0..patch_count {
+    every note in garden.patches[place].spots[Int(kind)].notes {
+      if tells_of(note, milestone) {
+        any record in result { record.place == place and record.day == note.day }
+      }
+    }
+  }
+
+  claim result.size == garden.patches.sum(patch => times_reached(patch, kind, milestone))
+  claim every at in 1..result.size { result[at - 1].day >= result[at].day }
+
   var found = List<Record>()
   for place in 0..patch_count {
+    invariant found.size
+      == garden.patches[..place].sum(patch => times_reached(patch, kind, milestone))
+
     patch = garden.patches[place]
-    for note in patch.spot(kind).notes {
+    notes = patch.spot(kind).notes
+    spec earlier = found.size
+    for at, note in notes {
+      invariant found.size == earlier + notes[..at].count(seen => tells_of(seen, milestone))
+
       sown = sown_if(milestone, note.event) else continue
       first = max(sown, note.day - days_compared)
       found.push(Record { day: note.day, place, before: patch.diary[first..note.day] })
@@ -40,6 +59,7 @@ pub fn records(garden: Garden, kind: Species, milestone: Milestone) -> List<Reco
   found.sorted_by(record => -record.day)
 }
 
+// The record is of a noted event, and has its patch's last 21 days, or all since its seed fell.
 spec fn really_happened(
   record: Record,
   garden: Garden,
@@ -50,8 +70,21 @@ spec fn really_happened(
   record.before.size <= record.day <= patch.diary.size
     and record.before == patch.diary[record.day - record.before.size..record.day]
     and any note in patch.spots[Int(kind)].notes {
-      note.day == record.day and tells_of(note, milestone)
+      note.day == record.day
+        and tells_of(note, milestone)
+        and record.before.size == min(days_buried(note), 21)
     }
+}
+
+spec fn days_buried(note: Note) -> Int {
+  match note.event {
+    :sprouted(sown) | :stirred(sown, _) => note.day - sown
+    else => 0
+  }
+}
+
+spec fn times_reached(patch: Patch, kind: Species, milestone: Milestone) -> Int {
+  patch.spots[Int(kind)].notes.count(note => tells_of(note, milestone))
 }
 
 spec fn tells_of(note: Note, milestone: Milestone) -> Bool {

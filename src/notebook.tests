@@ -1,3 +1,5 @@
+import ./gardener { Gardener }
+
 const cold_wet = Day { warmth: :cold, water: :wet, light: :shady }
 const mild_wet = Day { warmth: :mild, water: :wet, light: :sunny }
 const mild_dry = Day { warmth: :mild, water: :dry, light: :sunny }
@@ -69,4 +71,45 @@ test "a few years of sproutings narrow down to Puddlewort's trigger" {
   [only] =
     stretches(shared(records(garden, :puddlewort, :sprouted))).last_items(1) else panic("none")
   expect only.condition == Condition { warmth: :mild, water: :wet } and 3 <= only.days <= 5
+}
+
+test "each swelling, splitting and sprouting has a record, back to when its seed fell" {
+  number = each(1..=3)
+  var garden = Garden.new(number), keeper = Gardener.new(number)
+  var seen = List<(Species, Milestone, Record)>()
+
+  // The days that each seed in the soil has been through.
+  var buried = Map<(Species, Place), List<Day>>()
+  for _ in 0..(4 * 112) {
+    keeper.tend(edit garden)
+    was = copy garden
+    garden.pass_day()
+    for kind in Species.all {
+      for place in was.places_where(kind, life => life is :seed(_)) {
+        edit days = buried.get_or_insert((kind, place), [])
+        days.push(was.outlook(place))
+        record = Record { day: garden.today, place, before: days.last_items(21) }
+        done = garden.spells_done(place, kind)
+        if garden.patches[place].spot(kind).life is :plant(_) {
+          seen.push((kind, :sprouted, record))
+          days.clear()
+        } else if done > was.spells_done(place, kind) {
+          seen.push((kind, if done == 1 { :swelled } else { :split }, record))
+        }
+      }
+    }
+  }
+
+  for milestone in Milestone.all {
+    expect seen.any(sight => sight.1 == milestone)
+    for kind in Species.all {
+      expect records(garden, kind, milestone)
+        == seen
+          .filter(sight => sight.0 == kind and sight.1 == milestone)
+          .map(sight => sight.2)
+          .sorted_by(record => -record.day)
+    }
+  }
+
+  expect seen.any(sight => sight.2.before.size < min(sight.2.day, 21))
 }

@@ -1,0 +1,80 @@
+// A gardener for other tests to watch. Random moves hardly ever wake a rare seed, so this one knows
+// the triggers and stages one each season. It's careless too, so that seeds shrink and plants wilt.
+import random
+import ./garden { Cover, Garden }
+import ./plot { Place }
+import ./species { Species, Triggers }
+import ./weather { Covers }
+
+// Returns the triggers that the garden with this number is dealt.
+pub fn triggers_of(garden_number: Int) -> Triggers {
+  var rng = random.new(garden_number)
+  species.deal_triggers(edit rng, garden_number)
+}
+
+pub type Gardener {
+  triggers: Triggers,
+  rng: random.Rng,
+  // The patch that's being looked after, and the covers that it's to have on each coming day.
+  favorite: Place = 0,
+  plan: List<Covers> = [],
+}
+
+pub fn Gardener.new(garden_number: Int) -> Gardener {
+  Gardener { triggers: triggers_of(garden_number), rng: random.stream(garden_number, 1 << 40) }
+}
+
+// Does a morning's work, with only a player's tools.
+pub fn Gardener.tend(edit self, edit garden: Garden) {
+  if garden.today % 28 == 7 { @choose_plan(garden) }
+  if @rng.below(10) == 0 {
+    _ = garden.toggle_cover(Place(@rng.below(15)), Cover.all[@rng.below(2)])
+  }
+
+  is_staging = not @plan.is_empty()
+  set_covers(edit garden, @favorite, if is_staging { @plan.remove(0) } else { Covers {} })
+  bed = if is_staging or @rng.below(3) > 0 { plot.bed_of(@favorite) } else { @rng.below(3) }
+  if garden.schedule.beds[0] != bed { garden.schedule.toggle(0, bed) }
+}
+
+fn Gardener.choose_plan(edit self, garden: Garden) {
+  air = garden.forecast(0).air
+  possible = Species.all.filter(kind => {
+    @triggers[Int(kind)].all(spell => species.covers_for(spell.condition, air) is not none)
+  })
+
+  kind = @rng.choice(possible) else return
+  @favorite = @rng.choice(garden.places_where(kind, life => life is :seed(_))) else return
+  @plan = @triggers[Int(kind)].flat_map(spell => {
+    covers = species.covers_for(spell.condition, air) else panic("it was checked")
+    List.filled(spell.days, covers)
+  })
+
+  if @rng.below(5) == 0 { @plan.truncate(@plan.size - 2) }
+}
+
+// Takes covers from other patches if there are none to spare.
+fn set_covers(edit garden: Garden, place: Place, wanted: Covers) {
+  for cover in Cover.all {
+    if includes(garden.patches[place].covers, cover) == includes(wanted, cover) { continue }
+    if garden.toggle_cover(place, cover) { continue }
+    donor = garden.patches.find_where(patch => includes(patch.covers, cover)) else panic("none out")
+    expect garden.toggle_cover(donor, cover) and garden.toggle_cover(place, cover)
+  }
+}
+
+table includes(covers: Covers, cover: Cover) -> Bool {
+  _ | :glass => covers.has_glass
+  _ | :cloth => covers.has_cloth
+}
+
+// Returns the garden after this many days of that care.
+pub fn tended(garden_number: Int, days: Size) -> Garden {
+  var garden = Garden.new(garden_number), gardener = Gardener.new(garden_number)
+  for _ in 0..days {
+    gardener.tend(edit garden)
+    garden.pass_day()
+  }
+
+  garden
+}
