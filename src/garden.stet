@@ -5,6 +5,7 @@ import ./plot { Place, patch_count }
 import ./schedule { Ahead, Schedule, days_ahead }
 import ./species { Species, Triggers, species_count }
 import ./spot { Life, Origin, Spot }
+import ./trigger
 import ./weather { Covers, Day, Weather }
 
 pub const covers_of_each_kind = 3
@@ -209,7 +210,18 @@ fn Garden.sow(edit self, place: Place, kind: Species, origin: Origin) {
 
 // A seed shows how many of its spells are behind it, by swelling and then splitting.
 pub fn Garden.spells_done(self, place: Place, kind: Species) -> Size {
+  claim match @patches[place].spots[Int(kind)].life {
+    :seed(seed) =>
+      trigger.has_done(result, @triggers[Int(kind)], @patches[place].diary[seed.sown..])
+    else => result == 0
+  }
+
   :seed(seed) = @patches[place].spot(kind).life else return 0
+  proof trigger.counts_spells_done(
+    seed.progress,
+    @triggers[Int(kind)],
+    @patches[place].diary[seed.sown..],
+  )
   seed.progress.spells_done(@triggers[Int(kind)])
 }
 

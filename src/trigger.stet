@@ -43,6 +43,18 @@ spec fn suits(condition: Condition, day: Day) -> Bool {
     and not (condition.light is some(light) and light != day.light)
 }
 
+// After these days, `done` of the spells are behind a seed, and no more.
+pub spec fn has_done(done: Int, spells: [Spell], days: [Day]) -> Bool {
+  0 <= done < spells.size
+    and is_past(done, spells, days)
+    and every more in (done + 1)..spells.size { not is_past(more, spells, days) }
+}
+
+// The first `count` spells were met, and every day since then has suited the next one.
+spec fn is_past(count: Int, spells: [Spell], days: [Day]) -> Bool {
+  any start in 0..=days.size { began_at(spells, count, days, start) }
+}
+
 // For each spell, the number of days that it has held since the spells before it were complete.
 // Several can be under way at once, since a day may suit more than one.
 pub type Progress { held: [Size; max_spells] = [0; max_spells] }
@@ -103,6 +115,19 @@ pub fn Progress.spells_done(self, trigger: Trigger) -> Size {
 pub proof fn finished_means_met(progress: Progress, trigger: Trigger, count: Size, days: [Day]) {
   require count <= trigger.size and progress.follows(trigger, days)
   claim progress.has_finished(trigger, count) == has_met(trigger[..count], days)
+}
+
+pub proof fn counts_spells_done(progress: Progress, trigger: Trigger, days: [Day]) {
+  require progress.follows(trigger, days)
+  claim has_done(progress.spells_done(trigger), trigger, days)
+
+  prove every count in 0..trigger.size {
+    is_past(count, trigger, days)
+      == (progress.has_finished(trigger, count) or progress.held[count] > 0)
+  } by {
+    finished_means_met(progress, trigger, count, days)
+    prove began_at(trigger, count, days, days.size) == has_met(trigger[..count], days)
+  }
 }
 
 pub proof fn keeps_following(progress: Progress, trigger: Trigger, days: [Day], day: Day) {

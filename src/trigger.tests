@@ -56,3 +56,14 @@ test "a spell stays done for as long as the seed is on its way" {
   expect progress_after(thaw, [(5, cold_wet), (9, hot_dry)]).spells_done(thaw) == 1
   expect progress_after(thaw, [(5, cold_wet), (9, hot_dry), (1, mild_wet)]).spells_done(thaw) == 0
 }
+
+test "a seed with three spells splits after the second, and shrinks back as far as it has to" {
+  spells: Trigger = [thaw[0], Spell { ..thaw[1], days: 2 }, Spell { ..thaw[0], days: 7 }]
+  split: List<(Size, Day)> = [(5, cold_wet), (2, hot_dry)]
+  expect progress_after(spells, split).spells_done(spells) == 2
+  expect progress_after(spells, split + [(6, cold_wet)]).spells_done(spells) == 2
+  expect progress_after(spells, split + [(4, cold_wet), (1, hot_dry)]).spells_done(spells) == 0
+
+  // Five days of the last spell are also the whole of the first.
+  expect progress_after(spells, split + [(5, cold_wet), (1, hot_dry)]).spells_done(spells) == 1
+}
