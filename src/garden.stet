@@ -24,7 +24,7 @@ pub type Garden {
   triggers: Triggers,
   rng: random.Rng,
 }
-  // Each sprouting and stirring in the notes followed its spells, in that patch's own diary.
+  // Each patch's own diary bears out its notes, and leads to the seeds and plants that it has now.
   claim every patch in @patches { patch.diary.size == @today and patch.agrees_with(@triggers) }
 
   claim @patches.count(patch => patch.covers.has_glass) <= covers_of_each_kind
@@ -163,6 +163,7 @@ pub fn Garden.pass_day(edit self) {
 // A plant that has just reseeded also throws a seed onto a patch beside it. Each spring, a bird
 // brings back any species that has died out.
 fn Garden.spread_seeds(edit self) {
+  proved require @today > 0
   claim @has_only_gained_seeds(old self)
 
   for kind in Species.all {
@@ -178,6 +179,7 @@ fn Garden.spread_seeds(edit self) {
 }
 
 fn Garden.scatter(edit self, from: Place, kind: Species) {
+  proved require @today > 0
   claim @has_only_gained_seeds(old self)
 
   free = plot.Direction.all
@@ -203,6 +205,7 @@ fn Patch.pass_day(edit self, triggers: Triggers, day: Day) {
 }
 
 fn Garden.sow(edit self, place: Place, kind: Species, origin: Origin) {
+  proved require spot.may_arrive(origin, @today)
   claim @has_only_gained_seeds(old self)
 
   @patches[place].spots[Int(kind)].sow(origin, @today)

@@ -33,19 +33,89 @@ pub data Note { day: Size, event: Event }
 
 pub type Spot { pub readonly life: Life = :empty, pub readonly notes: List<Note> = [] }
 
-// A seed's progress comes from this diary, and the diary bears out the notes.
+// The diary bears out each note, and what's here now is what the notes and the diary lead to.
 pub spec fn Spot.agrees_with(self, spells: Trigger, diary: [Day]) -> Bool {
-  (if @life is :seed(seed) {
-    seed.sown <= diary.size and seed.progress.follows(spells, diary[seed.sown..])
-  }) and every note in @notes { is_borne_out(note, spells, diary) }
+  are_borne_out(@notes, spells, diary) and is_reached(@life, stage_after(@notes), spells, diary)
 }
 
-spec fn is_borne_out(note: Note, spells: Trigger, diary: [Day]) -> Bool {
-  note.day <= diary.size and match note.event {
-    :sprouted(sown) => sown <= note.day and has_met(spells, diary[sown..note.day])
-    :stirred(sown, done) =>
-      sown <= note.day and 0 < done < spells.size and has_met(spells[..done], diary[sown..note.day])
-    else => true
+// What a reader of the notes would expect to find in the spot, and since which morning.
+spec type Stage = vacant | buried(Int) | growing(Int)
+
+spec fn stage_after(notes: [Note]) -> Stage {
+  last = notes.last() else return :vacant
+  match last.event {
+    :arrived(_) | :reseeded => :buried(last.day)
+    :sprouted(_) => :growing(last.day)
+    :wilted => :vacant
+    :stirred(_, _) | :bloomed => stage_after(notes[..notes.size - 1])
+  }
+}
+
+spec fn is_reached(life: Life, stage: Stage, spells: Trigger, diary: [Day]) -> Bool {
+  match (life, stage) {
+    (:empty, :vacant) => true
+    (:seed(seed), :buried(since)) =>
+      seed.sown == since <= diary.size and seed.progress.follows(spells, diary[since..])
+    (:plant(plant), :growing(since)) =>
+      0 <= since <= diary.size and plant.has_grown_through(diary[since..])
+    else => false
+  }
+}
+
+// The numbers in these rules are the README's, and are written out so that they check the code's.
+spec fn Plant.has_grown_through(self, days: [Day]) -> Bool {
+  @growth == growing_days(days) < 20
+    and @dry_days < 8
+    and ends_dry(days, @dry_days)
+    and not ends_dry(days, @dry_days + 1)
+}
+
+spec fn growing_days(days: [Day]) -> Int { days.count(day => day.warmth is not :cold) }
+
+spec fn ends_dry(days: [Day], count: Int) -> Bool {
+  0 <= count <= days.size and every at in (days.size - count)..days.size { days[at].water is :dry }
+}
+
+// The last of these days brought a plant's growth to `count`, and didn't kill it.
+spec fn has_just_grown_to(count: Int, days: [Day]) -> Bool {
+  days.last() is some(last)
+    and last.warmth is not :cold
+    and growing_days(days) == count
+    and not ends_dry(days, 8)
+}
+
+spec fn are_borne_out(notes: [Note], spells: Trigger, diary: [Day]) -> Bool {
+  last = notes.last() else return true
+  earlier = notes[..notes.size - 1]
+  last.day <= diary.size
+    and could_follow(last.event, stage_after(earlier), spells, diary[..last.day])
+    and are_borne_out(earlier, spells, diary[..last.day])
+}
+
+// The event is right for a spot at this stage, on the morning after these days.
+spec fn could_follow(event: Event, stage: Stage, spells: Trigger, days: [Day]) -> Bool {
+  match stage {
+    :vacant => event is :arrived(origin) and may_arrive(origin, days.size)
+    :buried(since) => 0 <= since <= days.size and match event {
+      :stirred(sown, done) =>
+        sown == since and 0 < done < spells.size and has_met(spells[..done], days[since..])
+      :sprouted(sown) => sown == since and has_met(spells, days[since..])
+      else => false
+    }
+    :growing(since) => 0 <= since <= days.size and match event {
+      :bloomed => has_just_grown_to(8, days[since..])
+      :reseeded => has_just_grown_to(20, days[since..])
+      :wilted => ends_dry(days[since..], 8)
+      else => false
+    }
+  }
+}
+
+pub spec fn may_arrive(origin: Origin, day: Int) -> Bool {
+  match origin {
+    :inherited => day == 0
+    :scattered => day > 0
+    :bird => day > 0 and day % 112 == 0
   }
 }
 
@@ -136,7 +206,8 @@ fn Seed.after(self, spells: Trigger, diary: [Day]) -> (Life, Event?) {
   claim sprouts_by_the_rule(:seed(self), result.0, spells, diary)
   claim describes(result.1, :seed(self), result.0)
   claim if result.0 is :seed(next) { next.progress.follows(spells, diary[@sown..]) }
-  claim if result.1 is some(event) { is_borne_out(Note { day: diary.size, event }, spells, diary) }
+  claim if result.0 is :plant(plant) { plant == Plant {} }
+  claim if result.1 is some(event) { could_follow(event, :buried(@sown), spells, diary) }
 
   day = diary[diary.size - 1]
   progress = @progress.after(spells, day)
