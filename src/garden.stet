@@ -54,14 +54,18 @@ spec fn Patch.sprouts_by_the_rule(self, earlier: Patch, triggers: Triggers) -> B
   }
 }
 
+spec fn Patch.has_noted_the_day(self, earlier: Patch, triggers: Triggers) -> Bool {
+  every index in 0..species_count {
+    @spots[index].has_noted_the_day(earlier.spots[index], triggers[index], @diary.size)
+  }
+}
+
 // Nothing has changed, but for new seeds in empty spots.
 spec fn Patch.has_only_gained_seeds(self, earlier: Patch) -> Bool {
   @covers == earlier.covers and @diary == earlier.diary and every index in 0..species_count {
     @spots[index].continues(earlier.spots[index])
       and (@spots[index] == earlier.spots[index]
-        or (earlier.spots[index].life is :empty
-          and @spots[index].life is :seed(seed)
-          and seed.sown == @diary.size))
+        or @spots[index].has_been_sown(earlier.spots[index], @diary.size))
   }
 }
 
@@ -143,6 +147,11 @@ pub fn Garden.pass_day(edit self) {
     @patches[place].sprouts_by_the_rule((old @patches)[place], @triggers)
   }
 
+  // All that happens to a seed or a plant is noted, once, and nothing else is.
+  claim every place in 0..patch_count {
+    @patches[place].has_noted_the_day((old @patches)[place], @triggers)
+  }
+
   claim every day in 1..days_ahead { @schedule.beds[day - 1] == (old @schedule).beds[day] }
 
   days = List.filled_by(patch_count, place => @outlook(place))
@@ -194,6 +203,7 @@ spec fn Patch.has_lived_through(self, day: Day, earlier: Patch, triggers: Trigge
     and @agrees_with(triggers)
     and @continues(earlier)
     and @sprouts_by_the_rule(earlier, triggers)
+    and @has_noted_the_day(earlier, triggers)
 }
 
 fn Patch.pass_day(edit self, triggers: Triggers, day: Day) {

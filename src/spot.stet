@@ -142,12 +142,46 @@ pub spec fn Spot.continues(self, earlier: Spot) -> Bool {
   earlier.notes.size <= @notes.size and @notes[..earlier.notes.size] == earlier.notes
 }
 
-spec fn describes(event: Event?, before: Life, after: Life) -> Bool {
+// The notes have gained just what an onlooker saw overnight, under today's date. That ends with an
+// arrival if the spot was left empty, and a new seed fell on it.
+pub spec fn Spot.has_noted_the_day(self, earlier: Spot, spells: Trigger, today: Int) -> Bool {
+  if not @continues(earlier) { return false }
+  fresh = @notes[earlier.notes.size..]
+  fresh.all(note => note.day == today)
+    and if fresh.last()?.event is some(:arrived(_)) {
+      @life is :seed(_) and tell_of(fresh[..fresh.size - 1], earlier.life, :empty, spells)
+    } else {
+      tell_of(fresh, earlier.life, @life, spells)
+    }
+}
+
+spec fn tell_of(notes: [Note], before: Life, after: Life, spells: Trigger) -> Bool {
+  notes.size <= 1 and describes(notes.first()?.event, before, after, spells)
+}
+
+// The spot was empty, and has gained a seed and a note of where that came from.
+pub spec fn Spot.has_been_sown(self, earlier: Spot, today: Int) -> Bool {
+  earlier.life is :empty
+    and @life is :seed(seed)
+    and seed.sown == today
+    and @notes.last() is some(note)
+    and note.day == today
+    and note.event is :arrived(_)
+    and @notes == earlier.notes + [note]
+}
+
+spec fn describes(event: Event?, before: Life, after: Life, spells: Trigger) -> Bool {
   match (before, after) {
     (:seed(seed), :plant(_)) => event == some(:sprouted(seed.sown))
-    (:seed(seed), :seed(_)) =>
-      event is none or (event is some(:stirred(sown, _)) and sown == seed.sown)
-    (:plant(was), :plant(now)) => if now.is_in_bloom() and not was.is_in_bloom() {
+    (:seed(was), :seed(now)) => {
+      done = now.progress.spells_done(spells)
+      if done > was.progress.spells_done(spells) {
+        event == some(:stirred(was.sown, done))
+      } else {
+        event is none
+      }
+    }
+    (:plant(was), :plant(now)) => if was.growth < 8 <= now.growth {
       event == some(:bloomed)
     } else {
       event is none
@@ -182,7 +216,7 @@ pub fn Spot.pass_day(edit self, spells: Trigger, diary: [Day]) -> Event? {
 
   claim @agrees_with(spells, diary)
   claim sprouts_by_the_rule(old @life, @life, spells, diary)
-  claim describes(result, old @life, @life)
+  claim describes(result, old @life, @life, spells)
   claim @notes == match result {
     some(event) => old @notes + [Note { day: diary.size, event }]
     none => old @notes
@@ -204,7 +238,7 @@ fn Seed.after(self, spells: Trigger, diary: [Day]) -> (Life, Event?) {
   proved require @progress.follows(spells, diary[@sown..diary.size - 1])
 
   claim sprouts_by_the_rule(:seed(self), result.0, spells, diary)
-  claim describes(result.1, :seed(self), result.0)
+  claim describes(result.1, :seed(self), result.0, spells)
   claim if result.0 is :seed(next) { next.progress.follows(spells, diary[@sown..]) }
   claim if result.0 is :plant(plant) { plant == Plant {} }
   claim if result.1 is some(event) { could_follow(event, :buried(@sown), spells, diary) }
@@ -238,7 +272,11 @@ pub fn Spot.has_just_reseeded(self, today: Size) -> Bool {
   @notes.last() == Note { day: today, event: :reseeded }
 }
 
-pub fn Plant.is_in_bloom(self) -> Bool { @growth >= days_to_bloom }
+pub fn Plant.is_in_bloom(self) -> Bool {
+  claim result == (@growth >= 8)
+
+  @growth >= days_to_bloom
+}
 
 // Returns how many more dry days in a row would kill it.
 pub fn Plant.days_of_water(self) -> Int { dry_days_to_wilt - @dry_days }
