@@ -4,7 +4,7 @@ import ./calendar { year_days }
 import ./plot { Place, patch_count }
 import ./schedule { Ahead, Schedule, days_ahead }
 import ./species { Species, Triggers, species_count }
-import ./spot { Life, Origin, Spot }
+import ./spot { Life, Note, Origin, Spot }
 import ./trigger
 import ./weather { Covers, Day, Weather }
 
@@ -72,6 +72,22 @@ spec fn Patch.has_only_gained_seeds(self, earlier: Patch) -> Bool {
 spec fn Garden.has_only_gained_seeds(self, earlier: Garden) -> Bool {
   @today == earlier.today and @schedule == earlier.schedule and every place in 0..patch_count {
     @patches[place].has_only_gained_seeds(earlier.patches[place])
+  }
+}
+
+spec fn Garden.is_present(self, kind: Species) -> Bool {
+  any patch in @patches { patch.spots[Int(kind)].life is not :empty }
+}
+
+// A seed falls only beside a plant that has just reseeded, and the bird brings only what's lost.
+spec fn Garden.has_a_source(self, place: Place, kind: Species, origin: Origin) -> Bool {
+  match origin {
+    :inherited => true
+    :scattered => any from in 0..patch_count {
+      plot.are_side_by_side(from, place)
+        and @patches[from].spots[Int(kind)].notes.last() == Note { day: @today, event: :reseeded }
+    }
+    :bird => not @is_present(kind)
   }
 }
 
@@ -152,6 +168,11 @@ pub fn Garden.pass_day(edit self) {
     @patches[place].has_noted_the_day((old @patches)[place], @triggers)
   }
 
+  // No species is lost for good.
+  claim if @today % 112 == 0 {
+    every kind: Species { @is_present(kind) }
+  }
+
   claim every day in 1..days_ahead { @schedule.beds[day - 1] == (old @schedule).beds[day] }
 
   days = List.filled_by(patch_count, place => @outlook(place))
@@ -174,9 +195,20 @@ pub fn Garden.pass_day(edit self) {
 fn Garden.spread_seeds(edit self) {
   proved require @today > 0
   claim @has_only_gained_seeds(old self)
+  claim if @today % 112 == 0 {
+    every kind: Species { @is_present(kind) }
+  }
 
-  for kind in Species.all {
+  for index, kind in Species.all {
+    invariant if @today % 112 == 0 {
+      every done in 0..index { @is_present(Species.all[done]) }
+    }
+
     for place in 0..patch_count {
+      invariant if @today % 112 == 0 {
+        every done in 0..index { @is_present(Species.all[done]) }
+      }
+
       if @patches[place].spot(kind).has_just_reseeded(@today) { @scatter(place, kind) }
     }
 
@@ -188,7 +220,7 @@ fn Garden.spread_seeds(edit self) {
 }
 
 fn Garden.scatter(edit self, from: Place, kind: Species) {
-  proved require @today > 0
+  proved require @today > 0 and @patches[from].spots[Int(kind)].has_just_reseeded(@today)
   claim @has_only_gained_seeds(old self)
 
   free = plot.Direction.all
@@ -215,8 +247,9 @@ fn Patch.pass_day(edit self, triggers: Triggers, day: Day) {
 }
 
 fn Garden.sow(edit self, place: Place, kind: Species, origin: Origin) {
-  proved require spot.may_arrive(origin, @today)
+  proved require spot.may_arrive(origin, @today) and @has_a_source(place, kind, origin)
   claim @has_only_gained_seeds(old self)
+  claim @is_present(kind)
 
   @patches[place].spots[Int(kind)].sow(origin, @today)
 }

@@ -1,3 +1,4 @@
+import ./gardener { Gardener }
 import ./trigger { Trigger }
 
 fn living(garden: Garden, kind: Species) -> List<Place> {
@@ -113,6 +114,36 @@ test "a watered flower reseeds its own patch and one beside it" {
   [gained] = living(garden, :ghost_orchid).filter(now => not before.has(now)) else panic("not one")
   expect plot.Direction.all.any(direction => plot.neighbor(place, direction) == gained)
   expect garden.patches[place].spot(:ghost_orchid).life is :seed(_)
+}
+
+fn beside(place: Place) -> List<Place> {
+  plot.places.filter(other => (other / 5 - place / 5).abs() + (other % 5 - place % 5).abs() == 1)
+}
+
+fn places_noting(garden: Garden, kind: Species, event: spot.Event) -> List<Place> {
+  plot.places.filter(place => {
+    garden.patches[place].spot(kind).notes.last_items(2).has(Note { day: garden.today, event })
+  })
+}
+
+test "each plant that reseeds throws one seed, unless there's no room beside it" (number: Int) {
+  set_time_limit(120s)
+  var garden = Garden.new(number), keeper = Gardener.new(number)
+  for _ in 0..(2 * 112) {
+    keeper.tend(edit garden)
+    garden.pass_day()
+    for kind in Species.all {
+      parents = places_noting(garden, kind, :reseeded)
+      fallen = places_noting(garden, kind, :arrived(:scattered))
+      with_room = parents.filter(parent => {
+        beside(parent).any(place => garden.patches[place].spot(kind).life is :empty)
+      })
+
+      expect with_room.size <= fallen.size <= parents.size
+      expect with_room.all(parent => beside(parent).any(place => fallen.has(place)))
+      expect fallen.all(place => beside(place).any(parent => parents.has(parent)))
+    }
+  }
 }
 
 test "a rare flower is established by reseeding in two different years" {

@@ -19,8 +19,14 @@ pub fn bed_name(bed: Bed) -> Str { ["A", "B", "C"][bed] }
 
 pub fn name(place: Place) -> Text { "{bed_name(bed_of(place))}{place % bed_length + 1}" }
 
+pub spec fn are_side_by_side(one: Int, other: Int) -> Bool {
+  (one / 5 - other / 5).abs() + (one % 5 - other % 5).abs() == 1
+}
+
 // Returns none at the edge of the plot.
 pub fn neighbor(place: Place, direction: Direction) -> Place? {
+  claim if result is some(other) { are_side_by_side(place, other) }
+
   match direction {
     :up => Place.of(place - bed_length)
     :down => Place.of(place + bed_length)
