@@ -284,7 +284,11 @@ pub fn Garden.has_sprouted(self, kind: Species) -> Bool {
 }
 
 // Returns in how many different years this species has reseeded.
-pub fn Garden.years_reseeded(self, kind: Species) -> Size {
+pub fn Garden.years_reseeded(self, kind: Species) -> Size { @reseeding_years(kind).size }
+
+fn Garden.reseeding_years(self, kind: Species) -> Set<Int> {
+  claim every year: Int { result.has(year) == @has_reseeded_in(year, kind) }
+
   var years = Set<Int>()
   for patch in @patches {
     for note in patch.spot(kind).notes {
@@ -292,11 +296,29 @@ pub fn Garden.years_reseeded(self, kind: Species) -> Size {
     }
   }
 
-  years.size
+  years
+}
+
+spec fn Garden.has_reseeded_in(self, year: Int, kind: Species) -> Bool {
+  any patch in @patches {
+    any note in patch.spots[Int(kind)].notes {
+      note.event is :reseeded and note.day / 112 + 1 == year
+    }
+  }
 }
 
 pub fn Garden.is_established(self, kind: Species) -> Bool {
+  claim result == any year: Int {
+    @has_reseeded_in(year, kind)
+      and (kind.rarity is not :rare
+        or any other: Int { other != year and @has_reseeded_in(other, kind) })
+  }
+
   @years_reseeded(kind) >= kind.rarity.years_to_establish
 }
 
-pub fn Garden.is_restored(self) -> Bool { Species.all.all(kind => @is_established(kind)) }
+pub fn Garden.is_restored(self) -> Bool {
+  claim result == every kind: Species { @is_established(kind) }
+
+  Species.all.all(kind => @is_established(kind))
+}

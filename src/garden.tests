@@ -156,6 +156,25 @@ test "a rare flower is established by reseeding in two different years" {
   expect garden.is_established(:ghost_orchid) and not garden.is_restored()
 }
 
+test "reseeding on two days of one year doesn't establish a rare flower" {
+  var garden = Garden.new(1)
+  _ = garden.raise(:ember_poppy)
+  expect garden.years_reseeded(:ember_poppy) == 1
+  place = garden.wake(:ember_poppy)
+
+  // Glass keeps it growing through the winter, and is lifted every few days to water it.
+  while garden.patches[place].spot(:ember_poppy).life is :plant(_) {
+    if garden.today % 7 > 0 { _ = garden.toggle_cover(place, :glass) }
+    garden.drizzle_today(plot.bed_of(place))
+    garden.pass_day()
+    garden.lift_covers(place)
+  }
+
+  expect garden.today < 112
+    and garden.patches[place].spot(:ember_poppy).has_just_reseeded(garden.today)
+  expect garden.years_reseeded(:ember_poppy) == 1 and not garden.is_established(:ember_poppy)
+}
+
 test "a bird brings back a lost species on the first day of spring" {
   var garden = Garden.new(1)
   while not garden.is_lost(:thawbell) {
