@@ -30,6 +30,8 @@ pub type Garden {
   claim @patches.count(patch => patch.covers.has_glass) <= covers_of_each_kind
   claim @patches.count(patch => patch.covers.has_cloth) <= covers_of_each_kind
 
+  claim species.need_a_gardener(@triggers, species.untended_days(@number))
+
   // A species never changes its trigger.
   claim every method { @triggers == old @triggers and @number == old @number }
 
@@ -89,6 +91,23 @@ spec fn Garden.has_a_source(self, place: Place, kind: Species, origin: Origin) -
     }
     :bird => not @is_present(kind)
   }
+}
+
+// No scarce or rare seed sprouts on an untouched patch in the first three years.
+pub proof fn only_common_seeds_wake_alone(garden: Garden, place: Place, kind: Species, note: Note) {
+  require garden.patches[place].spots[Int(kind)].notes.has(note) and note.event is :sprouted(_)
+  require note.day <= 3 * 112 and note.day <= garden.patches[place].diary.size
+  require garden.patches[place].diary[..note.day]
+    == species.untended_days(garden.number)[..note.day]
+  claim kind.rarity is :common
+
+  patch = garden.patches[place]
+  spot.sprouting_followed_its_spells(
+    patch.spots[Int(kind)],
+    note,
+    garden.triggers[Int(kind)],
+    patch.diary,
+  )
 }
 
 pub fn Garden.new(number: Int) -> Garden {

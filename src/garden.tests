@@ -54,6 +54,14 @@ test "two weeks of drizzle wake the Puddlewort in that bed" (number: Int) {
   expect garden.patches[place].spot(:puddlewort).life is :plant(_)
 }
 
+test "only common seeds sprout in three years of neglect" (number: Int) {
+  var garden = Garden.new(number)
+  for _ in 0..(3 * 112) { garden.pass_day() }
+  expect Species.all.all(
+    kind => kind is :puddlewort | :button_daisy or not garden.has_sprouted(kind)
+  )
+}
+
 // The rest of these tests play as a gardener who knows the triggers, and has only a player's tools.
 
 fn Garden.lift_covers(edit self, place: Place) {

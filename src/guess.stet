@@ -4,8 +4,8 @@ import ./garden { Garden }
 import ./plot { Place }
 import ./species { Species }
 import ./spot { Spot }
-import ./trigger { Condition, Progress, Spell, SpellDays, Trigger, max_spell_days, max_spells }
-import ./weather { Day, Light, Warmth, Water }
+import ./trigger { Condition, Spell, SpellDays, Trigger, max_spell_days, max_spells }
+import ./weather { Light, Warmth, Water }
 
 // A line with no days isn't part of the guess.
 pub data Line { condition: Condition = Condition {}, days: SpellDays? = none }
@@ -70,24 +70,13 @@ fn burials(spot: Spot, today: Size) -> List<Burial> {
   found
 }
 
-// Returns after how many of these days a seed with this trigger would sprout.
-fn days_to_wake(spells: Trigger, days: [Day]) -> Size? {
-  var progress = Progress.new()
-  for at, day in days {
-    progress = progress.after(spells, day)
-    if progress.has_finished(spells, spells.size) { return at + 1 }
-  }
-
-  none
-}
-
 pub fn judge(spells: Trigger, garden: Garden, kind: Species) -> Verdict {
   var verdict = Verdict {}, objections = List<Objection>()
   for place, patch in garden.patches {
     for burial in burials(patch.spot(kind), garden.today) {
       if burial.has_sprouted { verdict.sproutings += 1 }
-      predicted =
-        days_to_wake(spells, patch.diary[burial.sown..burial.end]).map(days => burial.sown + days)
+      predicted = trigger.days_to_wake(spells, patch.diary[burial.sown..burial.end])
+        .map(days => burial.sown + days)
       if burial.has_sprouted and predicted == burial.end {
         verdict.explained += 1
       } else if predicted is some(day) {

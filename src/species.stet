@@ -1,8 +1,8 @@
 // The kinds of seed in the soil, and the triggers that they're dealt at the start of a game.
 import random
 import ./calendar { year_days }
-import ./trigger { Condition, Progress, Spell, SpellDays, Trigger }
-import ./weather { Covers, Warmth, Weather }
+import ./trigger { Condition, Spell, SpellDays, Trigger }
+import ./weather { Covers, Day, Warmth, Weather }
 
 // A species is established once it has reseeded in that many different years.
 pub table Rarity | first_seeds: Size | years_to_establish: Int {
@@ -28,12 +28,22 @@ pub const species_count = 8
 // Each species' trigger, in the order of `Species.all`.
 pub type Triggers = List<Trigger> where it.size == species_count
 
+// These days would wake none of the scarce or rare species.
+pub spec fn need_a_gardener(triggers: [Trigger], days: [Day]) -> Bool {
+  triggers.size <= species_count and every index in 0..triggers.size {
+    Species.all[index].rarity is :common or trigger.sleeps_through(triggers[index], days)
+  }
+}
+
 pub fn deal_triggers(edit rng: random.Rng, garden_number: Int) -> Triggers {
+  claim need_a_gardener(result, untended_days(garden_number))
+
+  untended = untended_days(garden_number)
   var dealt = List<Trigger>()
   for kind in Species.all {
     loop {
       proposed = propose(edit rng, kind)
-      if is_good_puzzle(proposed, kind, dealt, garden_number) {
+      if is_good_puzzle(proposed, kind, dealt, untended) {
         dealt.push(proposed)
         break
       }
@@ -82,11 +92,11 @@ fn random_spell(edit rng: random.Rng, condition: Condition) -> Spell {
   Spell { condition, days: SpellDays(days) }
 }
 
-fn is_good_puzzle(proposed: Trigger, kind: Species, others: [Trigger], garden_number: Int) -> Bool {
+fn is_good_puzzle(proposed: Trigger, kind: Species, others: [Trigger], untended: [Day]) -> Bool {
   can_be_staged(proposed)
     and has_distinct_spells(proposed)
     and not others.any(other => conditions(other) == conditions(proposed))
-    and (kind.rarity is :common or not wakes_untended(proposed, garden_number))
+    and (kind.rarity is :common or trigger.days_to_wake(proposed, untended) is none)
 }
 
 fn conditions(spells: Trigger) -> List<Condition> { spells.map(spell => spell.condition) }
@@ -117,13 +127,12 @@ fn has_distinct_spells(spells: Trigger) -> Bool {
   }
 }
 
-// Returns whether the weather alone would wake this seed in the first three years.
-fn wakes_untended(spells: Trigger, garden_number: Int) -> Bool {
-  var progress = Progress.new()
-  for day in 0..(3 * year_days) {
-    progress = progress.after(spells, weather.on(garden_number, day).under(Covers {}, false))
-    if progress.has_finished(spells, spells.size) { return true }
+// Returns the first three years of a patch that's never covered or drizzled on.
+pub fn untended_days(garden_number: Int) -> List<Day> {
+  claim result.size == 3 * 112
+  claim every day in 0..result.size {
+    result[day] == weather.on(garden_number, day).under(Covers {}, false)
   }
 
-  false
+  List.filled_by(3 * year_days, day => weather.on(garden_number, day).under(Covers {}, false))
 }

@@ -5,7 +5,7 @@ fn triggers_of(garden_number: Int) -> Triggers {
 
 // Plays the spells on one patch, in the real weather of a season's last three weeks.
 fn wakes_when_staged(spells: Trigger, garden_number: Int, season: Size) -> Bool {
-  var progress = Progress.new(), day = season * 28 + 7
+  var progress = trigger.Progress.new(), day = season * 28 + 7
   for spell in spells {
     for _ in 0..spell.days {
       sky = weather.on(garden_number, day)

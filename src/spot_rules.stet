@@ -159,3 +159,26 @@ spec fn describes(event: Event?, before: Life, after: Life, spells: Trigger) -> 
     else => event is none and before == after
   }
 }
+
+// Wherever a sprouting stands in the notes, the patch's days up to then end with the spells.
+pub proof fn sprouting_followed_its_spells(spot: Spot, note: Note, spells: Trigger, diary: [Day]) {
+  require spot.agrees_with(spells, diary) and spot.notes.has(note) and note.event is :sprouted(_)
+  claim note.day <= diary.size and has_met(spells, diary[..note.day])
+
+  is_borne_out(spot.notes, note, spells, diary)
+  if note.event is :sprouted(sown) {
+    trigger.earlier_days_do_no_harm(spells, diary[..note.day], sown)
+  }
+}
+
+proof fn is_borne_out(notes: [Note], note: Note, spells: Trigger, diary: [Day]) {
+  require are_borne_out(notes, spells, diary) and notes.has(note)
+  claim if note.event is :sprouted(sown) {
+    sown <= note.day <= diary.size and has_met(spells, diary[sown..note.day])
+  }
+
+  last = notes[notes.size - 1]
+  if last != note {
+    is_borne_out(notes[..notes.size - 1], note, spells, diary[..last.day])
+  }
+}

@@ -112,6 +112,50 @@ pub fn Progress.spells_done(self, trigger: Trigger) -> Size {
   0
 }
 
+// Returns after how many of these days a seed with this trigger would sprout.
+pub fn days_to_wake(spells: Trigger, days: [Day]) -> Size? {
+  claim match result {
+    some(count) => 1 <= count <= days.size
+      and has_met(spells, days[..count])
+      and sleeps_through(spells, days[..count - 1])
+    none => sleeps_through(spells, days)
+  }
+
+  var progress = Progress.new()
+  for at, day in days {
+    invariant progress.follows(spells, days[..at]) and sleeps_through(spells, days[..at])
+
+    proof keeps_following(progress, spells, days[..at], day)
+    progress = progress.after(spells, day)
+    proof finished_means_met(progress, spells, spells.size, days[..at + 1])
+    if progress.has_finished(spells, spells.size) { return at + 1 }
+  }
+
+  none
+}
+
+// The spells aren't met on any of these days.
+pub spec fn sleeps_through(spells: [Spell], days: [Day]) -> Bool {
+  every count in 1..=days.size { not has_met(spells, days[..count]) }
+}
+
+// A seed that fell later can't wake before one that was there all along.
+pub proof fn earlier_days_do_no_harm(spells: [Spell], days: [Day], sown: Int) {
+  require 0 <= sown <= days.size and has_met(spells, days[sown..])
+  claim has_met(spells, days)
+
+  if spells.last() is some(last) {
+    first = spells[..spells.size - 1]
+    prove every start in 0..=(days.size - sown - last.days) {
+      if lasts_from(last.condition, days[sown..], start) and has_met(first, days[sown..][..start]) {
+        lasts_from(last.condition, days, sown + start) and has_met(first, days[..sown + start])
+      }
+    } by {
+      earlier_days_do_no_harm(first, days[..sown + start], sown)
+    }
+  }
+}
+
 pub proof fn finished_means_met(progress: Progress, trigger: Trigger, count: Size, days: [Day]) {
   require count <= trigger.size and progress.follows(trigger, days)
   claim progress.has_finished(trigger, count) == has_met(trigger[..count], days)
