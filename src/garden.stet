@@ -30,6 +30,8 @@ pub type Garden {
   claim @patches.count(patch => patch.covers.has_glass) <= covers_of_each_kind
   claim @patches.count(patch => patch.covers.has_cloth) <= covers_of_each_kind
 
+  // Each species can be woken with covers and drizzle, and the scarce and rare ones need them.
+  claim every spells in @triggers { species.fits_a_season(spells) }
   claim species.need_a_gardener(@triggers, species.untended_days(@number))
 
   // A species never changes its trigger.

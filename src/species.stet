@@ -35,8 +35,26 @@ pub spec fn need_a_gardener(triggers: [Trigger], days: [Day]) -> Bool {
   }
 }
 
+// The spells take three weeks at most, and there's one air in which covers and drizzle can give
+// each of them. Every air is some season's for three weeks of each year (see `weather.on`).
+pub spec fn fits_a_season(spells: [Spell]) -> Bool {
+  spells.sum(spell => Int(spell.days)) <= 21 and any air: Warmth {
+    every spell in spells {
+      any covers: Covers { always_give(covers, spell.condition, air) }
+    }
+  }
+}
+
+// With drizzle, these covers give a patch the condition whether it rains or not.
+spec fn always_give(covers: Covers, condition: Condition, air: Warmth) -> Bool {
+  every is_raining: Bool {
+    trigger.suits(condition, Weather { air, is_raining }.under(covers, true))
+  }
+}
+
 pub fn deal_triggers(edit rng: random.Rng, garden_number: Int) -> Triggers {
   claim need_a_gardener(result, untended_days(garden_number))
+  claim every spells in result { fits_a_season(spells) }
 
   untended = untended_days(garden_number)
   var dealt = List<Trigger>()
@@ -103,12 +121,16 @@ fn conditions(spells: Trigger) -> List<Condition> { spells.map(spell => spell.co
 
 // Returns whether covers and drizzle can make this history within one season, however it rains.
 fn can_be_staged(spells: Trigger) -> Bool {
+  claim if result { fits_a_season(spells) }
+
   spells.sum(spell => Int(spell.days)) <= weather.settled_days
     and Warmth.all.any(air => spells.all(spell => covers_for(spell.condition, air) is not none))
 }
 
 // Returns covers that, with drizzle, give a patch this condition in that air.
 pub fn covers_for(condition: Condition, air: Warmth) -> Covers? {
+  claim if result is some(covers) { always_give(covers, condition, air) }
+
   for has_glass in [false, true] {
     for has_cloth in [false, true] {
       covers = Covers { has_glass, has_cloth }

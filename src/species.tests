@@ -36,6 +36,18 @@ test "each species has a trigger of its own, with its number of spells" (garden_
   }
 }
 
+test "Puddlewort waits for a mild wet spell" (garden_number: Int) {
+  expect triggers_of(garden_number)[0][0].condition == Condition { warmth: :mild, water: :wet }
+}
+
+// Otherwise no record could show where one spell ends and the next begins.
+test "no day suits two spells in a row" (garden_number: Int, day: Day) {
+  for spells in triggers_of(garden_number) {
+    suited = spells.map(spell => spell.condition.allows(day))
+    for index in 1..spells.size { expect not (suited[index - 1] and suited[index]) }
+  }
+}
+
 test "Thawbell waits for a cold wet spell and then two dry weeks" (garden_number: Int) {
   spells = triggers_of(garden_number)[Int(Species.thawbell)]
   expect spells[0].condition == Condition { warmth: :cold, water: :wet }

@@ -37,7 +37,7 @@ spec fn lasts_from(condition: Condition, days: [Day], start: Int) -> Bool {
   0 <= start and every at in start..days.size { suits(condition, days[at]) }
 }
 
-spec fn suits(condition: Condition, day: Day) -> Bool {
+pub spec fn suits(condition: Condition, day: Day) -> Bool {
   not (condition.warmth is some(warmth) and warmth != day.warmth)
     and not (condition.water is some(water) and water != day.water)
     and not (condition.light is some(light) and light != day.light)

@@ -27,6 +27,10 @@ table climate(season: Season) -> Climate {
 
 // The weather depends on nothing but the garden's number and the day, so a forecast can't be wrong.
 pub fn on(garden_number: Int, day: Size) -> Weather {
+  claim if day % 28 >= 7 {
+    result.air == [Warmth.mild, :hot, :mild, :cold][day / 28 % 4]
+  }
+
   usual = climate(calendar.season_of(day))
   weekday = day % week_days
   var rng = random.stream(garden_number, day / week_days), is_raining = false
