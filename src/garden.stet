@@ -27,8 +27,8 @@ pub type Garden {
   // Each patch's own diary bears out its notes, and leads to the seeds and plants that it has now.
   claim every patch in @patches { patch.diary.size == @today and patch.agrees_with(@triggers) }
 
-  claim @patches.count(patch => patch.covers.has_glass) <= covers_of_each_kind
-  claim @patches.count(patch => patch.covers.has_cloth) <= covers_of_each_kind
+  claim @patches.count(patch => patch.covers.has_glass) <= 3
+  claim @patches.count(patch => patch.covers.has_cloth) <= 3
 
   // Each species can be woken with covers and drizzle, and the scarce and rare ones need them.
   claim every spells in @triggers { species.fits_a_season(spells) }
@@ -160,6 +160,18 @@ pub fn Garden.toggle_cover(edit self, place: Place, cover: Cover) -> Bool {
     @patches[at] == Patch { ..(old @patches)[at], covers: @patches[at].covers }
   }
 
+  // Only a fourth is refused, and no other cover moves.
+  claim result
+    == ((old @patches)[place].has(cover) or (old @patches).count(patch => patch.has(cover)) < 3)
+  claim every at in 0..patch_count {
+    (was, now) = ((old @patches)[at].covers, @patches[at].covers)
+    is_moved = result and at == place
+    (now.has_glass != was.has_glass) == (is_moved and cover is :glass)
+      and (now.has_cloth != was.has_cloth) == (is_moved and cover is :cloth)
+  }
+
+  claim @today == old @today and @schedule == old @schedule
+
   is_laying = not @patches[place].has(cover)
   if is_laying and @spare(cover) == 0 { return false }
   match cover {
@@ -195,6 +207,11 @@ pub fn Garden.pass_day(edit self) {
   }
 
   claim every day in 1..days_ahead { @schedule.beds[day - 1] == (old @schedule).beds[day] }
+  claim @schedule.beds[days_ahead - 1] is none
+  claim every place in 0..patch_count { @patches[place].covers == (old @patches)[place].covers }
+
+  // The forecast for each later day stays as it was, until that day comes.
+  claim every day in 1..days_ahead { @forecast(day - 1) == (old self).forecast(day) }
 
   days = List.filled_by(patch_count, place => @outlook(place))
   for place in 0..patch_count {

@@ -12,17 +12,29 @@ pub fn Schedule.new() -> Schedule { Schedule {} }
 
 // Books that day for this bed in place of any other, or frees the day if the bed already has it.
 pub fn Schedule.toggle(edit self, day: Ahead, bed: Bed) {
+  claim @beds[day] == if (old @beds)[day] == some(bed) { none } else { some(bed) }
+  claim every other in 0..days_ahead { other == day or @beds[other] == (old @beds)[other] }
+
   @beds[day] = if @beds[day] == bed { none } else { bed }
 }
 
 // Books the first free day, and returns it.
 pub fn Schedule.book_next(edit self, bed: Bed) -> Ahead? {
+  claim result == (old @beds).find_where(booked => booked is none)
+  claim every day in 0..days_ahead {
+    @beds[day] == if result == day { some(bed) } else { (old @beds)[day] }
+  }
+
   day = try @beds.find_where(booked => booked is none)
   @beds[day] = bed
   day
 }
 
 pub fn Schedule.cancel(edit self, bed: Bed) {
+  claim every day in 0..days_ahead {
+    @beds[day] == if (old @beds)[day] == some(bed) { none } else { (old @beds)[day] }
+  }
+
   for edit booked in @beds {
     if booked == bed { booked = none }
   }
