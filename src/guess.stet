@@ -3,9 +3,9 @@
 import ./garden { Garden }
 import ./plot { Place }
 import ./species { Species }
-import ./spot { Spot }
+import ./spot { Note, Spot }
 import ./trigger { Condition, Spell, SpellDays, Trigger, max_spell_days, max_spells }
-import ./weather { Light, Warmth, Water }
+import ./weather { Day, Light, Warmth, Water }
 
 // A line with no days isn't part of the guess.
 pub data Line { condition: Condition = Condition {}, days: SpellDays? = none }
@@ -56,6 +56,15 @@ pub data Verdict { sproutings: Size = 0, explained: Size = 0, latest_objection: 
 data Burial { sown: Size, end: Size, has_sprouted: Bool }
 
 fn burials(spot: Spot, today: Size) -> List<Burial> {
+  claim every burial: Burial {
+    result.has(burial)
+      == if burial.has_sprouted {
+        spot.notes.has(Note { day: burial.end, event: :sprouted(burial.sown) })
+      } else {
+        spot.life is :seed(seed) and seed.sown == burial.sown and burial.end == today
+      }
+  }
+
   var found = List<Burial>()
   for note in spot.notes {
     if note.event is :sprouted(sown) {
@@ -70,13 +79,41 @@ fn burials(spot: Spot, today: Size) -> List<Burial> {
   found
 }
 
+// With these spells, the seed would have sprouted just when it did, or would still be asleep.
+spec fn Burial.fits(self, spells: Trigger, diary: [Day]) -> Bool {
+  @sown <= @end <= diary.size
+    and if @has_sprouted {
+      @sown < @end
+        and trigger.has_met(spells, diary[@sown..@end])
+        and trigger.sleeps_through(spells, diary[@sown..@end - 1])
+    } else {
+      trigger.sleeps_through(spells, diary[@sown..@end])
+    }
+}
+
 pub fn judge(spells: Trigger, garden: Garden, kind: Species) -> Verdict {
+  // There's no objection exactly when the guess is right about each seed that there has been.
+  claim (result.latest_objection is none) == every patch in garden.patches {
+    every burial in burials(patch.spot(kind), garden.today) { burial.fits(spells, patch.diary) }
+  }
+
   var verdict = Verdict {}, objections = List<Objection>()
   for place, patch in garden.patches {
-    for burial in burials(patch.spot(kind), garden.today) {
+    invariant objections.is_empty() == every done in garden.patches[..place] {
+      every burial in burials(done.spot(kind), garden.today) { burial.fits(spells, done.diary) }
+    }
+
+    spec had_none = objections.is_empty()
+    buried = burials(patch.spot(kind), garden.today)
+    for at, burial in buried {
+      invariant objections.is_empty()
+        == (had_none and every done in buried[..at] { done.fits(spells, patch.diary) })
+
       if burial.has_sprouted { verdict.sproutings += 1 }
       predicted = trigger.days_to_wake(spells, patch.diary[burial.sown..burial.end])
         .map(days => burial.sown + days)
+      prove burial.fits(spells, patch.diary)
+        == if burial.has_sprouted { predicted == burial.end } else { predicted is none }
       if burial.has_sprouted and predicted == burial.end {
         verdict.explained += 1
       } else if predicted is some(day) {

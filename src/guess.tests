@@ -1,4 +1,5 @@
 import random
+import ./gardener
 
 fn mild_and_wet(days: SpellDays) -> Trigger {
   [Spell { condition: Condition { warmth: :mild, water: :wet }, days }]
@@ -66,4 +67,55 @@ test "a line is written a part at a time, and rubbed out by shortening it" {
   expect guess.lines[1].condition == Condition { warmth: :mild }
   for _ in 0..20 { guess.lines[1].shorten() }
   expect guess == Guess {}
+}
+
+// Tries every length for the last spell, where the game keeps a running count.
+fn ends_with(spells: [Spell], days: [Day]) -> Bool {
+  last = spells.last() else return true
+  for start in reverse 0..days.size {
+    if not last.condition.allows(days[start]) { break }
+    if days.size - start >= last.days and ends_with(spells[..spells.size - 1], days[..start]) {
+      return true
+    }
+  }
+
+  false
+}
+
+// Replays each patch a morning at a time. A seed is counted against a guess once at most.
+fn plain_verdict(spells: Trigger, played: Garden, kind: Species) -> Verdict {
+  var verdict = Verdict {}
+  for place, patch in played.patches {
+    var sown: Size? = none
+    for day in 0..=played.today {
+      events = patch.spot(kind).notes.filter(note => note.day == day).map(note => note.event)
+      has_sprouted = events.any(event => event is :sprouted(_))
+      if has_sprouted { verdict.sproutings += 1 }
+      if sown is some(first) and (has_sprouted or ends_with(spells, patch.diary[first..day])) {
+        sown = none
+        if has_sprouted and ends_with(spells, patch.diary[first..day]) {
+          verdict.explained += 1
+        } else if day > (verdict.latest_objection?.day else 0) {
+          mistake: Mistake = if has_sprouted { :missed_a_sprouting } else { :expected_a_sprouting }
+          verdict.latest_objection = Objection { day, place, mistake }
+        }
+      }
+
+      if events.any(event => event is :arrived(_) | :reseeded) { sown = day }
+    }
+  }
+
+  verdict
+}
+
+test "a verdict agrees with a plain replay of the diaries" (number: Int, wild_guess: Trigger) {
+  set_time_limit(120s)
+  played = gardener.tended(number, 2 * 112)
+  for index, real in gardener.triggers_of(number) {
+    kind = Species.all[index]
+    hasty: Trigger = real.map(spell => Spell { ..spell, days: spell.days - 1 })
+    for spells in [real, hasty, [real[0]], wild_guess] {
+      expect judge(spells, played, kind) == plain_verdict(spells, played, kind)
+    }
+  }
 }
