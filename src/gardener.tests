@@ -12,6 +12,9 @@ pub fn triggers_of(garden_number: Int) -> Triggers {
   species.deal_triggers(edit rng, garden_number)
 }
 
+// It goes out of its way to wake this species and parch it, so that the bird has work to do.
+const weed: Species = :ember_poppy
+
 pub type Gardener {
   triggers: Triggers,
   rng: random.Rng,
@@ -32,7 +35,9 @@ pub fn Gardener.tend(edit self, edit garden: Garden) {
   }
 
   is_staging = not @plan.is_empty()
-  set_covers(edit garden, @favorite, if is_staging { @plan.remove(0) } else { Covers {} })
+  has_weed = garden.patches[@favorite].spot(weed).life is :plant(_)
+  covers = if is_staging { @plan.remove(0) } else { Covers { has_glass: has_weed } }
+  set_covers(edit garden, @favorite, covers)
   bed = if is_staging or @rng.below(3) > 0 { plot.bed_of(@favorite) } else { @rng.below(3) }
   if garden.schedule.beds[0] != bed { garden.schedule.toggle(0, bed) }
 }
@@ -43,7 +48,8 @@ fn Gardener.choose_plan(edit self, garden: Garden) {
     @triggers[Int(kind)].all(spell => species.covers_for(spell.condition, air) is not none)
   })
 
-  kind = @rng.choice(possible) else return
+  is_weeding = possible.has(weed) and garden.today < 2 * 112
+  kind = if is_weeding { weed } else { @rng.choice(possible) else return }
   @favorite = @rng.choice(garden.places_where(kind, life => life is :seed(_))) else return
   @plan = @triggers[Int(kind)].flat_map(spell => {
     covers = species.covers_for(spell.condition, air) else panic("it was checked")

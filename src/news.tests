@@ -1,3 +1,6 @@
+import ./gardener { Gardener }
+import ./plot
+
 fn garden_after_drizzle(days: Int) -> Garden {
   var garden = Garden.new(1)
   for _ in 0..days {
@@ -35,4 +38,60 @@ test "a species isn't named before it has sprouted" {
   garden = Garden.new(1)
   expect about(garden, :ember_poppy, 0).map(item => item.text(garden))
     == ["Speckled seed was found in B5, C1 and C3."]
+}
+
+// Returns what an onlooker would say of one patch overnight, who can't see the notes.
+fn seen_overnight(was: Garden, now: Garden, kind: Species, place: Place) -> List<Text> {
+  seed = if now.has_sprouted(kind) { "{kind.title} seed" } else { "{kind.seed} seed" }
+
+  // A thrown seed has a parent, so only the bird's is alone in the garden.
+  is_alone = now.places_where(kind, life => life is not :empty).size == 1
+  arrival = if is_alone { "{seed} was dropped by a bird on" } else { "{seed} fell on" }
+  is_dry = was.outlook(place).water is :dry
+  match (was.patches[place].spot(kind).life, now.patches[place].spot(kind).life) {
+    (:empty, :seed(_)) => [arrival]
+    (:seed(_), :seed(_)) if now.spells_done(place, kind) > was.spells_done(place, kind) => [
+      if now.spells_done(place, kind) == 1 { "{seed} swelled in" } else { "{seed} split in" },
+    ]
+    (:seed(_), :plant(_)) => ["{kind.title} sprouted in"]
+    (:plant(bud), :plant(flower)) if flower.is_in_bloom() and not bud.is_in_bloom() => [
+      "{kind.title} bloomed in",
+    ]
+    (:plant(_), :empty) => ["{kind.title} wilted in"]
+    (:plant(plant), :seed(_)) if is_dry and plant.dry_days == 7 => [
+      "{kind.title} wilted in",
+      arrival,
+    ]
+    (:plant(_), :seed(_)) => ["{kind.title} reseeded in"]
+    else => []
+  }
+}
+
+test "each morning's news says what an onlooker saw" {
+  var all_told = ""
+  for number in 1..=3 {
+    var garden = Garden.new(number), keeper = Gardener.new(number)
+    for _ in 0..(4 * 112) {
+      keeper.tend(edit garden)
+      was = copy garden
+      garden.pass_day()
+      var seen = Map<Text, List<Place>>()
+      for kind in Species.all {
+        for place in plot.places {
+          for sight in seen_overnight(was, garden, kind, place) {
+            seen.get_or_insert(sight, []).push(place)
+          }
+        }
+      }
+
+      told = this_morning(garden).map(item => item.text(garden))
+      expect told.sorted()
+        == seen.map((sight, places) => "{sight} {words.places(places)}.").sorted()
+      all_told.add(told.join(" "))
+    }
+  }
+
+  for word in ["fell", "bird", "swelled", "split", "sprouted", "bloomed", "wilted", "reseeded"] {
+    expect all_told.contains(word)
+  }
 }

@@ -25,6 +25,7 @@ pub fn places(all: [Place]) -> Text {
 }
 
 expect places(plot.places[..each(0..=15)]).size <= 23
+expect places([0, 6, 7, 13, 14]) == "A1 B2 B3 C4 C5" and places(plot.places[..9]) == "9 patches"
 
 // Joins them as in "A1, A2 and B4".
 pub fn listed(items: [Text]) -> Text {
@@ -59,5 +60,12 @@ expect summary([
   Stretch { condition: Condition {}, days: 1 },
   Stretch { condition: Condition { water: :dry }, days: 14 },
 ]) == "All came after 5 days cold and wet, then 1 day of anything, then 14 days dry."
+
+expect summary([]) == "These have no day in common."
+
+expect summary([1, 2, 3, 4].map(days => Stretch {
+  condition: Condition { light: :shady },
+  days: Size(days),
+})) == "All ended with 2 days shady, then 3 days shady, then 4 days shady."
 
 expect listed([]) == "" and listed(["A1"]) == "A1" and listed(["A1", "A2", "B4"]) == "A1, A2 and B4"

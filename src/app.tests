@@ -1,0 +1,63 @@
+import ./gardener { Gardener }
+import ./words
+
+// These are the reasons for stopping that NOTES.md lists.
+fn is_worth_stopping(was: Garden, now: Garden) -> Bool {
+  Species.all.any(kind => {
+    if now.is_established(kind) { return not was.is_established(kind) }
+    now.patches.any(patch => {
+      here = patch.spot(kind)
+      (here.life is :plant(plant) and plant.dry_days == 5) or here.notes.last_items(2).any(note => {
+        note.day == now.today
+          and note.event is :stirred(_, _) | :sprouted(_) | :reseeded | :wilted | :arrived(:bird)
+      })
+    })
+  })
+}
+
+test "waiting stops on the first morning that matters, or after a week" {
+  number = each(1..=3)
+  var app = App.new(number), keeper = Gardener.new(number)
+  while app.garden.today < 4 * 112 {
+    keeper.tend(edit app.garden)
+    var expected = copy app.garden, waiting = copy app
+    for _ in 0..7 {
+      was = copy expected
+      expected.pass_day()
+      if is_worth_stopping(was, expected) { break }
+    }
+
+    waiting.wait()
+    expect waiting.garden.today == expected.today
+    _ = app.pass_day()
+  }
+}
+
+test "the headlines are the last three things that happened, under their own dates" {
+  number = each(1..=3)
+  var app = App.new(number), keeper = Gardener.new(number), happened = List<(Size, Text)>()
+  while app.garden.today < 4 * 112 {
+    keeper.tend(edit app.garden)
+    was = copy app.garden
+    _ = app.pass_day()
+    now = app.garden
+    for item in news.this_morning(now) { happened.push((now.today, item.text(now))) }
+    for kind in Species.all {
+      thirsty = now.places_where(kind, life => life is :plant(plant) and plant.dry_days == 5)
+      if not thirsty.is_empty() and not now.is_established(kind) {
+        happened.push(
+          (now.today, "{kind.title} needs water within 3 days in {words.places(thirsty)}.")
+        )
+      }
+    }
+
+    for kind in Species.all {
+      if now.is_established(kind) and not was.is_established(kind) {
+        happened.push((now.today, "{kind.title} is established!"))
+      }
+    }
+
+    expect app.headlines.map(line => (line.day, copy line.text)) == happened.last_items(3)
+    expect (app.screen is :ending) == now.is_restored()
+  }
+}
