@@ -19,7 +19,7 @@ pub type Gardener {
   triggers: Triggers,
   rng: random.Rng,
   // The patch that's being looked after, and the covers that it's to have on each coming day.
-  favorite: Place = 0,
+  pub readonly favorite: Place = 0,
   plan: List<Covers> = [],
 }
 
