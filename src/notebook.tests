@@ -113,3 +113,13 @@ test "each swelling, splitting and sprouting has a record, back to when its seed
 
   expect seen.any(sight => sight.2.before.size < min(sight.2.day, 21))
 }
+
+test "stretches retell the days, from the first that has something in common" (choices: List<u8>) {
+  conditions = [Condition {}, Condition { water: :dry }, Condition { warmth: :hot, water: :dry }]
+  days = choices.map(choice => conditions[choice % 3])
+  joined = stretches(days)
+  retold = joined.flat_map(stretch => List.filled(stretch.days, stretch.condition))
+  expect days == List.filled(days.size - retold.size, Condition {}) + retold
+  expect retold.first() != Condition {}
+  for at in 1..joined.size { expect joined[at - 1].condition != joined[at].condition }
+}

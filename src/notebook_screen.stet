@@ -142,13 +142,20 @@ fn draw_comparison(edit frame: Frame, records: [Record], open_at: Bookmark) {
 
   lines = grouped(records)
   for down, (record, count) in lines[open_at.scroll..].first_items(list_rows) {
-    place = if count == 1 { plot.name(record.place) } else { "×{count}" }
-    frame.put(1, list_top + down, "{calendar.short_date(record.day)} {place}", page.faint)
+    frame.put(1, list_top + down, line_label(record, count), page.faint)
     put_strips(edit frame, list_top + down, record.before.map(day => page.day_marks(day)))
   }
 
   draw_scroll_place(edit frame, open_at.scroll, lines.size)
   draw_shared(edit frame, notebook.shared(records), lines.size)
+}
+
+// From year 100 a label can be too long for the margin, and then its date is closed up.
+fn line_label(record: Record, count: Size) -> Text {
+  date = calendar.short_date(record.day)
+  place = if count == 1 { plot.name(record.place) } else { "×{count}" }
+  label = "{date} {place}"
+  if label.char_count() < strips_left { label } else { "{date.replace(" ", "")} {place}" }
 }
 
 table advice(section: Section) -> Str {
