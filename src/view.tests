@@ -1,6 +1,7 @@
 // A Session runs the view with no terminal.
 
 import random
+import ./gardener
 import ./weather
 import ./species
 import ./trigger
@@ -227,4 +228,42 @@ test "turning to a species opens a section that has something in it" {
   _ = render(edit app, "s{"d ".repeat(7)}")
   expect render(edit app, "n3").contains("[swelled")
   expect render(edit app, "8").contains("[sprouted 0]")
+}
+
+test "scrolling comes back up a line at a time, and another page starts at its top" {
+  var app = App { garden: gardener.tended(1, 4 * 112), screen: :notebook }
+  _ = render(edit app, "1\t\t\tjjjk")
+  expect app.bookmark.scroll == 2 and render(edit app, "").contains("lines 3 to 10 of")
+  _ = render(edit app, each("\t", "l", "8"))
+  expect app.bookmark.scroll == 0
+}
+
+test "keys never rewrite the past, and only Space and w move time on" (
+  number: Int,
+  choices: List<u8>,
+) {
+  set_time_limit(120s)
+  var app = App { garden: gardener.tended(number, 112), screen: :garden }
+  for choice in choices.first_items(60) {
+    key = Char(every_key[choice % every_key.size])
+    (was, is_in_garden) = (copy app.garden, app.screen is :garden)
+    _ = render(edit app, "{key}")
+    days = app.garden.today - was.today
+    expect match key {
+      ' ' if is_in_garden => days == 1
+      'w' if is_in_garden => 1 <= days <= 7
+      else => days == 0
+    }
+
+    // The garden is the same one, left to itself for those days.
+    var expected = copy was
+    for _ in 0..days { expected.pass_day() }
+    expect app.garden.number == number
+    if is_in_garden and key is 'g' | 's' {
+      _ = expected.toggle_cover(app.cursor, if key == 'g' { :glass } else { :cloth })
+    }
+
+    expect app.garden.patches == expected.patches
+    expect (is_in_garden and key is 'd' | 'x') or app.garden.schedule == expected.schedule
+  }
 }
