@@ -61,3 +61,18 @@ test "the headlines are the last three things that happened, under their own dat
     expect (app.screen is :ending) == now.is_restored()
   }
 }
+
+test "the notebook is left open where the morning's clue is" {
+  var app = App.new(1), keeper = Gardener.new(1), opened = Set<Section>()
+  while app.garden.today < 4 * 112 {
+    keeper.tend(edit app.garden)
+    _ = app.pass_day()
+    clue = news.this_morning(app.garden).last_where(item => item.needs_attention(app.garden))
+      else continue
+    section = Section.from_name(clue.happening.name) else :story
+    expect app.bookmark == Bookmark { kind: clue.kind, section }
+    opened.add(section)
+  }
+
+  expect opened.size == 4
+}

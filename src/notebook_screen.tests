@@ -1,4 +1,5 @@
 import ./gardener
+import ./guess
 import ./reader { Sheet }
 
 fn sheet_of(app: App) -> Sheet { Sheet.drawn_by((edit frame) => draw(edit frame, app)) }
@@ -69,6 +70,50 @@ test "each record is drawn as it happened, above what they have in common" {
 
     expect compared > 0
   }
+}
+
+test "the sentence below the records tells of their days in order" {
+  cold_wet = weather.Day { warmth: :cold, water: :wet, light: :shady }
+  hot_dry = weather.Day { warmth: :hot, water: :dry, light: :sunny }
+  cold_dry = weather.Day { ..cold_wet, water: :dry }
+  records = [
+    Record { day: 40, place: 0, before: [hot_dry, cold_wet, cold_wet, hot_dry] },
+    Record { day: 30, place: 1, before: [cold_wet, cold_wet, cold_dry] },
+  ]
+  sheet = Sheet.drawn_by((edit frame) => draw_comparison(edit frame, records, Bookmark {}))
+  expect sheet.at(1, 15) == "All came after 2 days cold, wet and shady, then 1 day dry."
+}
+
+test "a guess's verdict is worded with its own patch, date and counts" {
+  var app = App { garden: gardener.tended(1, 4 * 112) }, mistakes = Set<guess.Mistake>()
+  for index, real in gardener.triggers_of(1) {
+    kind = Species.all[index]
+    app.bookmark = Bookmark { kind }
+    for error in [-1, 1] {
+      for at, spell in real {
+        days = trigger.SpellDays(spell.days + if at == 0 { error } else { 0 })
+        app.guesses[index].lines[at] = guess.Line { condition: spell.condition, days }
+      }
+
+      spells = app.guesses[index].spells() else panic("it was just written")
+      verdict = guess.judge(spells, app.garden, kind)
+      sheet = sheet_of(app)
+      shown = [19, 20, 21, 22].map(row => sheet.at(42, row)).join(" ")
+      objection = verdict.latest_objection else {
+        expect shown.starts_with(if verdict.sproutings == 0 { "Untested" } else { "It fits" })
+        continue
+      }
+
+      mistakes.add(objection.mistake)
+      verb = if objection.mistake is :expected_a_sprouting { "was" } else { "wasn't" }
+      date = calendar.short_date(objection.day)
+      expect shown.starts_with("It {verb} met in {plot.name(objection.place)} on {date},")
+      expect shown.contains("It explains {verdict.explained} of {verdict.sproutings} sprouting")
+        == (verdict.sproutings > 0)
+    }
+  }
+
+  expect mistakes.size == 2
 }
 
 test "the story is drawn newest first, back to the first day" {
