@@ -254,6 +254,9 @@ fn Garden.spread_seeds(edit self) {
       place = @rng.below(patch_count)
       @sow(place, kind, :bird)
     }
+
+    // Stating this for one species at a time keeps the proof's search short.
+    prove if @today % 112 == 0 { @is_present(kind) }
   }
 }
 
@@ -322,7 +325,18 @@ pub fn Garden.has_sprouted(self, kind: Species) -> Bool {
 }
 
 // Returns in how many different years this species has reseeded.
-pub fn Garden.years_reseeded(self, kind: Species) -> Size { @reseeding_years(kind).size }
+pub fn Garden.years_reseeded(self, kind: Species) -> Size {
+  claim (result >= 1) == any year: Int { @has_reseeded_in(year, kind) }
+  claim (result >= 2) == @has_reseeded_in_two_years(kind)
+
+  years = @reseeding_years(kind)
+  spec listed = years.keys()
+
+  // The first two years in the set are the ones that the claims ask for.
+  prove if years.size >= 1 { @has_reseeded_in(listed[0], kind) }
+  prove if years.size >= 2 { listed[0] != listed[1] and @has_reseeded_in(listed[1], kind) }
+  years.size
+}
 
 fn Garden.reseeding_years(self, kind: Species) -> Set<Int> {
   claim every year: Int { result.has(year) == @has_reseeded_in(year, kind) }
@@ -345,12 +359,21 @@ spec fn Garden.has_reseeded_in(self, year: Int, kind: Species) -> Bool {
   }
 }
 
-pub fn Garden.is_established(self, kind: Species) -> Bool {
-  claim result == any year: Int {
-    @has_reseeded_in(year, kind)
-      and (kind.rarity is not :rare
-        or any other: Int { other != year and @has_reseeded_in(other, kind) })
+spec fn Garden.has_reseeded_in_two_years(self, kind: Species) -> Bool {
+  any year: Int {
+    any other: Int {
+      year != other and @has_reseeded_in(year, kind) and @has_reseeded_in(other, kind)
+    }
   }
+}
+
+pub fn Garden.is_established(self, kind: Species) -> Bool {
+  claim result
+    == if kind.rarity is :rare {
+      @has_reseeded_in_two_years(kind)
+    } else {
+      any year: Int { @has_reseeded_in(year, kind) }
+    }
 
   @years_reseeded(kind) >= kind.rarity.years_to_establish
 }
