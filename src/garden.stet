@@ -215,7 +215,6 @@ pub fn Garden.pass_day(edit self) {
 
   days = List.filled_by(patch_count, place => @outlook(place))
   for place in 0..patch_count {
-    invariant every later in place..patch_count { @patches[later] == (old @patches)[later] }
     invariant every done in 0..place {
       @patches[done].has_lived_through(days[done], (old @patches)[done], @triggers)
     }
@@ -238,10 +237,6 @@ fn Garden.spread_seeds(edit self) {
   }
 
   for index, kind in Species.all {
-    invariant if @today % 112 == 0 {
-      every done in 0..index { @is_present(Species.all[done]) }
-    }
-
     for place in 0..patch_count {
       invariant if @today % 112 == 0 {
         every done in 0..index { @is_present(Species.all[done]) }

@@ -112,6 +112,8 @@ pub fn judge(spells: Trigger, garden: Garden, kind: Species) -> Verdict {
       if burial.has_sprouted { verdict.sproutings += 1 }
       predicted = trigger.days_to_wake(spells, patch.diary[burial.sown..burial.end])
         .map(days => burial.sown + days)
+
+      // A guess is right about a seed when it predicts the very day, or none for one still asleep.
       prove burial.fits(spells, patch.diary)
         == if burial.has_sprouted { predicted == burial.end } else { predicted is none }
       if burial.has_sprouted and predicted == burial.end {

@@ -45,11 +45,7 @@ pub fn records(garden: Garden, kind: Species, milestone: Milestone) -> List<Reco
       == garden.patches[..place].sum(patch => times_reached(patch, kind, milestone))
 
     patch = garden.patches[place]
-    notes = patch.spot(kind).notes
-    spec earlier = found.size
-    for at, note in notes {
-      invariant found.size == earlier + notes[..at].count(seen => tells_of(seen, milestone))
-
+    for note in patch.spot(kind).notes {
       sown = sown_if(milestone, note.event) else continue
       first = max(sown, note.day - days_compared)
       found.push(Record { day: note.day, place, before: patch.diary[first..note.day] })

@@ -88,6 +88,8 @@ fn Seed.after(self, spells: Trigger, diary: [Day]) -> (Life, Event?) {
 
   day = diary[diary.size - 1]
   progress = @progress.after(spells, day)
+
+  // The running counts still stand for the whole diary, so they say whether the spells are met.
   proof trigger.keeps_following(@progress, spells, diary[@sown..diary.size - 1], day)
   proof trigger.finished_means_met(progress, spells, spells.size, diary[@sown..])
   if progress.has_finished(spells, spells.size) { return (:plant(Plant {}), :sprouted(@sown)) }

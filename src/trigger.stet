@@ -127,7 +127,6 @@ pub fn days_to_wake(spells: Trigger, days: [Day]) -> Size? {
 
     proof keeps_following(progress, spells, days[..at], day)
     progress = progress.after(spells, day)
-    proof finished_means_met(progress, spells, spells.size, days[..at + 1])
     if progress.has_finished(spells, spells.size) { return at + 1 }
   }
 
@@ -168,9 +167,6 @@ pub proof fn counts_spells_done(progress: Progress, trigger: Trigger, days: [Day
   prove every count in 0..trigger.size {
     is_past(count, trigger, days)
       == (progress.has_finished(trigger, count) or progress.held[count] > 0)
-  } by {
-    finished_means_met(progress, trigger, count, days)
-    prove began_at(trigger, count, days, days.size) == has_met(trigger[..count], days)
   }
 }
 
