@@ -18,6 +18,8 @@
 - Every trigger can be staged with covers and drizzle in the last three weeks of some season. No scarce or rare seed sprouts on an untouched patch in the first three years.
 - Puddlewort always wants a mild wet spell, and Thawbell a cold wet one and then 14 dry days. Their first spells' lengths, and all other triggers, depend on the garden's number.
 - A patch holds one seed or plant of each species, and species don't crowd each other.
+- A split seed can shrink back to swollen, and that isn't noted as a swelling.
+- A plant counts dry days only from when it sprouted. If its eighth in a row is also the day that it would bloom or reseed, it wilts.
 - A plant that reseeds leaves a seed in its own patch, and one in a patch beside it if any has room. One that wilts leaves none.
 - If a species has died out, a bird drops one seed on the next first day of spring.
 - An event is dated by the morning when it's seen, and the notebook compares at most the 21 days before that, back to when the seed fell.

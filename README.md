@@ -33,16 +33,41 @@ A plant grows on days that aren't cold. It blooms after 8 of them and reseeds af
 To begin, hold `d` until a bed has two weeks of drizzle, press `w` until something sprouts, and then press `n`.
 
 ## What's proved
+The proofs are about the garden and the records that are read from it. They stop before anything is drawn or put into words, and they don't rule out a panic.
+
+Seeds and plants
 - On each day, a seed sprouts exactly when its own patch's days since it fell end with its spells, in order, each for at least its number of days.
-- No trigger changes during a game.
-- The day that's written in a patch's diary is that morning's forecast, under the patch's own covers and with the drizzle booked for its bed. Bookings move a day closer as a day passes.
-- Diaries and notes are never rewritten. Each noted swelling, splitting or sprouting really followed those spells in that patch.
-- Each record in the notebook's comparison is a noted event, with the days that its patch had just before. "In common" names a part of a day exactly when every record has it.
-- No more than three glass covers and three cloths are ever out.
+- A garden's triggers never change.
+- A seed counts as swollen or split exactly when it has met one or two of its spells, and every day since has suited the next.
+- A plant blooms on its 8th day that isn't cold and reseeds on its 20th, unless it wilts, which it does on its 8th dry day in a row.
+- A rare species is established exactly when it has reseeded in two different years, and any other when it has reseeded at all. The garden is restored exactly when all are.
+
+The notebook
+- Diaries and notes are never rewritten. Each swelling, splitting, sprouting, blooming, wilting, reseeding and arrival is noted once, under the morning when it happened, and nothing else is. A patch's own diary bears out each of its notes.
+- A seed is noted as thrown only beside a plant that has just reseeded, and as the bird's only on the first day of spring, when its species has died out. That's proved of the one function that sows a patch.
+- The comparison has a record for each noted swelling, splitting or sprouting and no others, newest first. Each has its patch's last 21 days, or all since its seed fell if that's fewer.
+- "In common" names a part of a day exactly when every record has it.
+- A guess meets no objection exactly when it would have woken each seed of that species on the day that it sprouted, and none that's still asleep.
+
+The weather and the tools
+- The day that's written in a patch's diary is that morning's forecast, under the patch's own covers and with the drizzle booked for its bed. The forecast for a later day doesn't change as it comes closer.
+- Booking, freeing and canceling change only the days asked for, and bookings move a day closer as a day passes.
+- No more than three glass covers and three cloths are ever out. Only a fourth is refused, and laying or lifting one moves no other, and nor does a passing day.
+
+A fair puzzle
+- For each trigger, there's a season in whose last three weeks the spells fit, and covers and drizzle can give each of them whatever the rain.
+- No scarce or rare seed sprouts on an untouched patch in the first three years.
+- Those two hold because dealing checks each trigger, and draws again if it fails. That the dealing ends is only tested.
+- Once the first year is over, every species is somewhere in the garden on each first day of spring.
 
 ## What's only tested
-- Every species can be woken in every year, a lost one comes back, and a garden can be finished.
-- The forecast for later days comes true.
-- How plants grow, wilt and spread, and when a species counts as established.
-- The notebook leaves out no sprouting, and judges a guess rightly.
-- The keys, and all that's drawn or put into words.
+- Playing a trigger's spells does wake its seed, and a whole garden can be finished.
+- A plant that reseeds throws one seed if there's room beside it.
+- Which species are rare, and the shapes of their triggers.
+- Which objection to a guess is shown, and how many sproutings the guess explains. These are compared with a plain replay of the diaries.
+- The story, the headlines and where `w` stops, which are compared with what an onlooker saw over several years.
+- All that's drawn. The forecast, the plot, the panel and the notebook are read back from the screen, and compared with the garden. Colors aren't checked.
+- The keys, including that none swaps the garden for another.
+
+## What's checked as it runs
+Indexes, sums and ranges that the compiler can't prove safe keep a guard, which panics on a bug. Random keys, screens of many sizes and a century of play set none off.

@@ -49,6 +49,11 @@ test "a plant wilts on its eighth dry day in a row, and leaves no seed" {
   expect spot.life is :empty and spot.notes.last() == Note { day: 13, event: :wilted }
 }
 
+test "a plant that runs dry on the day that it would reseed wilts" {
+  spot = spot_after([(3, cold_wet), (2, hot_dry), (12, mild_wet), (8, hot_dry)])
+  expect spot.life is :empty and spot.notes.last() == Note { day: 25, event: :wilted }
+}
+
 test "a plant waits out the cold" {
   expect spot_after([(3, cold_wet), (2, hot_dry), (1, mild_wet), (50, cold_wet)]).life
     == :plant(Plant { growth: 1 })
