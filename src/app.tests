@@ -76,3 +76,10 @@ test "the notebook is left open where the morning's clue is" {
 
   expect opened.size == 4
 }
+
+test "the bird's headline comes after that of the last plant's wilting" {
+  var app = App { garden: gardener.tended(86, 3 * 112 - 1) }
+  _ = app.pass_day()
+  expect app.headlines.map(line => copy line.text)
+    == ["Ember poppy wilted in B3.", "Ember poppy seed was dropped by a bird on A3."]
+}

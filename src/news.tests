@@ -95,3 +95,12 @@ test "each morning's news says what an onlooker saw" {
     expect all_told.contains(word)
   }
 }
+
+test "a seed that falls where a plant has just wilted comes after the wilting" {
+  garden = gardener.tended(2, 419)
+  expect about(garden, :puddlewort, 419).map(item => item.text(garden)) == [
+    "Puddlewort wilted in A1.",
+    "Puddlewort reseeded in A2 A3 B3 C4 C5.",
+    "Puddlewort seed fell on A1.",
+  ]
+}
