@@ -83,3 +83,18 @@ test "the bird's headline comes after that of the last plant's wilting" {
   expect app.headlines.map(line => copy line.text)
     == ["Ember poppy wilted in B3.", "Ember poppy seed was dropped by a bird on A3."]
 }
+
+test "a species' headlines are in the order of its story" (number: Int) {
+  set_time_limit(120s)
+  var app = App.new(number), keeper = Gardener.new(number)
+  for _ in 0..(2 * 112) {
+    keeper.tend(edit app.garden)
+    _ = app.pass_day()
+    now = app.garden
+    shown = app.headlines.filter(line => line.day == now.today).map(line => copy line.text)
+    for kind in Species.all {
+      story = news.about(now, kind, now.today).map(item => item.text(now))
+      expect shown.filter(text => story.has(text)) == story.filter(text => shown.has(text))
+    }
+  }
+}

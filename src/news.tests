@@ -104,3 +104,45 @@ test "a seed that falls where a plant has just wilted comes after the wilting" {
     "Puddlewort seed fell on A1.",
   ]
 }
+
+// What a reader of the story takes a spot to hold.
+type Belief = nothing | seed | plant
+
+// Returns none if that couldn't happen to what the reader believes is there.
+table belief_after(happening: Happening, before: Belief) -> Belief? {
+  :inherited or :scattered or :brought | :nothing => :seed
+  :swelled or :split                   | :seed    => :seed
+  :sprouted                            | :seed    => :plant
+  :bloomed                             | :plant   => :plant
+  :reseeded                            | :plant   => :seed
+  :wilted                              | :plant   => :nothing
+  _                                    | _        => none
+}
+
+// Each item follows from those before it, and together they lead to the garden as it is now.
+fn check_story(garden: Garden, kind: Species) {
+  story = about(garden, kind, 0)
+  var beliefs = List.filled(15, Belief.nothing)
+  for at, item in story {
+    if item.happening is :brought { expect beliefs.all(belief => belief is :nothing) }
+    if item.happening is :scattered {
+      expect story[..at].any(earlier => earlier.day == item.day and earlier.happening is :reseeded)
+    }
+
+    for place in item.places {
+      beliefs[place] = belief_after(item.happening, beliefs[place]) else panic("{item} can't be")
+    }
+  }
+
+  expect beliefs == garden.patches.map(patch => match patch.spot(kind).life {
+    :empty => Belief.nothing
+    :seed(_) => :seed
+    :plant(_) => :plant
+  })
+}
+
+test "a story could have happened in the order that it's told" (number: Int) {
+  set_time_limit(120s)
+  garden = gardener.tended(number, 4 * 112)
+  for kind in Species.all { check_story(garden, kind) }
+}
