@@ -23,6 +23,7 @@
 - A plant that reseeds leaves a seed in its own patch, and one in a patch beside it if any has room. One that wilts leaves none.
 - If a species has died out, a bird drops one seed on the next first day of spring.
 - An event is dated by the morning when it's seen, and the notebook compares at most the 21 days before that, back to when the seed fell.
+- Within a morning, the story and the headlines tell of a new seed after any wilting or reseeding.
 - A species is known by its seed's look until it first sprouts.
 - `w` stops early only for a species that isn't established yet: when it stirs, sprouts, reseeds, wilts, is brought by the bird, or has three dry days left. It also stops when one becomes established.
 - A guess is judged only against the records, so a wrong one can fit until an experiment shows it up.

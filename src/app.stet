@@ -82,24 +82,25 @@ pub fn App.pass_day(edit self) -> Bool {
   @garden.pass_day()
 
   day = @garden.today
+  var notices = news.thirst_warnings(@garden, spot.thirsty_days)
+  for kind in unfinished.filter(kind => @garden.is_established(kind)) {
+    notices.push("{kind.title} is established!")
+  }
+
+  // Importance decides which items there's room for, but they're told as they happened.
   items = news.this_morning(@garden)
-  var fresh = items.map(item => Headline {
+  room = max(headline_count - notices.size, 0)
+  var fresh = news.in_order(items.last_items(room)).map(item => Headline {
     day,
     text: item.text(@garden),
     is_important: item.needs_attention(@garden),
   })
 
-  for text in news.thirst_warnings(@garden, spot.thirsty_days) {
-    fresh.push(Headline { day, text, is_important: true })
-  }
+  for text in notices { fresh.push(Headline { day, text, is_important: true }) }
 
   // The notebook will open at the latest clue.
   if items.last_where(item => item.needs_attention(@garden)) is some(item) {
     @bookmark = Bookmark { kind: item.kind, section: section_for(item.happening) }
-  }
-
-  for kind in unfinished.filter(kind => @garden.is_established(kind)) {
-    fresh.push(Headline { day, text: "{kind.title} is established!", is_important: true })
   }
 
   if not unfinished.is_empty() and @garden.is_restored() { @screen = :ending }

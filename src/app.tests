@@ -41,20 +41,27 @@ test "the headlines are the last three things that happened, under their own dat
     was = copy app.garden
     _ = app.pass_day()
     now = app.garden
-    for item in news.this_morning(now) { happened.push((now.today, item.text(now))) }
+
+    // The most important is last. Each has its turn: what lived, then new seeds, then notices.
+    var morning = news.this_morning(now).map(item => {
+      (if item.happening is :scattered | :brought { 2 } else { 1 }, item.text(now))
+    })
+
     for kind in Species.all {
       thirsty = now.places_where(kind, life => life is :plant(plant) and plant.dry_days == 5)
       if not thirsty.is_empty() and not now.is_established(kind) {
-        happened.push(
-          (now.today, "{kind.title} needs water within 3 days in {words.places(thirsty)}.")
-        )
+        morning.push((3, "{kind.title} needs water within 3 days in {words.places(thirsty)}."))
       }
     }
 
     for kind in Species.all {
       if now.is_established(kind) and not was.is_established(kind) {
-        happened.push((now.today, "{kind.title} is established!"))
+        morning.push((3, "{kind.title} is established!"))
       }
+    }
+
+    for (_, text) in morning.last_items(3).sorted_by(((turn, _)) => turn) {
+      happened.push((now.today, text))
     }
 
     expect app.headlines.map(line => (line.day, copy line.text)) == happened.last_items(3)

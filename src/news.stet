@@ -32,6 +32,12 @@ pub table happening_of(event: Event) -> Happening {
 
 pub data Item { day: Size, kind: Species, happening: Happening, places: List<Place> }
 
+// Sorts items into the order in which they happened. New seeds come last on their morning, after
+// the reseeding that threw them or the wilting that made room.
+pub fn in_order(items: [Item]) -> List<Item> {
+  items.sorted_by(item => (item.day, item.happening is :scattered | :brought))
+}
+
 // Returns what this species has done since the day `first`, oldest first.
 pub fn about(garden: Garden, kind: Species, first: Size) -> List<Item> {
   var places = Map<(Size, Happening), List<Place>>()
@@ -42,9 +48,9 @@ pub fn about(garden: Garden, kind: Species, first: Size) -> List<Item> {
     }
   }
 
-  places
-    .map(((day, happening), where_seen) => Item { day, kind, happening, places: where_seen })
-    .sorted_by(item => (item.day, Int(item.happening)))
+  items =
+    places.map(((day, happening), where_seen) => Item { day, kind, happening, places: where_seen })
+  in_order(items.sorted_by(item => Int(item.happening)))
 }
 
 // Returns this morning's items, with the most important last.
