@@ -267,3 +267,8 @@ test "keys never rewrite the past, and only Space and w move time on" (
     expect (is_in_garden and key is 'd' | 'x') or app.garden.schedule == expected.schedule
   }
 }
+
+test "the letter gives the whole of a long garden number" {
+  var app = App.new(1234567890123456789)
+  expect render(edit app, "").contains("garden 1234567890123456789")
+}
