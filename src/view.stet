@@ -36,6 +36,11 @@ fn draw(edit frame: Frame, app: App) {
   }
 
   var sheet = Frame.new((page.columns, page.rows))
+  draw_screen(edit sheet, app)
+  frame.put_frame((frame.columns - page.columns) / 2, (frame.rows - page.rows) / 2, sheet)
+}
+
+fn draw_screen(edit sheet: Frame, app: App) {
   page.clear(edit sheet)
   match app.screen {
     :letter => letter.draw_letter(edit sheet, app.garden)
@@ -44,8 +49,6 @@ fn draw(edit frame: Frame, app: App) {
     :garden => garden_screen.draw(edit sheet, app)
     :notebook => notebook_screen.draw(edit sheet, app)
   }
-
-  frame.put_frame((frame.columns - page.columns) / 2, (frame.rows - page.rows) / 2, sheet)
 }
 
 table direction_of(key: Key) -> Direction? {

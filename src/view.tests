@@ -1,7 +1,9 @@
 // A Session runs the view with no terminal.
 
 import random
+import ./app { Bookmark, Screen, Section }
 import ./gardener
+import ./guess { Guess }
 import ./weather
 import ./species
 import ./trigger
@@ -271,4 +273,35 @@ test "keys never rewrite the past, and only Space and w move time on" (
 test "the letter gives the whole of a long garden number" {
   var app = App.new(1234567890123456789)
   expect render(edit app, "").contains("garden 1234567890123456789")
+}
+
+// A frame clips what doesn't fit, so this draws on a larger one and looks at the margins.
+fn check_fits(app: App) {
+  var sheet = Frame.new((120, 40))
+  draw_screen(edit sheet, app)
+  for row, line in sheet.text().lines() {
+    expect line.trim_end().char_count() <= if row < 24 { 80 } else { 0 }
+  }
+}
+
+test "nothing runs off the edge of a screen" (number: Int, days: u8, written: Guess) {
+  set_time_limit(120s)
+  var app = App { ..App.new(number), guesses: [written; 8] }, keeper = gardener.Gardener.new(number)
+  for _ in 0..days {
+    keeper.tend(edit app.garden)
+    _ = app.pass_day()
+  }
+
+  app.cursor = keeper.favorite
+  for screen in Screen.all { check_fits(App { ..app, screen }) }
+  for kind in species.Species.all {
+    for section in Section.all {
+      check_fits(App { ..app, screen: :notebook, bookmark: Bookmark { kind, section }, pencil: 0 })
+    }
+  }
+}
+
+test "every screen has room for the longest garden numbers" {
+  app = App.new(each(Int.min_value(), Int.max_value()))
+  for screen in Screen.all { check_fits(App { ..app, screen }) }
 }
