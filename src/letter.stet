@@ -36,7 +36,7 @@ const keys: List<(Text, Text)> = [
 pub fn draw_letter(edit frame: Frame, garden: Garden) {
   page.put_line(edit frame, 3, 1, [
     ("The Drizzle Machine", page.heading),
-    ("   a letter from the last keeper of garden {garden.number}", page.faint),
+    ("   from the last keeper of garden {garden.number}", page.faint),
   ])
   for down, line in letter.lines() { frame.put(3, 3 + down, line, page.plain) }
   for index, (key, action) in keys {
