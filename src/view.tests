@@ -305,3 +305,8 @@ test "every screen has room for the longest garden numbers" {
   app = App.new(each(Int.min_value(), Int.max_value()))
   for screen in Screen.all { check_fits(App { ..app, screen }) }
 }
+
+test "q asks its question on a terminal that's too small for the garden" {
+  var app = App.new(1)
+  expect render(edit app, "q", (79, 24)).contains("Leave the garden?")
+}
