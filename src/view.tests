@@ -310,3 +310,18 @@ test "q asks its question on a terminal that's too small for the garden" {
   var app = App.new(1)
   expect render(edit app, "q", (79, 24)).contains("Leave the garden?")
 }
+
+// The question needs 17 columns.
+test "only a y to the question on the screen quits" (columns: u8, rows: u8, choices: List<u8>) {
+  set_time_limit(120s)
+  var app = App.new(1), session = ui.Session.new((17 + Int(columns) % 100, 3 + Int(rows) % 40))
+  var is_asking = false
+  for choice in choices.first_items(30) {
+    key = Char("qqqy\rne?"[choice % 8])
+    session.send_keys("{key}", uses_alt: false)
+    screen = session.render((edit provider) => with ui.View = edit provider { show(edit app) })
+    expect session.has_quit() == (is_asking and key == 'y')
+    if session.has_quit() { return }
+    is_asking = ["Leave the garden?", "It isn't saved."].all(words => screen.text().contains(words))
+  }
+}
