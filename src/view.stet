@@ -1,7 +1,7 @@
 // Which screen is shown, and what each key does there.
 import extra/term_ui as ui
 import extra/tui { Frame, Key }
-import ./app { App }
+import ./app { App, Screen }
 import ./garden_screen
 import ./guess { Line, LineNumber }
 import ./letter
@@ -31,13 +31,23 @@ pub fn show(edit app: App) {
 fn draw(edit frame: Frame, app: App) {
   page.clear(edit frame)
   if frame.columns < page.columns or frame.rows < page.rows {
-    frame.put(0, 0, "The garden needs", page.plain)
-    return frame.put(0, 1, "{page.columns} by {page.rows} cells.", page.plain)
+    return draw_cramped(edit frame, app.screen)
   }
 
   var sheet = Frame.new((page.columns, page.rows))
   draw_screen(edit sheet, app)
   frame.put_frame((frame.columns - page.columns) / 2, (frame.rows - page.rows) / 2, sheet)
+}
+
+// A player can still leave from a terminal that's too small to play on.
+fn draw_cramped(edit frame: Frame, screen: Screen) {
+  text: Text = if screen is :farewell {
+    "Leave the garden?\nIt isn't saved.\nPress y to leave."
+  } else {
+    "The garden needs\n{page.columns} by {page.rows} cells."
+  }
+
+  for row, line in text.lines() { frame.put(0, row, line, page.plain) }
 }
 
 fn draw_screen(edit sheet: Frame, app: App) {

@@ -1,7 +1,7 @@
 // A Session runs the view with no terminal.
 
 import random
-import ./app { Bookmark, Screen, Section }
+import ./app { Bookmark, Section }
 import ./gardener
 import ./guess { Guess }
 import ./weather
