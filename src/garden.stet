@@ -6,7 +6,7 @@ import ./schedule { Ahead, Schedule, days_ahead }
 import ./species { Species, Triggers, species_count }
 import ./spot { Life, Note, Origin, Spot }
 import ./trigger
-import ./weather { Covers, Day, Weather }
+import ./weather { Covers, Day, Warmth, Weather }
 
 pub const covers_of_each_kind = 3
 
@@ -136,7 +136,19 @@ pub fn Garden.new(number: Int) -> Garden {
 
 pub fn Patch.spot(self, kind: Species) -> read Spot { @spots[Int(kind)] }
 
-pub fn Garden.forecast(self, day: Ahead) -> Weather { weather.on(@number, @today + day) }
+pub fn Garden.forecast(self, day: Ahead) -> Weather {
+  // The garden has the weather that its triggers were dealt for: each season's settled weeks, in
+  // which they can be staged, and the untended days that wake no scarce or rare seed.
+  claim if (@today + day) % 28 >= 7 {
+    result.air == [Warmth.mild, :hot, :mild, :cold][(@today + day) / 28 % 4]
+  }
+
+  claim if @today + day < 3 * 112 {
+    result.under(Covers {}, false) == species.untended_days(@number)[@today + day]
+  }
+
+  weather.on(@number, @today + day)
+}
 
 // Returns the day that a patch is about to have, if nothing is changed.
 pub fn Garden.outlook(self, place: Place) -> Day {
