@@ -1,9 +1,14 @@
 # Notes
 
 ## Open questions about the spec
-- **May a spell run longer than its number of days, and may anything come between two spells?** Here it may run longer, and nothing may come between. A day that fits neither spell starts the seed over.
+- **May a spell run longer than its number of days, and may anything come between two spells?** Here it may run longer, and nothing may come between. A day that breaks a spell starts the seed over, even if it would have suited the spell before.
 - **Does a seed count days from before it fell?** Here it doesn't.
 - **Should a garden be saved?** The spec doesn't ask for that, so the program touches no file and a game lasts one sitting.
+- **Does "keep rare flowers reseeding" last beyond two years?** Here a species stays established for good, and gets no more warnings. So the game can be won while one has died out and is waiting for the bird, though the ending says that all eight are seeding themselves. The win could wait until all are alive.
+- **Should a plant wilt if its eighth dry day in a row is also the day that it would reseed?** Here it does, and leaves no seed. It could reseed first.
+- **Should a thirsty plant that's about to reseed get a warning?** Here it does, and the panel says "wilts in 3d" even if it will reseed tomorrow, since cold could still hold it back. The warning could go by the forecast.
+- **What if a morning has more than three headlines?** Here the least important are left out, with no sign, though every event is in the notebook. A line could count the rest.
+- **Should keys work while the terminal is too small to show the garden?** Here they do, so days can pass unseen. All but quitting could be ignored.
 
 ## Rules that must always hold
 1. A seed sprouts only when its own patch has met its conditions in order, each for the required whole number of days. When the patch has, it sprouts that very day.
@@ -19,7 +24,8 @@
 - Puddlewort always wants a mild wet spell, and Thawbell a cold wet one and then 14 dry days. Their first spells' lengths, and all other triggers, depend on the garden's number.
 - A patch holds one seed or plant of each species, and species don't crowd each other.
 - A split seed can shrink back to swollen, and that isn't noted as a swelling.
-- A plant counts dry days only from when it sprouted. If its eighth in a row is also the day that it would bloom or reseed, it wilts.
+- A plant counts dry days only from when it sprouted.
+- The panel's "blooms in" and "seeds in" count only days that aren't cold.
 - A plant that reseeds leaves a seed in its own patch, and one in a patch beside it if any has room. One that wilts leaves none.
 - If a species has died out, a bird drops one seed on the next first day of spring.
 - An event is dated by the morning when it's seen, and the notebook compares at most the 21 days before that, back to when the seed fell.

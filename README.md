@@ -30,7 +30,7 @@ A plant grows on days that aren't cold. It blooms after 8 of them and reseeds af
 | `e` | | write a guess |
 | `?`, `q` | help, quit | |
 
-To begin, hold `d` until a bed has two weeks of drizzle, press `w` until something sprouts, and then press `n`.
+To begin, choose a patch with a round seed, hold `d` until its bed has two weeks of drizzle, press `w` until something sprouts, and then press `n`.
 
 ## What's proved
 The proofs are about the garden and the records that are read from it. They stop before anything is drawn or put into words, and they don't rule out a panic.
@@ -65,9 +65,9 @@ A fair puzzle
 - A plant that reseeds throws one seed if there's room beside it.
 - Which species are rare, and the shapes of their triggers.
 - Which objection to a guess is shown, and how many sproutings the guess explains. These are compared with a plain replay of the diaries.
-- The story, the headlines and where `w` stops, which are compared with what an onlooker saw over several years.
-- All that's drawn. The forecast, the plot, the panel and the notebook are read back from the screen, and compared with the garden. Colors aren't checked.
-- The keys, including that none swaps the garden for another.
+- The story, the headlines and where `w` stops, which are compared with what an onlooker saw over several years. Each story is also replayed, to see that it could have happened in the order that it's told.
+- All that's drawn. The forecast, the plot, the panel and the notebook are read back from the screen, and compared with the garden, and nothing runs off a screen's edge. Colors aren't checked.
+- The keys, including that none swaps the garden for another, and that `q` asks first even on a small terminal.
 
 ## What's checked as it runs
 Indexes, sums and ranges that the compiler can't prove safe keep a guard, which panics on a bug. Random keys, screens of many sizes and a century of play set none off.
