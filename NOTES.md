@@ -1,12 +1,7 @@
 # Notes
 
 ## Open questions about the spec
-- **May a spell run longer than its number of days, and may anything come between two spells?** Here it may run longer, and nothing may come between. A day that breaks a spell starts the seed over, even if it would have suited the spell before.
-- **Does a seed count days from before it fell?** Here it doesn't.
-- **Should a garden be saved?** The spec doesn't ask for that, so the program touches no file and a game lasts one sitting.
 - **Does "keep rare flowers reseeding" last beyond two years?** Here a species stays established for good, and gets no more warnings. So the game can be won while one has died out and is waiting for the bird, though the ending says that all eight are seeding themselves. The win could wait until all are alive.
-- **Should a plant wilt if its eighth dry day in a row is also the day that it would reseed?** Here it does, and leaves no seed. It could reseed first.
-- **Should a thirsty plant that's about to reseed get a warning?** Here it does, and the panel says "wilts in 3d" even if it will reseed tomorrow, since cold could still hold it back. The warning could go by the forecast.
 - **What if a morning has more than three headlines?** Here the least important are left out, with no sign, though every event is in the notebook. A line could count the rest.
 - **Should keys work while the terminal is too small to show the garden?** Here they do, so days can pass unseen. All but quitting could be ignored.
 
@@ -22,9 +17,13 @@
 - The forecast is always right, and a patch is wet only on a day when rain or drizzle reaches it.
 - Every trigger can be staged with covers and drizzle in the last three weeks of some season. No scarce or rare seed sprouts on an untouched patch in the first three years.
 - Puddlewort always wants a mild wet spell, and Thawbell a cold wet one and then 14 dry days. Their first spells' lengths, and all other triggers, depend on the garden's number.
+- A spell may run longer than its number of days, and nothing may come between two spells. A day that breaks a spell starts the seed over, even if it would have suited the spell before.
+- A seed doesn't count days from before it fell.
 - A patch holds one seed or plant of each species, and species don't crowd each other.
 - A split seed can shrink back to swollen, and that isn't noted as a swelling.
 - A plant counts dry days only from when it sprouted.
+- A plant wilts, and leaves no seed, if its eighth dry day in a row is also the day that it would reseed.
+- A thirsty plant that's about to reseed still gets its warning, and the panel still says "wilts in 3d".
 - The panel's "blooms in" and "seeds in" count only days that aren't cold.
 - A plant that reseeds leaves a seed in its own patch, and one in a patch beside it if any has room. One that wilts leaves none.
 - If a species has died out, a bird drops one seed on the next first day of spring.
@@ -34,3 +33,4 @@
 - `w` stops early only for a species that isn't established yet: when it stirs, sprouts, reseeds, wilts, is brought by the bird, or has three dry days left. It also stops when one becomes established.
 - A guess is judged only against the records, so a wrong one can fit until an experiment shows it up.
 - The game goes on after it's won. `q` asks before quitting, and Ctrl-C doesn't.
+- For now, a garden isn't saved: the program touches no file, and a game lasts one sitting.
