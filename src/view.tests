@@ -325,3 +325,38 @@ test "only a y to the question on the screen quits" (columns: u8, rows: u8, choi
     is_asking = ["Leave the garden?", "It isn't saved."].all(words => screen.text().contains(words))
   }
 }
+
+// Starts this garden and plays the keys, in which a number stands for that many presses of Space.
+fn played(number: Int, script: Str) -> App {
+  var app = App.new(number), keys = "\r", days = 0
+  for key in script.chars {
+    if key.to_digit(10) is some(digit) {
+      days = days * 10 + digit
+    } else if key != '\n' {
+      keys.add("{" ".repeat(replace(edit days, 0))}{key}")
+    }
+  }
+
+  _ = render(edit app, keys + " ".repeat(days))
+  app
+}
+
+// In garden 17, these establish the eighth species while Puddlewort has died out.
+const eight_without_puddlewort = """
+  9jd1d1d1hhsd1d4g3d4gs3kd9kd3d2g7gjjd1d1d1d67kkd1d3d1d2jlllsd1d1d3gs14g100
+  jg7gkks6s7d111s5d1d1d1d2s15jjhs6s21kkhsd1d1d3g5gs5d74jjd3kkd1d1d3hg5gsd2d1s72
+  lllsd6gs5s4gs24jjhs1d1d1d1d1g5gs11d16d3d1d1lg5gsd2d1hglshs6s5s4gs5d15
+  """
+
+test "the ending waits for a species that has died out, and doesn't come again" {
+  set_time_limit(120s)
+  var app = played(17, eight_without_puddlewort)
+  screen = render(edit app, "")
+  expect screen.contains("Autumn 1, year 7") and screen.contains("established 8/8")
+  expect render(edit app, " ".repeat(55)).contains("The Drizzle Machine   Winter 28, year 7")
+  expect render(edit app, " ").contains("It took 784 days, until Spring 1, year 8.")
+
+  expect render(edit app, "\r{" ".repeat(107)}").contains("Winter 24, year 8")
+  expect app.garden.is_lost(:puddlewort)
+  expect render(edit app, " ".repeat(5)).contains("Y9 Spr 01 Puddlewort seed was dropped by a bird")
+}
