@@ -78,6 +78,11 @@ pub fn App.toggle_cover(edit self, cover: Cover) {
 
 // Returns true if the morning brings something that the player may want to act on.
 pub fn App.pass_day(edit self) -> Bool {
+  // The ending says that all eight are seeding themselves, so they have to be.
+  claim if @screen != old @screen {
+    every kind: Species { @garden.is_established(kind) and @garden.is_present(kind) }
+  }
+
   unfinished = Species.all.filter(kind => not @garden.is_established(kind))
   @garden.pass_day()
 

@@ -105,3 +105,37 @@ test "a species' headlines are in the order of its story" (number: Int) {
     }
   }
 }
+
+fn is_alive(garden: Garden, kind: Species) -> Bool {
+  garden.patches.any(patch => patch.spot(kind).life is :seed(_) | :plant(_))
+}
+
+// Plays until a year after the ending. Returns for how many days the ending had to wait for a bird.
+fn check_ending(number: Int) -> Int {
+  var app = App.new(number), keeper = Gardener.new(number, plays_to_win: true)
+  var is_won = false, days_since = 0, days_waited = 0
+  while days_since < 112 {
+    app.screen = :garden
+    keeper.tend(edit app.garden)
+    stops = app.pass_day()
+    now = app.garden
+    is_awaited = not is_won and Species.all.all(kind => now.is_established(kind))
+    is_due = is_awaited and Species.all.all(kind => is_alive(now, kind))
+    expect (app.screen is :ending) == is_due
+    expect stops or not is_due
+
+    if is_due { is_won = true } else if is_awaited { days_waited += 1 }
+    if is_won { days_since += 1 }
+  }
+
+  days_waited
+}
+
+test "the ending comes once, on the first morning when all are established and alive" (
+  number: Int,
+) {
+  set_time_limit(120s)
+  _ = check_ending(number)
+}
+
+test "in some gardens, the ending has to wait for a bird" { expect check_ending(each(43, 76)) > 0 }

@@ -79,7 +79,7 @@ spec fn Garden.has_only_gained_seeds(self, earlier: Garden) -> Bool {
   }
 }
 
-spec fn Garden.is_present(self, kind: Species) -> Bool {
+pub spec fn Garden.is_present(self, kind: Species) -> Bool {
   any patch in @patches { patch.spots[Int(kind)].life is not :empty }
 }
 

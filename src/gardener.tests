@@ -18,34 +18,45 @@ const weed: Species = :ember_poppy
 pub type Gardener {
   triggers: Triggers,
   rng: random.Rng,
+  plays_to_win: Bool,
   // The patch that's being looked after, and the covers that it's to have on each coming day.
   pub readonly favorite: Place = 0,
   plan: List<Covers> = [],
 }
 
-pub fn Gardener.new(garden_number: Int) -> Gardener {
-  Gardener { triggers: triggers_of(garden_number), rng: random.stream(garden_number, 1 << 40) }
+// One who plays to win works only on the species that aren't established, so the rest may die out.
+pub fn Gardener.new(garden_number: Int, plays_to_win: Bool = false) -> Gardener {
+  rng = random.stream(garden_number, 1 << 40)
+  Gardener { triggers: triggers_of(garden_number), rng, plays_to_win }
 }
 
 // Does a morning's work, with only a player's tools.
 pub fn Gardener.tend(edit self, edit garden: Garden) {
   if garden.today % 28 == 7 { @choose_plan(garden) }
-  if @rng.below(10) == 0 {
+  if not @plays_to_win and @rng.below(10) == 0 {
     _ = garden.toggle_cover(Place(@rng.below(15)), Cover.all[@rng.below(2)])
   }
 
   is_staging = not @plan.is_empty()
-  has_weed = garden.patches[@favorite].spot(weed).life is :plant(_)
+  has_weed = not @plays_to_win and garden.patches[@favorite].spot(weed).life is :plant(_)
   covers = if is_staging { @plan.remove(0) } else { Covers { has_glass: has_weed } }
   set_covers(edit garden, @favorite, covers)
+  if @plays_to_win and not is_staging and not @has_plant_to_raise(garden) { return }
   bed = if is_staging or @rng.below(3) > 0 { plot.bed_of(@favorite) } else { @rng.below(3) }
   if garden.schedule.beds[0] != bed { garden.schedule.toggle(0, bed) }
+}
+
+fn Gardener.has_plant_to_raise(self, garden: Garden) -> Bool {
+  Species.all.any(kind => {
+    garden.patches[@favorite].spot(kind).life is :plant(_) and not garden.is_established(kind)
+  })
 }
 
 fn Gardener.choose_plan(edit self, garden: Garden) {
   air = garden.forecast(0).air
   possible = Species.all.filter(kind => {
     @triggers[Int(kind)].all(spell => species.covers_for(spell.condition, air) is not none)
+      and not (@plays_to_win and garden.is_established(kind))
   })
 
   is_weeding = possible.has(weed) and garden.today < 2 * 112
