@@ -1,7 +1,6 @@
 # Notes
 
 ## Open questions about the spec
-- **Does "keep rare flowers reseeding" last beyond two years?** Here a species stays established for good, and gets no more warnings. So the game can be won while one has died out and is waiting for the bird, though the ending says that all eight are seeding themselves. The win could wait until all are alive.
 - **What if a morning has more than three headlines?** Here the least important are left out, with no sign, though every event is in the notebook. A line could count the rest.
 - **Should keys work while the terminal is too small to show the garden?** Here they do, so days can pass unseen. All but quitting could be ignored.
 
@@ -11,6 +10,7 @@
 3. The notebook records only what really happened.
 4. My garden can always be finished: each species can be woken with the tools that I have, and none is lost for good.
 5. The weather does what the forecast said, the machine does what I booked, and I never have more covers than I inherited.
+6. The ending comes exactly once, on the first morning when all eight species are established and alive.
 
 ## Other rules that a player would notice
 - A year is four seasons of 28 days. A season's first week may have a snap of other air, and its last three keep their usual air: mild, hot, mild and cold.

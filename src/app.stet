@@ -28,6 +28,8 @@ pub data Bookmark { kind: Species = :puddlewort, section: Section = :sprouted, s
 pub data App {
   garden: Garden,
   screen: Screen = :letter,
+  // This stays true if a species dies out afterward, so that the ending comes only once.
+  is_won: Bool = false,
   bookmark: Bookmark = Bookmark {},
   guesses: [Guess; species_count] = [Guess {}; species_count],
   // The line of a guess that's being written.
@@ -83,6 +85,10 @@ pub fn App.pass_day(edit self) -> Bool {
     every kind: Species { @garden.is_established(kind) and @garden.is_present(kind) }
   }
 
+  // It comes on the first such morning, and never again.
+  claim @is_won == (old @is_won or @garden.is_restored())
+  claim @screen == if @is_won and not old @is_won { :ending } else { old @screen }
+
   unfinished = Species.all.filter(kind => not @garden.is_established(kind))
   @garden.pass_day()
 
@@ -108,9 +114,10 @@ pub fn App.pass_day(edit self) -> Bool {
     @bookmark = Bookmark { kind: item.kind, section: section_for(item.happening) }
   }
 
-  if not unfinished.is_empty() and @garden.is_restored() { @screen = :ending }
+  is_ending = not @is_won and @garden.is_restored()
+  if is_ending { (@is_won, @screen) = (true, :ending) }
   @headlines = copy (@headlines + fresh).last_items(headline_count)
-  fresh.any(headline => headline.is_important)
+  is_ending or fresh.any(headline => headline.is_important)
 }
 
 table section_for(happening: news.Happening) -> Section {

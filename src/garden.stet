@@ -324,6 +324,8 @@ pub fn Garden.places_where(self, kind: Species, is_wanted: fn(Life) -> Bool) -> 
 }
 
 pub fn Garden.is_lost(self, kind: Species) -> Bool {
+  claim result == not @is_present(kind)
+
   @patches.all(patch => patch.spot(kind).life is :empty)
 }
 
@@ -386,7 +388,7 @@ pub fn Garden.is_established(self, kind: Species) -> Bool {
 }
 
 pub fn Garden.is_restored(self) -> Bool {
-  claim result == every kind: Species { @is_established(kind) }
+  claim result == every kind: Species { @is_established(kind) and @is_present(kind) }
 
-  Species.all.all(kind => @is_established(kind))
+  Species.all.all(kind => @is_established(kind) and not @is_lost(kind))
 }

@@ -209,5 +209,10 @@ test "any garden can be restored" (number: Int) {
     while not garden.is_established(kind) { _ = garden.raise(kind) }
   }
 
+  // One may have died out while the others were raised.
+  while Species.all.any(kind => garden.is_lost(kind)) and garden.today % 112 != 0 {
+    garden.pass_day()
+  }
+
   expect garden.is_restored()
 }

@@ -17,7 +17,8 @@ const letter = """
   and it shrinks again on the first day that doesn't suit it.
 
   Plants rest in the cold, and eight dry days in a row kill them. See every
-  kind through to seed, and the three rare ones in two different years.
+  kind through to seed, and the three rare ones in two different years. The
+  work is done when, after that, all eight are alive as seeds or plants.
   """
 
 const keys: List<(Text, Text)> = [

@@ -164,6 +164,7 @@ test "the game opens with the letter, and ? brings it back" {
   expect render(edit app, " ").contains("the last keeper of garden 42")
   expect render(edit app, "\r").contains("Spring 1, year 1")
   expect render(edit app, "?").contains("a cold wet spell, then two dry weeks")
+  expect render(edit app, "").contains("all eight are alive")
 }
 
 test "q asks first, and any key but y goes back to the garden" {
