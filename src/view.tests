@@ -361,3 +361,19 @@ test "the ending waits for a species that has died out, and doesn't come again" 
   expect app.garden.is_lost(:puddlewort)
   expect render(edit app, " ".repeat(5)).contains("Y9 Spr 01 Puddlewort seed was dropped by a bird")
 }
+
+// Returns the three rows of headlines.
+fn headlines_on(screen: Str) -> List<Text> { screen.lines()[20..23].map(line => copy line.trim()) }
+
+test "a fourth important headline is counted, until the next day passes" {
+  var app = played(154, "11")
+  screen = render(edit app, "")
+  for row, told in ["Silver seed swelled", "Puddlewort sprouted", "Button daisy sprouted"] {
+    expect headlines_on(screen)[row].starts_with("Y1 Spr 12 {told}")
+  }
+
+  expect screen.contains("+1 more")
+  refused = render(edit app, "nnglglgkg")
+  expect refused.contains("Lift one from another patch first.") and refused.contains("+1 more")
+  expect not render(edit app, " ").contains("more")
+}
