@@ -1,4 +1,6 @@
+import ./garden_screen
 import ./gardener { Gardener }
+import ./reader { Sheet }
 import ./words
 
 // These are the reasons for stopping that NOTES.md lists.
@@ -33,6 +35,63 @@ test "waiting stops on the first morning that matters, or after a week" {
   }
 }
 
+// Each has its turn to be told: what lived, then new seeds, then notices.
+data Due { turn: Int, text: Text, is_important: Bool = true }
+
+// Returns all of a morning's headlines, as if there were room. The most important is last.
+fn headlines_due(was: Garden, now: Garden) -> List<Due> {
+  var morning = news.this_morning(now).map(item => Due {
+    turn: if item.happening is :scattered | :brought { 2 } else { 1 },
+    text: item.text(now),
+    is_important: item.happening is not :scattered | :bloomed and not now.is_established(item.kind),
+  })
+
+  for kind in Species.all {
+    thirsty = now.places_where(kind, life => life is :plant(plant) and plant.dry_days == 5)
+    if not thirsty.is_empty() and not now.is_established(kind) {
+      text = "{kind.title} needs water within 3 days in {words.places(thirsty)}."
+      morning.push(Due { turn: 3, text })
+    }
+  }
+
+  for kind in Species.all {
+    if now.is_established(kind) and not was.is_established(kind) {
+      morning.push(Due { turn: 4, text: "{kind.title} is established!" })
+    }
+  }
+
+  morning
+}
+
+// Returns how many headlines were counted in all.
+fn check_shown_or_counted(number: Int) -> Int {
+  var app = App.new(number), keeper = Gardener.new(number), total = 0
+  for _ in 0..(2 * 112) {
+    keeper.tend(edit app.garden)
+    was = copy app.garden
+    _ = app.pass_day()
+    screen = Sheet.drawn_by((edit frame) => garden_screen.draw(edit frame, app)).text
+    missing = headlines_due(was, app.garden).count(due => {
+      due.is_important and not screen.contains("{calendar.short_date(app.garden.today)} {due.text}")
+    })
+
+    expect screen.contains(" more") == (missing > 0)
+    expect missing == 0 or screen.contains("+{missing} more")
+    total += missing
+  }
+
+  total
+}
+
+test "each of a morning's important headlines is shown or counted" (number: Int) {
+  set_time_limit(120s)
+  _ = check_shown_or_counted(number)
+}
+
+test "some mornings have one or two more than there's room for" {
+  expect check_shown_or_counted(each(5, 106, 107, 150)) > 0
+}
+
 test "the headlines are the last three things that happened, under their own dates" {
   number = each(1..=3)
   var app = App.new(number), keeper = Gardener.new(number), happened = List<(Size, Text)>()
@@ -42,26 +101,8 @@ test "the headlines are the last three things that happened, under their own dat
     _ = app.pass_day()
     now = app.garden
 
-    // The most important is last. Each has its turn: what lived, then new seeds, then notices.
-    var morning = news.this_morning(now).map(item => {
-      (if item.happening is :scattered | :brought { 2 } else { 1 }, item.text(now))
-    })
-
-    for kind in Species.all {
-      thirsty = now.places_where(kind, life => life is :plant(plant) and plant.dry_days == 5)
-      if not thirsty.is_empty() and not now.is_established(kind) {
-        morning.push((3, "{kind.title} needs water within 3 days in {words.places(thirsty)}."))
-      }
-    }
-
-    for kind in Species.all {
-      if now.is_established(kind) and not was.is_established(kind) {
-        morning.push((3, "{kind.title} is established!"))
-      }
-    }
-
-    for (_, text) in morning.last_items(3).sorted_by(((turn, _)) => turn) {
-      happened.push((now.today, text))
+    for due in headlines_due(was, now).last_items(3).sorted_by(line => line.turn) {
+      happened.push((now.today, due.text))
     }
 
     expect app.headlines.map(line => (line.day, copy line.text)) == happened.last_items(3)
