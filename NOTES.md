@@ -1,7 +1,6 @@
 # Notes
 
 ## Open questions about the spec
-- **What if a morning has more than three headlines?** Here the least important are left out, with no sign, though every event is in the notebook. A line could count the rest.
 - **Should keys work while the terminal is too small to show the garden?** Here they do, so days can pass unseen. All but quitting could be ignored.
 
 ## Rules that must always hold
@@ -11,6 +10,7 @@
 4. My garden can always be finished: each species can be woken with the tools that I have, and none is lost for good.
 5. The weather does what the forecast said, the machine does what I booked, and I never have more covers than I inherited.
 6. The ending comes exactly once, on the first morning when all eight species are established and alive.
+7. Each of a morning's important headlines is either shown or counted.
 
 ## Other rules that a player would notice
 - A year is four seasons of 28 days. A season's first week may have a snap of other air, and its last three keep their usual air: mild, hot, mild and cold.
@@ -29,6 +29,8 @@
 - If a species has died out, a bird drops one seed on the next first day of spring.
 - An event is dated by the morning when it's seen, and the notebook compares at most the 21 days before that, back to when the seed fell.
 - Within a morning, the story and the headlines tell of a new seed after any wilting or reseeding.
+- There are three headlines. Thirst warnings get room first, then a species' being established, then the other important ones.
+- Important headlines that are left out are counted, as in "+1 more", until the next day passes. The count stands at the right of the lowest headline that leaves it room, or else above the forecast's legend.
 - A species is known by its seed's look until it first sprouts.
 - `w` stops early only for a species that isn't established yet: when it stirs, sprouts, reseeds, wilts, is brought by the bird, or has three dry days left. It also stops when one becomes established.
 - A guess is judged only against the records, so a wrong one can fit until an experiment shows it up.

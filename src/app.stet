@@ -11,7 +11,10 @@ import ./spot
 
 pub const headline_count = 3
 
-pub data Headline { day: Size, text: Text, is_important: Bool }
+// A morning's headlines are told in this order.
+pub type Topic = growth | new_seed | thirst | established
+
+pub data Headline { day: Size, topic: Topic, text: Text, is_important: Bool = true }
 
 pub type Screen = letter | garden | notebook | ending | farewell
 
@@ -39,6 +42,8 @@ pub data App {
   schedule_cursor: Ahead? = none,
   // The latest few, oldest first.
   headlines: List<Headline> = [],
+  // How many of this morning's important headlines there was no room for.
+  left_out: Size = 0,
   // Why the last key did nothing.
   refusal: Text = "",
 }
@@ -92,22 +97,9 @@ pub fn App.pass_day(edit self) -> Bool {
   unfinished = Species.all.filter(kind => not @garden.is_established(kind))
   @garden.pass_day()
 
-  day = @garden.today
-  var notices = news.thirst_warnings(@garden, spot.thirsty_days)
-  for kind in unfinished.filter(kind => @garden.is_established(kind)) {
-    notices.push("{kind.title} is established!")
-  }
-
-  // Importance decides which items there's room for, but they're told as they happened.
   items = news.this_morning(@garden)
-  room = max(headline_count - notices.size, 0)
-  var fresh = news.in_order(items.last_items(room)).map(item => Headline {
-    day,
-    text: item.text(@garden),
-    is_important: item.needs_attention(@garden),
-  })
-
-  for text in notices { fresh.push(Headline { day, text, is_important: true }) }
+  morning = morning_headlines(@garden, items, unfinished)
+  @post(morning)
 
   // The notebook will open at the latest clue.
   if items.last_where(item => item.needs_attention(@garden)) is some(item) {
@@ -116,8 +108,43 @@ pub fn App.pass_day(edit self) -> Bool {
 
   is_ending = not @is_won and @garden.is_restored()
   if is_ending { (@is_won, @screen) = (true, :ending) }
+  is_ending or morning.any(headline => headline.is_important)
+}
+
+// Returns all of this morning's headlines. The later that one comes, the sooner it gets room.
+// `unfinished` has the species that weren't established yesterday.
+fn morning_headlines(garden: Garden, items: [news.Item], unfinished: [Species]) -> List<Headline> {
+  day = garden.today
+  var morning = items.map(item => Headline {
+    day,
+    topic: if item.is_new_seed() { :new_seed } else { :growth },
+    text: item.text(garden),
+    is_important: item.needs_attention(garden),
+  })
+
+  for kind in unfinished.filter(kind => garden.is_established(kind)) {
+    morning.push(Headline { day, topic: :established, text: "{kind.title} is established!" })
+  }
+
+  for text in news.thirst_warnings(garden, spot.thirsty_days) {
+    morning.push(Headline { day, topic: :thirst, text })
+  }
+
+  morning
+}
+
+// Shows as many of a morning's headlines as there's room for, from the last.
+fn App.post(edit self, morning: [Headline]) {
+  // Each important one is either shown or counted, and no other is counted.
+  spec shown = min(morning.size, 3)
+  claim shown <= @headlines.size <= 3
+  claim is_permutation(@headlines.last_items(shown), morning.last_items(3))
+  claim @headlines.last_items(shown).count(headline => headline.is_important) + @left_out
+    == morning.count(headline => headline.is_important)
+
+  fresh = morning.last_items(headline_count).sorted_by(headline => Int(headline.topic))
+  @left_out = morning[..morning.size - fresh.size].count(headline => headline.is_important)
   @headlines = copy (@headlines + fresh).last_items(headline_count)
-  is_ending or fresh.any(headline => headline.is_important)
 }
 
 table section_for(happening: news.Happening) -> Section {

@@ -47,16 +47,16 @@ fn headlines_due(was: Garden, now: Garden) -> List<Due> {
   })
 
   for kind in Species.all {
-    thirsty = now.places_where(kind, life => life is :plant(plant) and plant.dry_days == 5)
-    if not thirsty.is_empty() and not now.is_established(kind) {
-      text = "{kind.title} needs water within 3 days in {words.places(thirsty)}."
-      morning.push(Due { turn: 3, text })
+    if now.is_established(kind) and not was.is_established(kind) {
+      morning.push(Due { turn: 4, text: "{kind.title} is established!" })
     }
   }
 
   for kind in Species.all {
-    if now.is_established(kind) and not was.is_established(kind) {
-      morning.push(Due { turn: 4, text: "{kind.title} is established!" })
+    thirsty = now.places_where(kind, life => life is :plant(plant) and plant.dry_days == 5)
+    if not thirsty.is_empty() and not now.is_established(kind) {
+      text = "{kind.title} needs water within 3 days in {words.places(thirsty)}."
+      morning.push(Due { turn: 3, text })
     }
   }
 

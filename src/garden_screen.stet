@@ -1,6 +1,6 @@
 // The main screen.
 import extra/tui { Frame }
-import ./app { App, headline_count }
+import ./app { App, Headline, headline_count }
 import ./calendar
 import ./garden { Garden }
 import ./page
@@ -8,6 +8,8 @@ import ./patch_view
 import ./plot_view
 import ./schedule_view
 import ./species { Species }
+
+const headlines_top = page.rows - 1 - headline_count
 
 pub fn draw(edit frame: Frame, app: App) {
   page.put_line(edit frame, 1, 0, [
@@ -20,6 +22,7 @@ pub fn draw(edit frame: Frame, app: App) {
   schedule_view.draw(edit frame, app.garden, app.bed(), app.schedule_cursor)
   draw_tally(edit frame, app.garden)
   draw_headlines(edit frame, app)
+  if app.left_out > 0 { draw_left_out(edit frame, app) }
   page.put_keys(edit frame, [
     ("g", "glass×{app.garden.spare(:glass)}"),
     ("s", "shade×{app.garden.spare(:cloth)}"),
@@ -42,13 +45,29 @@ fn draw_tally(edit frame: Frame, garden: Garden) {
 }
 
 fn draw_headlines(edit frame: Frame, app: App) {
-  top = page.rows - 1 - headline_count
-  if not app.refusal.is_empty() { return frame.put(1, top + 1, app.refusal, page.alarm) }
+  if not app.refusal.is_empty() {
+    return frame.put(1, headlines_top + 1, app.refusal, page.alarm)
+  }
+
   for down, headline in app.headlines {
     is_fresh = headline.is_important and headline.day == app.garden.today
-    page.put_line(edit frame, 1, top + down, [
+    page.put_line(edit frame, 1, headlines_top + down, [
       (calendar.short_date(headline.day), page.faint),
       (" {headline.text}", if is_fresh { page.heading } else { page.faint }),
     ])
   }
+}
+
+// The count goes at the right of the lowest headline that leaves it room. If none does, it goes in
+// the blank above the schedule's legend.
+fn draw_left_out(edit frame: Frame, app: App) {
+  text = "+{app.left_out} more"
+  column = page.columns - text.size
+  beside = app.headlines.find_last_where(headline => end_column(headline) < column)
+  row = if beside is some(down) { headlines_top + down } else { schedule_view.top }
+  frame.put(column, row, text, page.accent)
+}
+
+fn end_column(headline: Headline) -> Int {
+  1 + "{calendar.short_date(headline.day)} {headline.text}".char_count()
 }

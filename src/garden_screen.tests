@@ -139,3 +139,21 @@ test "the tally counts only what's established, and each headline keeps its date
 
   expect was_ever_halfway
 }
+
+// Headlines of these lengths leave room for the count on some rows, or on none.
+fn check_count(day: Size, lengths: [Int], left_out: Size) {
+  headlines = lengths.map(length => Headline { day, topic: :thirst, text: "x".repeat(length) })
+  app = App { garden: gardener.tended(1, day), headlines, schedule_cursor: 27 }
+  (without, counted) = (sheet_of(app), sheet_of(App { ..app, left_out }))
+  count = " +{left_out} more"
+  expect counted.text.count(count) == 1
+  for row in 0..24 {
+    expect counted.at(0, row).trim_suffix(count).trim_end() == without.at(0, row)
+  }
+}
+
+test "the count hides nothing else" (day: u8, lengths: [u8; 3], left_out: u8) {
+  check_count(Int(day), lengths.map(length => 69 - Int(length) % 16), 1 + Int(left_out) % 99)
+}
+
+test "the count has room beside the forecast's last date" { check_count(22, [69, 69, 69], 99) }

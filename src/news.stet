@@ -32,11 +32,12 @@ pub table happening_of(event: Event) -> Happening {
 
 pub data Item { day: Size, kind: Species, happening: Happening, places: List<Place> }
 
-// Sorts items into the order in which they happened. New seeds come last on their morning, after
-// the reseeding that threw them or the wilting that made room.
-pub fn in_order(items: [Item]) -> List<Item> {
-  items.sorted_by(item => (item.day, item.happening is :scattered | :brought))
-}
+// New seeds come last on their morning, after the reseeding that threw them or the wilting that
+// made room.
+pub fn Item.is_new_seed(self) -> Bool { @happening is :scattered | :brought }
+
+// Sorts items into the order in which they happened.
+fn in_order(items: [Item]) -> List<Item> { items.sorted_by(item => (item.day, item.is_new_seed())) }
 
 // Returns what this species has done since the day `first`, oldest first.
 pub fn about(garden: Garden, kind: Species, first: Size) -> List<Item> {

@@ -7,7 +7,7 @@ import ./plot { Bed }
 import ./schedule { Ahead, days_ahead }
 import ./weather { Warmth, Water }
 
-const top = 14
+pub const top = 14
 const left = 11
 
 pub fn draw(edit frame: Frame, garden: Garden, current_bed: Bed, cursor: Ahead?) {
