@@ -377,3 +377,54 @@ test "a fourth important headline is counted, until the next day passes" {
   expect refused.contains("Lift one from another patch first.") and refused.contains("+1 more")
   expect not render(edit app, " ").contains("more")
 }
+
+const puddlewort_died_out = "Puddlewort has died out. A bird will bring a seed in spring."
+
+test "w stops before an established species dies out, when it does, and when it's back" {
+  var app = played(2, "96")
+  expect headlines_on(render(edit app, "w"))[2]
+    == "Y1 Win 16 Puddlewort needs water within 3 days in 12 patches."
+  screen = render(edit app, "w")
+  expect screen.contains("Winter 19, year 1")
+  expect headlines_on(screen)[1..]
+    == ["Y1 Win 19 Puddlewort wilted in 12 patches.", "Y1 Win 19 {puddlewort_died_out}"]
+
+  while app.garden.today < 112 { _ = render(edit app, "w") }
+  expect render(edit app, "").contains("Spring 1, year 2")
+}
+
+test "the warning comes in time to save a species" {
+  var app = played(2, "96wdw")
+  screen = render(edit app, "")
+  expect screen.contains("Winter 23, year 1") and not screen.contains("died out")
+  living = app.garden.places_where(:puddlewort, life => life is :plant(_))
+  expect living.map(place => place / 5) == [1, 1, 1, 1]
+}
+
+test "an established species that has a seed left gets no warning" {
+  var app = played(2, "56g40"), watching = copy app
+  expect render(edit app, "").contains("Winter 13, year 1")
+  expect render(edit app, "w").contains("Winter 20, year 1")
+  for _ in 0..7 {
+    screen = render(edit watching, " ")
+    expect not screen.contains("Puddlewort needs water") and not screen.contains("died out")
+  }
+
+  expect render(edit app, "").contains("Puddlewort wilted in 11 patches.")
+}
+
+test "when the eighth species is established, the headlines say what the ending waits for" {
+  set_time_limit(120s)
+  var app = played(17, eight_without_puddlewort)
+  screen = render(edit app, "")
+  expect not screen.contains("more")
+    and headlines_on(screen) == [
+      "Y7 Aut 01 Ghost orchid reseeded in C3.",
+      "Y7 Aut 01 Ghost orchid is established!",
+      "Y7 Aut 01 {puddlewort_died_out}",
+    ]
+
+  // The news goes on after the ending.
+  later = render(edit app, "{" ".repeat(56)}\r{" ".repeat(107)}")
+  expect headlines_on(later)[2] == "Y8 Win 24 {puddlewort_died_out}"
+}
