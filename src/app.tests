@@ -180,3 +180,44 @@ test "the ending comes once, on the first morning when all are established and a
 }
 
 test "in some gardens, the ending has to wait for a bird" { expect check_ending(each(43, 76)) > 0 }
+
+// Returns how many times an established species died out.
+fn check_losses(number: Int, plays_to_win: Bool) -> Int {
+  var app = App.new(number), keeper = Gardener.new(number, plays_to_win), losses = 0
+  var stops = Map<Size, List<Text>>()
+  for _ in 0..(3 * 112) {
+    keeper.tend(edit app.garden)
+    living = Species.all.filter(kind => is_alive(app.garden, kind))
+    does_stop = app.pass_day()
+    now = app.garden
+    shown = app.headlines.filter(line => line.day == now.today).map(line => copy line.text)
+    if does_stop { stops[now.today] = shown }
+
+    for kind in Species.all.filter(kind => living.has(kind) != is_alive(now, kind)) {
+      expect does_stop
+      if is_alive(now, kind) { continue }
+      expect stops.get(now.today - 3) is some(earlier)
+        and tells(earlier, "{kind.title} needs water")
+      expect tells(shown, "{kind.title} has died out.")
+      if now.is_established(kind) { losses += 1 }
+    }
+  }
+
+  losses
+}
+
+// Only three other matters of life and death may crowd such a headline out.
+fn tells(shown: [Text], start: Str) -> Bool {
+  shown.any(text => text.starts_with(start))
+    or shown.count(text => text.contains("needs water") or text.contains("died out")) == 3
+}
+
+test "no species dies out without three days' warning, or goes or returns unseen" (
+  number: Int,
+  plays_to_win: Bool,
+) {
+  set_time_limit(120s)
+  _ = check_losses(number, plays_to_win)
+}
+
+test "in some gardens, an established species dies out" { expect check_losses(76, true) > 0 }
