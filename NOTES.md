@@ -26,13 +26,16 @@
 - A thirsty plant that's about to reseed still gets its warning, and the panel still says "wilts in 3d".
 - The panel's "blooms in" and "seeds in" count only days that aren't cold.
 - A plant that reseeds leaves a seed in its own patch, and one in a patch beside it if any has room. One that wilts leaves none.
-- If a species has died out, a bird drops one seed on the next first day of spring.
+- A species has died out when, on a morning, no patch has a seed or plant of it. A bird then drops one seed on the next first day of spring, which counts that same morning. An established species stays established and counted.
 - An event is dated by the morning when it's seen, and the notebook compares at most the 21 days before that, back to when the seed fell.
 - Within a morning, the story and the headlines tell of a new seed after any wilting or reseeding.
-- There are three headlines. Thirst warnings get room first, then a species' being established, then the other important ones.
+- There are three headlines. Thirst warnings get room first, then dying out, then a species' being established, then the other important ones. Dying out is told last.
 - Important headlines that are left out are counted, as in "+1 more", until the next day passes. The count stands at the right of the lowest headline that leaves it room, or else above the forecast's legend.
 - A species is known by its seed's look until it first sprouts.
-- `w` stops early only for a species that isn't established yet: when it stirs, sprouts, reseeds, wilts, is brought by the bird, or has three dry days left. It also stops when one becomes established.
+- `w` stops early for the ending, and for every important headline, shown or not. For any species, it's important that it becomes established, dies out or is brought by the bird. Until it's established, so is its stirring, sprouting, reseeding or wilting.
+- A plant with three dry days left gets an important warning, unless its species is established and has a seed in some patch that morning.
+- On the morning when the eighth species is established, the dying out of each species that's gone is told, once.
+- The notebook opens at the latest important event of a species that isn't established, so the bird's seed of an established one doesn't turn its page.
 - A guess is judged only against the records, so a wrong one can fit until an experiment shows it up.
-- The game goes on after it's won. `q` asks before quitting, and Ctrl-C doesn't.
+- The game and its news go on after it's won. `q` asks before quitting, and Ctrl-C doesn't.
 - For now, a garden isn't saved: the program touches no file, and a game lasts one sitting.

@@ -12,7 +12,7 @@ import ./spot
 pub const headline_count = 3
 
 // A morning's headlines are told in this order.
-pub type Topic = growth | new_seed | thirst | established
+pub type Topic = growth | new_seed | thirst | established | died_out
 
 pub data Headline { day: Size, topic: Topic, text: Text, is_important: Bool = true }
 
@@ -95,14 +95,15 @@ pub fn App.pass_day(edit self) -> Bool {
   claim @screen == if @is_won and not old @is_won { :ending } else { old @screen }
 
   unfinished = Species.all.filter(kind => not @garden.is_established(kind))
+  living = Species.all.filter(kind => not @garden.is_lost(kind))
   @garden.pass_day()
 
   items = news.this_morning(@garden)
-  morning = morning_headlines(@garden, items, unfinished)
+  morning = morning_headlines(@garden, items, unfinished, living)
   @post(morning)
 
   // The notebook will open at the latest clue.
-  if items.last_where(item => item.needs_attention(@garden)) is some(item) {
+  if items.last_where(item => item.is_clue(@garden)) is some(item) {
     @bookmark = Bookmark { kind: item.kind, section: section_for(item.happening) }
   }
 
@@ -112,18 +113,32 @@ pub fn App.pass_day(edit self) -> Bool {
 }
 
 // Returns all of this morning's headlines. The later that one comes, the sooner it gets room.
-// `unfinished` has the species that weren't established yesterday.
-fn morning_headlines(garden: Garden, items: [news.Item], unfinished: [Species]) -> List<Headline> {
+// `unfinished` has the species that weren't established yesterday, and `living` those that were
+// alive then.
+fn morning_headlines(
+  garden: Garden,
+  items: [news.Item],
+  unfinished: [Species],
+  living: [Species],
+) -> List<Headline> {
   day = garden.today
   var morning = items.map(item => Headline {
     day,
     topic: if item.is_new_seed() { :new_seed } else { :growth },
     text: item.text(garden),
-    is_important: item.needs_attention(garden),
+    is_important: item.is_important(garden),
   })
 
-  for kind in unfinished.filter(kind => garden.is_established(kind)) {
+  established = unfinished.filter(kind => garden.is_established(kind))
+  for kind in established {
     morning.push(Headline { day, topic: :established, text: "{kind.title} is established!" })
+  }
+
+  // With the eighth species, earlier losses are told again, since the ending waits for them.
+  is_eighth = not established.is_empty() and established.size == unfinished.size
+  for kind in Species.all.filter(kind => garden.is_lost(kind) and (living.has(kind) or is_eighth)) {
+    text = "{kind.title} has died out. A bird will bring a seed in spring."
+    morning.push(Headline { day, topic: :died_out, text })
   }
 
   for text in news.thirst_warnings(garden, spot.thirsty_days) {

@@ -3,23 +3,41 @@ import ./gardener { Gardener }
 import ./reader { Sheet }
 import ./words
 
+fn is_alive(garden: Garden, kind: Species) -> Bool {
+  garden.patches.any(patch => patch.spot(kind).life is :seed(_) | :plant(_))
+}
+
+fn has_seed(garden: Garden, kind: Species) -> Bool {
+  not garden.places_where(kind, life => life is :seed(_)).is_empty()
+}
+
 // These are the reasons for stopping that NOTES.md lists.
 fn is_worth_stopping(was: Garden, now: Garden) -> Bool {
   Species.all.any(kind => {
-    if now.is_established(kind) { return not was.is_established(kind) }
+    if is_alive(was, kind) and not is_alive(now, kind) { return true }
+    if now.is_established(kind) and not was.is_established(kind) { return true }
+    is_unfinished = not now.is_established(kind)
     now.patches.any(patch => {
       here = patch.spot(kind)
-      (here.life is :plant(plant) and plant.dry_days == 5) or here.notes.last_items(2).any(note => {
-        note.day == now.today
-          and note.event is :stirred(_, _) | :sprouted(_) | :reseeded | :wilted | :arrived(:bird)
-      })
+      is_thirsty = here.life is :plant(plant) and plant.dry_days == 5
+      events =
+        here.notes.last_items(2).filter(note => note.day == now.today).map(note => note.event)
+      (is_thirsty and (is_unfinished or not has_seed(now, kind)))
+        or events.any(event => match event {
+          :arrived(:bird) => true
+          :stirred(_, _) | :sprouted(_) | :reseeded | :wilted => is_unfinished
+          else => false
+        })
     })
   })
 }
 
+// In the last of these games, an established species is gone when the eighth is established.
+const games: List<(Int, Bool)> = [(1, false), (2, false), (3, false), (76, true)]
+
 test "waiting stops on the first morning that matters, or after a week" {
-  number = each(1..=3)
-  var app = App.new(number), keeper = Gardener.new(number)
+  (number, plays_to_win) = each(games)
+  var app = App.new(number), keeper = Gardener.new(number, plays_to_win)
   while app.garden.today < 4 * 112 {
     keeper.tend(edit app.garden)
     var expected = copy app.garden, waiting = copy app
@@ -43,8 +61,14 @@ fn headlines_due(was: Garden, now: Garden) -> List<Due> {
   var morning = news.this_morning(now).map(item => Due {
     turn: if item.happening is :scattered | :brought { 2 } else { 1 },
     text: item.text(now),
-    is_important: item.happening is not :scattered | :bloomed and not now.is_established(item.kind),
+    is_important: match item.happening {
+      :brought => true
+      :scattered | :bloomed => false
+      else => not now.is_established(item.kind)
+    },
   })
+
+  morning.sort_by(due => due.is_important)
 
   for kind in Species.all {
     if now.is_established(kind) and not was.is_established(kind) {
@@ -52,9 +76,18 @@ fn headlines_due(was: Garden, now: Garden) -> List<Due> {
     }
   }
 
+  is_eighth = Species.all.all(kind => now.is_established(kind))
+    and not Species.all.all(kind => was.is_established(kind))
+  for kind in Species.all {
+    if not is_alive(now, kind) and (is_alive(was, kind) or is_eighth) {
+      text = "{kind.title} has died out. A bird will bring a seed in spring."
+      morning.push(Due { turn: 5, text })
+    }
+  }
+
   for kind in Species.all {
     thirsty = now.places_where(kind, life => life is :plant(plant) and plant.dry_days == 5)
-    if not thirsty.is_empty() and not now.is_established(kind) {
+    if not thirsty.is_empty() and not (now.is_established(kind) and has_seed(now, kind)) {
       text = "{kind.title} needs water within 3 days in {words.places(thirsty)}."
       morning.push(Due { turn: 3, text })
     }
@@ -93,8 +126,9 @@ test "some mornings have one or two more than there's room for" {
 }
 
 test "the headlines are the last three things that happened, under their own dates" {
-  number = each(1..=3)
-  var app = App.new(number), keeper = Gardener.new(number), happened = List<(Size, Text)>()
+  (number, plays_to_win) = each(games)
+  var app = App.new(number), keeper = Gardener.new(number, plays_to_win)
+  var happened = List<(Size, Text)>()
   while app.garden.today < 4 * 112 {
     keeper.tend(edit app.garden)
     was = copy app.garden
@@ -115,8 +149,7 @@ test "the notebook is left open where the morning's clue is" {
   while app.garden.today < 4 * 112 {
     keeper.tend(edit app.garden)
     _ = app.pass_day()
-    clue = news.this_morning(app.garden).last_where(item => item.needs_attention(app.garden))
-      else continue
+    clue = news.this_morning(app.garden).last_where(item => item.is_clue(app.garden)) else continue
     section = Section.from_name(clue.happening.name) else :story
     expect app.bookmark == Bookmark { kind: clue.kind, section }
     opened.add(section)
@@ -145,10 +178,6 @@ test "a species' headlines are in the order of its story" (number: Int) {
       expect shown.filter(text => story.has(text)) == story.filter(text => shown.has(text))
     }
   }
-}
-
-fn is_alive(garden: Garden, kind: Species) -> Bool {
-  garden.patches.any(patch => patch.spot(kind).life is :seed(_) | :plant(_))
 }
 
 // Plays until a year after the ending. Returns for how many days the ending had to wait for a bird.
@@ -221,3 +250,15 @@ test "no species dies out without three days' warning, or goes or returns unseen
 }
 
 test "in some gardens, an established species dies out" { expect check_losses(76, true) > 0 }
+
+test "the bird's seed of an established species is news, but doesn't turn the notebook's page" {
+  var app = App.new(76), keeper = Gardener.new(76, plays_to_win: true)
+  for _ in 0..(4 * 112 - 1) {
+    keeper.tend(edit app.garden)
+    _ = app.pass_day()
+  }
+
+  app.bookmark = Bookmark { kind: :mistflax }
+  expect app.garden.is_established(:button_daisy) and not is_alive(app.garden, :button_daisy)
+  expect app.pass_day() and app.bookmark == Bookmark { kind: :mistflax }
+}

@@ -58,13 +58,17 @@ pub fn about(garden: Garden, kind: Species, first: Size) -> List<Item> {
 pub fn this_morning(garden: Garden) -> List<Item> {
   Species.all
     .flat_map(kind => about(garden, kind, garden.today))
-    .sorted_by(item => (item.needs_attention(garden), Int(item.happening), Int(item.kind)))
+    .sorted_by(item => (item.is_important(garden), Int(item.happening), Int(item.kind)))
 }
 
-// An established species can be left to itself.
-pub fn Item.needs_attention(self, garden: Garden) -> Bool {
+// The player has no more to work out about an established species.
+pub fn Item.is_clue(self, garden: Garden) -> Bool {
   @happening is :swelled | :split | :brought | :wilted | :reseeded | :sprouted
     and not garden.is_established(@kind)
+}
+
+pub fn Item.is_important(self, garden: Garden) -> Bool {
+  @happening is :brought or @is_clue(garden)
 }
 
 pub fn Item.text(self, garden: Garden) -> Text {
@@ -73,7 +77,7 @@ pub fn Item.text(self, garden: Garden) -> Text {
   "{subject} {@happening.verb} {words.places(@places)}."
 }
 
-// Returns a warning for each species that has a plant with just this long to live.
+// Returns a warning for each species that needs care and has a plant with just this long to live.
 pub fn thirst_warnings(garden: Garden, days_left: Int) -> List<Text> {
   var warnings = List<Text>()
   for kind in Species.all {
@@ -81,10 +85,15 @@ pub fn thirst_warnings(garden: Garden, days_left: Int) -> List<Text> {
       life is :plant(plant) and plant.days_of_water() == days_left
     })
 
-    if not thirsty.is_empty() and not garden.is_established(kind) {
+    if not thirsty.is_empty() and not can_be_left_alone(garden, kind) {
       warnings.push("{kind.title} needs water within {days_left} days in {words.places(thirsty)}.")
     }
   }
 
   warnings
+}
+
+// A seed outlasts any drought, so an established species that has one can lose its plants.
+fn can_be_left_alone(garden: Garden, kind: Species) -> Bool {
+  garden.patches.any(patch => patch.spot(kind).life is :seed(_)) and garden.is_established(kind)
 }
