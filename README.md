@@ -17,7 +17,7 @@ Each day, a patch is cold, mild or hot, dry or wet, and sunny or shady.
 
 A trigger is one to three spells of weather. A seed swells (`o`) after its first spell and splits (`Ø`) after its second, and it shrinks again on a day that doesn't suit it. The notebook lines up the days before each swelling, splitting and sprouting, and shows what they have in common. Change one thing, repeat it, and see what stays. You can also pencil in a guess, and the notebook will say whether the records bear it out.
 
-A plant grows on days that aren't cold. It blooms after 8 of them and reseeds after 20, but 8 dry days in a row kill it. A species is established once it has reseeded, or for the three rare ones, once it has done so in two different years. You win on the first morning when all eight are established and none has died out.
+A plant grows on days that aren't cold. It blooms after 8 of them and reseeds after 20, but 8 dry days in a row kill it. A species is established once it has reseeded, or for the three rare ones, once it has done so in two different years. You win on the first morning when all eight are established and none has died out. While an established species has no seed or plant left, its mark in the tally is `×`, until a bird brings a seed in spring.
 
 | Key | In the garden | In the notebook |
 |-|-|-|

@@ -39,9 +39,15 @@ fn draw_tally(edit frame: Frame, garden: Garden) {
   established = Species.all.filter(kind => garden.is_established(kind))
   frame.put(47, 0, "established {established.size}/{Species.all.size}", page.faint)
   for index, kind in Species.all {
-    mark = if established.has(kind) { page.flower(kind) } else { page.blank_mark }
+    mark = tally_mark(kind, established.has(kind), garden.is_lost(kind))
     page.put_mark(edit frame, 64 + 2 * index, 0, mark)
   }
+}
+
+table tally_mark(kind: Species, is_established: Bool, is_lost: Bool) -> page.Mark {
+  _ | false | _     => page.blank_mark
+  _ | true  | false => page.flower(kind)
+  _ | true  | true  => page.Mark { ..page.flower(kind), glyph: '×' }
 }
 
 fn draw_headlines(edit frame: Frame, app: App) {

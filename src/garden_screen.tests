@@ -119,14 +119,18 @@ test "the plot and the panel show each seed and plant as it is" {
 }
 
 test "the tally counts only what's established, and each headline keeps its date" {
-  var app = App.new(1), keeper = Gardener.new(1), was_ever_halfway = false
+  (number, plays_to_win) = each((1, false), (76, true))
+  var app = App.new(number), keeper = Gardener.new(number, plays_to_win), was_ever_halfway = false
   for _ in 0..(4 * 112) {
     keeper.tend(edit app.garden)
     _ = app.pass_day()
     sheet = sheet_of(app)
     established = Species.all.filter(kind => app.garden.is_established(kind))
-    marks =
-      Species.all.map(kind => if established.has(kind) { "{page.flower(kind).glyph}" } else { "·" })
+    marks = Species.all.map(kind => {
+      if not established.has(kind) { return "·" }
+      if app.garden.is_lost(kind) { "×" } else { "{page.flower(kind).glyph}" }
+    })
+
     expect sheet.at(47, 0) == "established {established.size}/8  {marks.join(" ")}"
     for down, headline in app.headlines {
       expect sheet.at(1, 20 + down) == "{calendar.short_date(headline.day)} {headline.text}"

@@ -353,7 +353,7 @@ test "the ending waits for a species that has died out, and doesn't come again" 
   set_time_limit(120s)
   var app = played(17, eight_without_puddlewort)
   screen = render(edit app, "")
-  expect screen.contains("Autumn 1, year 7") and screen.contains("established 8/8")
+  expect screen.contains("Autumn 1, year 7") and screen.contains("established 8/8  × ❁")
   expect render(edit app, " ".repeat(55)).contains("The Drizzle Machine   Winter 28, year 7")
   expect render(edit app, " ").contains("It took 784 days, until Spring 1, year 8.")
 
@@ -385,12 +385,13 @@ test "w stops before an established species dies out, when it does, and when it'
   expect headlines_on(render(edit app, "w"))[2]
     == "Y1 Win 16 Puddlewort needs water within 3 days in 12 patches."
   screen = render(edit app, "w")
-  expect screen.contains("Winter 19, year 1")
+  expect screen.contains("Winter 19, year 1") and screen.contains("established 1/8  × ·")
   expect headlines_on(screen)[1..]
     == ["Y1 Win 19 Puddlewort wilted in 12 patches.", "Y1 Win 19 {puddlewort_died_out}"]
 
   while app.garden.today < 112 { _ = render(edit app, "w") }
-  expect render(edit app, "").contains("Spring 1, year 2")
+  spring = render(edit app, "")
+  expect spring.contains("Spring 1, year 2") and spring.contains("established 1/8  ✽ ·")
 }
 
 test "the warning comes in time to save a species" {
