@@ -429,3 +429,35 @@ test "when the eighth species is established, the headlines say what the ending 
   later = render(edit app, "{" ".repeat(56)}\r{" ".repeat(107)}")
   expect headlines_on(later)[2] == "Y8 Win 24 {puddlewort_died_out}"
 }
+
+// A game on a terminal whose size can change.
+type Sitting { app: App, session: ui.Session }
+
+fn Sitting.new(take app: App) -> Sitting { Sitting { app, session: ui.Session.new((80, 24)) } }
+
+// The keys come straight after the resize, with no frame between.
+fn Sitting.press(edit self, keys: Str, size: (Int, Int) = (80, 24)) -> Text {
+  @session.resize(size)
+  @session.send_keys(keys, uses_alt: false)
+  @session.render((edit provider) => with ui.View = edit provider { show(edit @app) }).text()
+}
+
+test "keys do nothing behind the message that the terminal is too small" {
+  var sitting = Sitting.new(App.new(1))
+  before = sitting.press("\r")
+  expect sitting.press("  gdwln", (79, 24)).contains("The garden needs")
+  expect sitting.press("") == before
+  expect ["Spring 1, year 1", "Patch B3", "glass×3"].all(words => before.contains(words))
+  expect sitting.app.garden.schedule.beds.all(bed => bed is none)
+}
+
+test "on a small terminal one q asks, and a player who stays is still writing their guess" {
+  var sitting = Sitting.new(App.new(1))
+  before = sitting.press("\rne")
+  expect before.contains(">first")
+  expect sitting.press("q", (80, 23)).contains("Leave the garden?")
+  expect sitting.press(" ", (80, 23)).contains("The garden needs")
+  expect sitting.press("") == before and sitting.app.garden.today == 0
+  _ = sitting.press("qy", (80, 23))
+  expect sitting.session.has_quit()
+}
