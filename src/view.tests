@@ -461,3 +461,34 @@ test "on a small terminal one q asks, and a player who stays is still writing th
   _ = sitting.press("qy", (80, 23))
   expect sitting.session.has_quit()
 }
+
+fn keys_of(choices: [u8]) -> List<Text> {
+  choices.first_items(20).map(choice => "{Char(every_key[choice % every_key.size])}")
+}
+
+test "on a small terminal, keys only ask and answer the question, whatever was open" (
+  start: Screen,
+  earlier: List<u8>,
+  unseen: List<u8>,
+  columns: u8,
+  rows: u8,
+) {
+  set_time_limit(120s)
+  small = if rows < 24 { (Int(columns), Int(rows)) } else { (Int(columns) % 80, Int(rows)) }
+  var sitting = Sitting.new(App { ..App.new(1), screen: start, refusal: "No." })
+  var before = sitting.press(keys_of(earlier).join(""))
+  if before.contains("Leave the garden?") { before = sitting.press(" ") }
+
+  was = copy sitting.app
+  var is_asking = false
+  for key in keys_of(unseen) + [" "] {
+    screen = sitting.press(key, small)
+    is_asking = key == "q" and not is_asking
+    if small.0 >= 17 and small.1 >= 1 { expect screen.contains("Leave the garden?") == is_asking }
+  }
+
+  expect sitting.press("") == before
+  now = sitting.app
+  expect now.garden.patches == was.garden.patches and now.garden.schedule == was.garden.schedule
+  expect (now.cursor, now.bookmark, now.guesses) == (was.cursor, was.bookmark, was.guesses)
+}
