@@ -1,7 +1,7 @@
 # Notes
 
 ## Open questions about the spec
-- **Should keys work while the terminal is too small to show the garden?** Here they do, so days can pass unseen. All but quitting could be ignored.
+None.
 
 ## Rules that must always hold
 1. A seed sprouts only when its own patch has met its conditions in order, each for the required whole number of days. When the patch has, it sprouts that very day.
@@ -11,6 +11,7 @@
 5. The weather does what the forecast said, the machine does what I booked, and I never have more covers than I inherited.
 6. The ending comes exactly once, on the first morning when all eight species are established and alive.
 7. Each of a morning's important headlines is either shown or counted.
+8. No key changes the game while the terminal is too small to show it.
 
 ## Other rules that a player would notice
 - A year is four seasons of 28 days. A season's first week may have a snap of other air, and its last three keep their usual air: mild, hot, mild and cold.
@@ -38,4 +39,6 @@
 - The notebook opens at the latest important event of a species that isn't established, so the bird's seed of an established one doesn't turn its page.
 - A guess is judged only against the records, so a wrong one can fit until an experiment shows it up.
 - The game and its news go on after it's won. `q` asks before quitting, and Ctrl-C doesn't.
+- While the terminal is too small, one `q` asks its question, whatever was open. Apart from that, its answer, Ctrl-C and Ctrl-L (which only repaints the message), keys are dropped, Ctrl-Z included.
+- A player who stays finds the screen as they left it. Only if the question was both asked and answered at full size does the letter or the ending give way to the garden.
 - For now, a garden isn't saved: the program touches no file, and a game lasts one sitting.

@@ -16,7 +16,10 @@ pub type Topic = growth | new_seed | thirst | established | died_out
 
 pub data Headline { day: Size, topic: Topic, text: Text, is_important: Bool = true }
 
-pub type Screen = letter | garden | notebook | ending | farewell
+pub type Screen = letter | garden | notebook | ending
+
+// Where the player was when they asked to leave.
+pub type Farewell = at_full_size | on_small_terminal
 
 pub table Section | milestone: Milestone? {
   sprouted        | :sprouted
@@ -31,6 +34,8 @@ pub data Bookmark { kind: Species = :puddlewort, section: Section = :sprouted, s
 pub data App {
   garden: Garden,
   screen: Screen = :letter,
+  // While the question about leaving is up, it covers the screen.
+  farewell: Farewell? = none,
   // This stays true if a species dies out afterward, so that the ending comes only once.
   is_won: Bool = false,
   bookmark: Bookmark = Bookmark {},

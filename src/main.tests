@@ -49,3 +49,21 @@ test "a garden that isn't a number is refused" {
   Env.arguments = ["--garden", "kew"]
   expect main() == 2
 }
+
+test "keys that were typed on a small terminal don't act once it's large enough" {
+  run_as_written()
+  Terminal.columns = 79
+  Stdin.after(1s, "\rn")
+  Terminal.after(2s, 80, 24)
+  Signals.after(2s, :winch)
+  Stdin.after(3s, "qy")
+  expect main() == 0 and Stdout.out.contains("The plot is yours")
+  expect not Stdout.out.contains("Spring 1") and not Stdout.out.contains("Notebook")
+}
+
+test "Ctrl-C works on a small terminal" {
+  run_as_written()
+  Terminal.rows = 23
+  Stdin.after(1s, "\x03")
+  expect main() == 130
+}

@@ -1,7 +1,7 @@
 // Which screen is shown, and what each key does there.
 import extra/term_ui as ui
 import extra/tui { Frame, Key }
-import ./app { App, Screen }
+import ./app { App }
 import ./garden_screen
 import ./guess { Line, LineNumber }
 import ./letter
@@ -11,28 +11,28 @@ import ./plot { Direction }
 
 // This runs again after every key, so the state changes only inside the handler.
 pub fn show(edit app: App) {
-  ui.intercept_keys(event => {
-    :key(key, :plain) = event else return false
-    app.refusal.clear()
-    match app.screen {
-      :letter | :ending => press_on_page(edit app, key)
-      :farewell => if key is :char('y') { ui.quit() } else { app.screen = :garden }
-      :garden => press_in_garden(edit app, key)
-      :notebook if app.pencil is some(number) => press_in_guess(edit app, number, key)
-      :notebook => press_in_notebook(edit app, key)
-    }
+  ui.with_size((columns, rows) => {
+    ui.intercept_keys(event => {
+      match event {
+        :key(:char('y'), :plain) if app.farewell is not none => ui.quit()
+        :key(key, :plain) => press(edit app, key, columns, rows)
+        // At any size, term_ui quits at Ctrl-C and repaints at Ctrl-L.
+        :key(:char('c' | 'l'), :ctrl) => return false
+        else => return is_too_small(columns, rows)
+      }
 
-    true
+      true
+    })
+
+    ui.canvas((edit frame) => draw(edit frame, app))
   })
-
-  ui.canvas((edit frame) => draw(edit frame, app))
 }
+
+fn is_too_small(columns: Int, rows: Int) -> Bool { columns < page.columns or rows < page.rows }
 
 fn draw(edit frame: Frame, app: App) {
   page.clear(edit frame)
-  if frame.columns < page.columns or frame.rows < page.rows {
-    return draw_cramped(edit frame, app.screen)
-  }
+  if is_too_small(frame.columns, frame.rows) { return draw_cramped(edit frame, app) }
 
   var sheet = Frame.new((page.columns, page.rows))
   draw_screen(edit sheet, app)
@@ -40,8 +40,8 @@ fn draw(edit frame: Frame, app: App) {
 }
 
 // A player can still leave from a terminal that's too small to play on.
-fn draw_cramped(edit frame: Frame, screen: Screen) {
-  text: Text = if screen is :farewell {
+fn draw_cramped(edit frame: Frame, app: App) {
+  text: Text = if app.farewell is not none {
     "Leave the garden?\nIt isn't saved.\nPress y to leave."
   } else {
     "The garden needs\n{page.columns} by {page.rows} cells."
@@ -52,12 +52,39 @@ fn draw_cramped(edit frame: Frame, screen: Screen) {
 
 fn draw_screen(edit sheet: Frame, app: App) {
   page.clear(edit sheet)
+  if app.farewell is not none { return letter.draw_farewell(edit sheet, app.garden) }
   match app.screen {
     :letter => letter.draw_letter(edit sheet, app.garden)
     :ending => letter.draw_ending(edit sheet, app.garden)
-    :farewell => letter.draw_farewell(edit sheet, app.garden)
     :garden => garden_screen.draw(edit sheet, app)
     :notebook => notebook_screen.draw(edit sheet, app)
+  }
+}
+
+fn press(edit app: App, key: Key, columns: Int, rows: Int) {
+  // While the garden can't be seen, a key can only ask or answer the question about leaving.
+  claim if columns < 80 or rows < 24 {
+    identical(app, App { ..old app, farewell: app.farewell })
+      and (app.farewell is not none) == (key is :char('q') and (old app).farewell is none)
+  }
+
+  if is_too_small(columns, rows) {
+    is_asking = key is :char('q') and app.farewell is none
+    app.farewell = if is_asking { :on_small_terminal } else { none }
+    return
+  }
+
+  if app.farewell.take() is some(asked) {
+    if asked is :at_full_size { app.screen = :garden }
+    return
+  }
+
+  app.refusal.clear()
+  match app.screen {
+    :letter | :ending => press_on_page(edit app, key)
+    :garden => press_in_garden(edit app, key)
+    :notebook if app.pencil is some(number) => press_in_guess(edit app, number, key)
+    :notebook => press_in_notebook(edit app, key)
   }
 }
 
@@ -73,7 +100,7 @@ table direction_of(key: Key) -> Direction? {
 fn press_on_page(edit app: App, key: Key) {
   match key {
     :enter | :escape | :char('?') => app.screen = :garden
-    :char('q') => app.screen = :farewell
+    :char('q') => app.farewell = :at_full_size
     else => {}
   }
 }
@@ -90,7 +117,7 @@ fn press_in_garden(edit app: App, key: Key) {
     :char('w') => app.wait()
     :char('n') => app.screen = :notebook
     :char('?') => app.screen = :letter
-    :char('q') => app.screen = :farewell
+    :char('q') => app.farewell = :at_full_size
     else => {}
   }
 }

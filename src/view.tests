@@ -1,7 +1,7 @@
 // A Session runs the view with no terminal.
 
 import random
-import ./app { Bookmark, Section }
+import ./app { Bookmark, Screen, Section }
 import ./gardener
 import ./guess { Guess }
 import ./weather
@@ -295,6 +295,7 @@ test "nothing runs off the edge of a screen" (number: Int, days: u8, written: Gu
 
   app.cursor = keeper.favorite
   for screen in Screen.all { check_fits(App { ..app, screen }) }
+  check_fits(App { ..app, farewell: :at_full_size })
   for kind in species.Species.all {
     for section in Section.all {
       check_fits(App { ..app, screen: :notebook, bookmark: Bookmark { kind, section }, pencil: 0 })
@@ -305,6 +306,7 @@ test "nothing runs off the edge of a screen" (number: Int, days: u8, written: Gu
 test "every screen has room for the longest garden numbers" {
   app = App.new(each(Int.min_value(), Int.max_value()))
   for screen in Screen.all { check_fits(App { ..app, screen }) }
+  check_fits(App { ..app, farewell: :at_full_size })
 }
 
 test "q asks its question on a terminal that's too small for the garden" {
@@ -491,4 +493,14 @@ test "on a small terminal, keys only ask and answer the question, whatever was o
   now = sitting.app
   expect now.garden.patches == was.garden.patches and now.garden.schedule == was.garden.schedule
   expect (now.cursor, now.bookmark, now.guesses) == (was.cursor, was.bookmark, was.guesses)
+}
+
+test "staying closes a page only if the question was both asked and answered at full size" {
+  (asked, answered) = (each(79, 80), each(79, 80))
+  open = each(Screen.letter, :ending)
+  var sitting = Sitting.new(App { ..App.new(1), screen: open })
+  _ = sitting.press("q", (asked, 24))
+  expect sitting.press("", (answered, 24)).contains("Leave the garden?")
+  expect not sitting.press(" ", (answered, 24)).contains("Leave the garden?")
+  expect sitting.app.screen == if asked == 80 and answered == 80 { :garden } else { open }
 }
