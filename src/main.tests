@@ -67,3 +67,15 @@ test "Ctrl-C works on a small terminal" {
   Stdin.after(1s, "\x03")
   expect main() == 130
 }
+
+test "a key that gets ahead of a resize's signal goes by the new size" {
+  run_as_written()
+  (before, after) = each((80, 79), (79, 80))
+  Terminal.columns = before
+  Terminal.after(1s, after, 24)
+  Stdin.after(2s, "\r")
+  Terminal.after(3s, 80, 24)
+  Signals.after(3s, :winch)
+  Stdin.after(4s, "qy")
+  expect main() == 0 and Stdout.out.contains("Spring 1") == (after == 80)
+}
