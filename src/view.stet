@@ -10,22 +10,23 @@ import ./page
 import ./plot { Direction }
 
 // This runs again after every key, so the state changes only inside the handler.
-pub fn show(edit app: App) {
-  ui.with_size((columns, rows) => {
-    ui.intercept_keys(event => {
-      match event {
-        :key(:char('y'), :plain) if app.farewell is not none => ui.quit()
-        :key(key, :plain) => press(edit app, key, columns, rows)
-        // At any size, term_ui quits at Ctrl-C and repaints at Ctrl-L.
-        :key(:char('c' | 'l'), :ctrl) => return false
-        else => return is_too_small(columns, rows)
-      }
+//
+// `size` comes straight from the terminal, since term_ui may hear of a resize after the next key.
+pub fn show(edit app: App, size: (Int, Int)) {
+  (columns, rows) = size
+  ui.intercept_keys(event => {
+    match event {
+      :key(:char('y'), :plain) if app.farewell is not none => ui.quit()
+      :key(key, :plain) => press(edit app, key, columns, rows)
+      // At any size, term_ui quits at Ctrl-C and repaints at Ctrl-L.
+      :key(:char('c' | 'l'), :ctrl) => return false
+      else => return is_too_small(columns, rows)
+    }
 
-      true
-    })
-
-    ui.canvas((edit frame) => draw(edit frame, app))
+    true
   })
+
+  ui.canvas((edit frame) => draw(edit frame, app))
 }
 
 fn is_too_small(columns: Int, rows: Int) -> Bool { columns < page.columns or rows < page.rows }

@@ -11,7 +11,7 @@ import ./trigger
 fn render(edit app: App, keys: Str, size: (Int, Int) = (80, 24)) -> Text {
   var session = ui.Session.new(size)
   session.send_keys(keys, uses_alt: false)
-  session.render((edit provider) => with ui.View = edit provider { show(edit app) }).text()
+  session.render((edit provider) => with ui.View = edit provider { show(edit app, size) }).text()
 }
 
 fn new_game() -> App { App { ..App.new(1), screen: :garden } }
@@ -317,12 +317,14 @@ test "q asks its question on a terminal that's too small for the garden" {
 // The question needs 17 columns.
 test "only a y to the question on the screen quits" (columns: u8, rows: u8, choices: List<u8>) {
   set_time_limit(120s)
-  var app = App.new(1), session = ui.Session.new((17 + Int(columns) % 100, 3 + Int(rows) % 40))
+  size = (17 + Int(columns) % 100, 3 + Int(rows) % 40)
+  var app = App.new(1), session = ui.Session.new(size)
   var is_asking = false
   for choice in choices.first_items(30) {
     key = Char("qqqy\rne?"[choice % 8])
     session.send_keys("{key}", uses_alt: false)
-    screen = session.render((edit provider) => with ui.View = edit provider { show(edit app) })
+    screen =
+      session.render((edit provider) => with ui.View = edit provider { show(edit app, size) })
     expect session.has_quit() == (is_asking and key == 'y')
     if session.has_quit() { return }
     is_asking = ["Leave the garden?", "It isn't saved."].all(words => screen.text().contains(words))
@@ -441,7 +443,7 @@ fn Sitting.new(take app: App) -> Sitting { Sitting { app, session: ui.Session.ne
 fn Sitting.press(edit self, keys: Str, size: (Int, Int) = (80, 24)) -> Text {
   @session.resize(size)
   @session.send_keys(keys, uses_alt: false)
-  @session.render((edit provider) => with ui.View = edit provider { show(edit @app) }).text()
+  @session.render((edit provider) => with ui.View = edit provider { show(edit @app, size) }).text()
 }
 
 test "keys do nothing behind the message that the terminal is too small" {
