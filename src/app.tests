@@ -262,3 +262,18 @@ test "the bird's seed of an established species is news, but doesn't turn the no
   expect app.garden.is_established(:button_daisy) and not is_alive(app.garden, :button_daisy)
   expect app.pass_day() and app.bookmark == Bookmark { kind: :mistflax }
 }
+
+test "thirst gets room first and then dying out, which is told once and last" {
+  var app = App.new(2)
+  for _ in 0..99 { _ = app.pass_day() }
+
+  // Play hardly ever brings these together, so this makes up a yesterday: Puddlewort was the last
+  // to be established, and Button daisy was still alive.
+  morning = morning_headlines(app.garden, [], [:puddlewort], Species.all)
+  expect morning.map(line => line.topic) == [:established, :died_out, :thirst]
+  app.post(morning)
+  expect app.headlines.map(line => line.topic) == [:thirst, :established, :died_out]
+  app.post(morning.flat_map(line => List.filled(2, line)))
+  expect app.headlines.map(line => line.topic) == [:thirst, :thirst, :died_out]
+    and app.left_out == 3
+}

@@ -79,3 +79,14 @@ test "a key that gets ahead of a resize's signal goes by the new size" {
   Stdin.after(4s, "qy")
   expect main() == 0 and Stdout.out.contains("Spring 1") == (after == 80)
 }
+
+test "Ctrl-Z is dropped on a small terminal" {
+  run_as_written()
+  Terminal.rows = each(23, 24)
+  Stdin.after(1s, "\x1a")
+  Stdin.after(2s, "qy")
+  expect main() == 0
+
+  // After a suspension, the program enters the alternate screen again.
+  expect Stdout.out.utf8_lossy().count("\x1b[?1049h") == if Terminal.rows == 24 { 2 } else { 1 }
+}

@@ -69,6 +69,12 @@ fn press(edit app: App, key: Key, columns: Int, rows: Int) {
       and (app.farewell is not none) == (key is :char('q') and (old app).farewell is none)
   }
 
+  // No key brings the ending but the one that wins the game, and a game stays won.
+  claim if (old app).is_won { app.is_won }
+  claim if (old app).screen is not :ending {
+    (app.screen is :ending) == (app.is_won and not (old app).is_won)
+  }
+
   if is_too_small(columns, rows) {
     is_asking = key is :char('q') and app.farewell is none
     app.farewell = if is_asking { :on_small_terminal } else { none }
