@@ -6,7 +6,7 @@ You inherit a bare plot and a weather machine that makes only drizzle. Eight kin
     tmp/main                # a new garden, with new triggers
     tmp/main --garden 7     # the same garden every time
 
-It needs a UTF-8 terminal of at least 80 by 24. A game isn't saved.
+It needs a UTF-8 terminal of at least 80 by 24, and on a smaller one you can only quit. A game isn't saved.
 
 ## How to play
 Each day, a patch is cold, mild or hot, dry or wet, and sunny or shady.
@@ -33,14 +33,14 @@ A plant grows on days that aren't cold. It blooms after 8 of them and reseeds af
 To begin, choose a patch with a round seed, hold `d` until its bed has two weeks of drizzle, press `w` until something sprouts, and then press `n`.
 
 ## What's proved
-The proofs are about the garden and the records that are read from it. They stop before anything is drawn or put into words, and they don't rule out a panic.
+The proofs are about the garden, the records that are read from it, and the state behind the screens. They stop before anything is drawn or put into words, and they don't rule out a panic.
 
 Seeds and plants
 - On each day, a seed sprouts exactly when its own patch's days since it fell end with its spells, in order, each for at least its number of days.
 - A garden's triggers never change.
 - A seed counts as swollen or split exactly when it has met one or two of its spells, and every day since has suited the next.
 - A plant blooms on its 8th day that isn't cold and reseeds on its 20th, unless it wilts, which it does on its 8th dry day in a row.
-- A rare species is established exactly when it has reseeded in two different years, and any other when it has reseeded at all. The garden is restored exactly when all are.
+- A rare species is established exactly when it has reseeded in two different years, and any other when it has reseeded at all.
 
 The notebook
 - Diaries and notes are never rewritten. Each swelling, splitting, sprouting, blooming, wilting, reseeding and arrival is noted once, under the morning when it happened, and nothing else is. A patch's own diary bears out each of its notes.
@@ -54,6 +54,11 @@ The weather and the tools
 - Booking, freeing and canceling change only the days asked for, and bookings move a day closer as a day passes.
 - No more than three glass covers and three cloths are ever out. Only a fourth is refused, and laying or lifting one moves no other, and nor does a passing day.
 
+The ending, the headlines and the keys
+- The ending comes on the first morning when all eight species are established and each has a seed or plant. No other day or key brings it.
+- Of the headlines that are gathered for a morning, each important one is either among the three to be shown, or counted, and no other is counted. Gathering and drawing them is only tested.
+- Given a size under 80 by 24, the function that acts on keys changes nothing but whether the question about leaving is up, and one `q` asks it. That it's given the terminal's size is only tested.
+
 A fair puzzle
 - For each trigger, there's a season in whose last three weeks the spells fit, and covers and drizzle can give each of them whatever the rain.
 - No scarce or rare seed sprouts on an untouched patch in the first three years.
@@ -66,8 +71,9 @@ A fair puzzle
 - Which species are rare, and the shapes of their triggers.
 - Which objection to a guess is shown, and how many sproutings the guess explains. These are compared with a plain replay of the diaries.
 - The story, the headlines and where `w` stops, which are compared with what an onlooker saw over several years. Each story is also replayed, to see that it could have happened in the order that it's told.
-- All that's drawn. The forecast, the plot, the panel and the notebook are read back from the screen, and compared with the garden, and nothing runs off a screen's edge. Colors aren't checked.
-- The keys, including that none swaps the garden for another, and that `q` asks first even on a small terminal.
+- `w` stops three days before any species dies out, when it does, when it comes back, and for the ending.
+- All that's drawn. The forecast, the plot, the panel and the notebook are read back from the screen, and compared with the garden, nothing runs off a screen's edge, and the count of headlines hides nothing. Colors aren't checked.
+- The keys, including that none swaps the garden for another, that `q` asks first even on a small terminal, and that keys dropped there don't act later.
 
 ## What's checked as it runs
 Indexes, sums and ranges that the compiler can't prove safe keep a guard, which panics on a bug. Random keys, screens of many sizes and a century of play set none off.
