@@ -125,6 +125,7 @@ pub fn days_to_wake(spells: Trigger, days: [Day]) -> Size? {
   for at, day in days {
     invariant progress.follows(spells, days[..at]) and sleeps_through(spells, days[..at])
 
+    // The running counts still stand for all of the days so far, once this one is added.
     proof keeps_following(progress, spells, days[..at], day)
     progress = progress.after(spells, day)
     if progress.has_finished(spells, spells.size) { return at + 1 }
