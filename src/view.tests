@@ -249,7 +249,7 @@ test "keys never rewrite the past, and only Space and w move time on" (
   var app = App { garden: gardener.tended(number, 112), screen: :garden }
   for choice in choices.first_items(60) {
     key = Char(every_key[choice % every_key.size])
-    (was, is_in_garden) = (copy app.garden, app.screen is :garden)
+    (was, is_in_garden) = (copy app.garden, app.screen is :garden and app.farewell is none)
     _ = render(edit app, "{key}")
     days = app.garden.today - was.today
     expect match key {
