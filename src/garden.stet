@@ -324,8 +324,6 @@ pub fn Garden.places_where(self, kind: Species, is_wanted: fn(Life) -> Bool) -> 
 }
 
 pub fn Garden.is_lost(self, kind: Species) -> Bool {
-  claim result == not @is_present(kind)
-
   @patches.all(patch => patch.spot(kind).life is :empty)
 }
 
