@@ -1,7 +1,7 @@
 # Notes
 
 ## Open questions about the spec
-None.
+1. If the save at Ctrl-C or a signal fails, should the exit code be 1? The ticket gives 1 for leaving by the question. For now the reason is printed, and the program still ends with 130 or by the signal.
 
 ## Rules that must always hold
 1. A seed sprouts only when its own patch has met its conditions in order, each for the required whole number of days. When the patch has, it sprouts that very day.
@@ -12,6 +12,9 @@ None.
 6. The ending comes exactly once, on the first morning when all eight species are established and alive.
 7. Each of a morning's important headlines is either shown or counted.
 8. No key changes the game while the terminal is too small to show it.
+9. Leaving and coming back changes nothing: the same play gives the same garden, notebook and ending, in one sitting or many.
+10. A save is only ever replaced whole, and only by later play of that same game or by `--start-over`.
+11. The game never says that a garden is saved when it isn't.
 
 ## Other rules that a player would notice
 - A year is four seasons of 28 days. A season's first week may have a snap of other air, and its last three keep their usual air: mild, hot, mild and cold.
@@ -41,4 +44,13 @@ None.
 - The game and its news go on after it's won. `q` asks before quitting, and Ctrl-C doesn't.
 - While the terminal is too small, one `q` asks its question, whatever was open. Apart from that, its answer, Ctrl-C and Ctrl-L (which only repaints the message), keys are dropped, Ctrl-Z included.
 - A player who stays finds the screen as they left it. Only if the question was both asked and answered at full size does the letter or the ending give way to the garden.
-- For now, a garden isn't saved: the program touches no file, and a game lasts one sitting.
+- Reading a save as text gives away no trigger.
+- A saved garden opens on the garden's screen, with the cursor out of the schedule and no refusal showing. A half-written guess is kept, but the pencil is put down, so `e` takes it up again.
+- "Saved last" goes by the time when each file was last changed, so a damaged save has its place too. Of two with the same time, the lower number is first.
+- Only a name such as `7.garden` or `-7.garden` is a save's, and `07.garden` isn't. If it names anything but a plain file, that's a save that can't be read. `--start-over` can't replace a folder.
+- An open garden holds a lock on an empty `N.lock` beside its save. That file stays afterward, and blocks nothing.
+- A game replaces only the file that it opened or last wrote, and writes a missing one again. If anything else has taken its place, the game stays "NOT SAVED". That goes for `--start-over` too, which replaces only what was there when it began.
+- If the folder can't be reached, or neither variable is set, there are no saves to open or list, and a fresh garden plays with "NOT SAVED".
+- `y` doesn't save again, so the exit code agrees with what the question said.
+- A run that's refused, or has no terminal to play on, changes no save. It may make the folder and the lock's file.
+- A garden of 100 years opens within two seconds, and Space answers within a tenth of one.
