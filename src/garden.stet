@@ -1,7 +1,7 @@
 // The whole garden, and the passing of a day in it.
 import random
 import ./calendar { year_days }
-import ./plot { Place, patch_count }
+import ./plot { Bed, Place, patch_count }
 import ./schedule { Ahead, Schedule, days_ahead }
 import ./species { Species, Triggers, species_count }
 import ./spot { Life, Note, Origin, Spot }
@@ -12,6 +12,9 @@ pub const covers_of_each_kind = 3
 
 pub type Cover = glass | cloth
 
+// What the player did: laid or lifted a cover, or let a day pass with drizzle on this bed.
+pub type Move = cover(Place, Cover) | day(Bed?)
+
 // `diary` has every day that the patch has had, and `spots` is in the order of `Species.all`.
 pub data Patch { covers: Covers, diary: List<Day>, spots: [Spot; species_count] }
 
@@ -20,6 +23,8 @@ pub type Garden {
   pub readonly today: Size,
   pub readonly patches: [Patch; patch_count],
   pub schedule: Schedule,
+  // All but the schedule follows from these and the number, so they're what a save holds.
+  pub readonly moves: List<Move>,
   // This is private so that nothing on the screen can give a trigger away.
   triggers: Triggers,
   rng: random.Rng,
@@ -121,6 +126,7 @@ pub fn Garden.new(number: Int) -> Garden {
     today: 0,
     patches: [bare; patch_count],
     schedule: Schedule.new(),
+    moves: [],
     triggers,
     rng,
   }
@@ -128,6 +134,27 @@ pub fn Garden.new(number: Int) -> Garden {
   for kind in Species.all {
     for place in garden.rng.sample(plot.places, kind.rarity.first_seeds) {
       garden.sow(place, kind, :inherited)
+    }
+  }
+
+  garden
+}
+
+// Grows a garden again, with nothing booked. Returns none if the moves need a fourth cover.
+pub fn Garden.replay(number: Int, moves: [Move]) -> Garden? {
+  claim if result is some(garden) { garden.number == number and garden.moves == moves }
+
+  var garden = Garden.new(number)
+  for at, move in moves {
+    invariant garden.number == number and garden.moves == moves[..at]
+    invariant every booked in garden.schedule.beds { booked is none }
+
+    match move {
+      :cover(place, cover) => if not garden.toggle_cover(place, cover) { return none }
+      :day(drizzle) => {
+        if drizzle is some(bed) { garden.schedule.toggle(0, bed) }
+        garden.pass_day()
+      }
     }
   }
 
@@ -183,6 +210,7 @@ pub fn Garden.toggle_cover(edit self, place: Place, cover: Cover) -> Bool {
   }
 
   claim @today == old @today and @schedule == old @schedule
+  claim @moves == if result { old @moves + [Move.cover(place, cover)] } else { old @moves }
 
   is_laying = not @patches[place].has(cover)
   if is_laying and @spare(cover) == 0 { return false }
@@ -191,6 +219,7 @@ pub fn Garden.toggle_cover(edit self, place: Place, cover: Cover) -> Bool {
     :cloth => @patches[place].covers.has_cloth = is_laying
   }
 
+  @moves.push(:cover(place, cover))
   true
 }
 
@@ -225,6 +254,8 @@ pub fn Garden.pass_day(edit self) {
   // The forecast for each later day stays as it was, until that day comes.
   claim every day in 1..days_ahead { @forecast(day - 1) == (old self).forecast(day) }
 
+  claim @moves == old @moves + [Move.day((old @schedule).beds[0])]
+
   days = List.filled_by(patch_count, place => @outlook(place))
   for place in 0..patch_count {
     invariant every done in 0..place {
@@ -235,6 +266,7 @@ pub fn Garden.pass_day(edit self) {
   }
 
   @today += 1
+  @moves.push(:day(@schedule.beds[0]))
   @schedule.pass_day()
   @spread_seeds()
 }

@@ -216,3 +216,20 @@ test "any garden can be restored" (number: Int) {
 
   expect garden.is_restored()
 }
+
+test "a garden's moves grow the same garden again" (number: Int, days: u8) {
+  set_time_limit(120s)
+  var garden = gardener.tended(number, 2 * Int(days))
+  var again = Garden.replay(number, garden.moves) else panic("they were all allowed")
+  expect (again.number, again.today, again.moves) == (number, garden.today, garden.moves)
+  expect again.patches == garden.patches and again.triggers == garden.triggers
+
+  // Seeds will go on falling in the same places.
+  expect again.rng.next() == garden.rng.next()
+}
+
+test "moves that lay a fourth cover grow no garden" {
+  cover = each(Cover.all)
+  moves = plot.places[..4].map(place => Move.cover(place, cover))
+  expect Garden.replay(1, moves[..3]) is not none and Garden.replay(1, moves) is none
+}
