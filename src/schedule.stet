@@ -1,4 +1,5 @@
 // The machine's bookings. It makes one small cloud, so it drizzles on one bed a day at most.
+import bytes { Bytes }
 import ./plot { Bed }
 
 pub const days_ahead = 28
@@ -7,6 +8,8 @@ pub const days_ahead = 28
 pub type Ahead = Size where it < days_ahead
 
 pub type Schedule { pub readonly beds: [Bed?; days_ahead] = [none; days_ahead] }
+
+pub Schedule is Bytes
 
 pub fn Schedule.new() -> Schedule { Schedule {} }
 

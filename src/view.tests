@@ -4,6 +4,7 @@ import random
 import ./app { Bookmark, Screen, Section }
 import ./gardener
 import ./guess { Guess }
+import ./save
 import ./weather
 import ./species
 import ./trigger
@@ -505,4 +506,23 @@ test "staying closes a page only if the question was both asked and answered at 
   expect sitting.press("", (answered, 24)).contains("Leave the garden?")
   expect not sitting.press(" ", (answered, 24)).contains("Leave the garden?")
   expect sitting.app.screen == if asked == 80 and answered == 80 { :garden } else { open }
+}
+
+test "the same keys play the same game, in one sitting or many" (
+  number: Int,
+  days: u8,
+  sittings: List<List<u8>>,
+) {
+  set_time_limit(120s)
+  var once = App { garden: gardener.tended(number, Int(days)), screen: :garden }, often = copy once
+  for choices in sittings.first_items(4) {
+    for key in keys_of(choices) { expect render(edit often, key) == render(edit once, key) }
+    often = save.decode(save.encode(often), number) else panic("it was refused")
+
+    // The player who stays only goes back to the plot.
+    (once.screen, once.farewell, once.pencil) = (:garden, none, none)
+    (once.schedule_cursor, once.refusal) = (none, "")
+    for key in ["", "n", "n"] { expect render(edit often, key) == render(edit once, key) }
+    expect often.garden.patches == once.garden.patches and often.guesses == once.guesses
+  }
 }

@@ -1,0 +1,67 @@
+// What a save holds. It has the player's moves in place of the garden, which is grown again from
+// them, so no trigger is in it, and no save can bring in a garden that breaks the rules.
+import bytes { Bytes }
+import crc
+import ./app { App, Bookmark, Headline }
+import ./garden { Garden, Move }
+import ./guess { Guess }
+import ./plot { Place }
+import ./schedule { Schedule }
+import ./species { species_count }
+
+data Save {
+  number: Int,
+  moves: List<Move>,
+  schedule: Schedule,
+  is_won: Bool,
+  bookmark: Bookmark,
+  guesses: [Guess; species_count],
+  cursor: Place,
+  headlines: List<Headline>,
+  left_out: Size,
+}
+
+Save is Bytes { is_saved = true }
+
+// A file is a Save, and then its CRC-32.
+const checksum_size = 4
+
+pub fn encode(app: App) -> List<u8> {
+  var contents = bytes.encode(Save {
+    number: app.garden.number,
+    moves: app.garden.moves,
+    schedule: app.garden.schedule,
+    is_won: app.is_won,
+    bookmark: app.bookmark,
+    guesses: app.guesses,
+    cursor: app.cursor,
+    headlines: app.headlines,
+    left_out: app.left_out,
+  })
+
+  contents.put_be32(crc.crc32(0, contents))
+  contents
+}
+
+// Returns none if the contents are damaged, or belong to another garden.
+pub fn decode(contents: [u8], number: Int) -> App? {
+  claim if result is some(app) { app.garden.number == number }
+
+  end = try Size.of(contents.size - checksum_size)
+  if contents.be32(end) != crc.crc32(0, contents[..end]) { return none }
+  save = try bytes.try_decode<Save>(contents[..end])
+  if save.number != number { return none }
+
+  var garden = try Garden.replay(number, save.moves)
+  garden.schedule = save.schedule
+  App {
+    garden,
+    screen: :garden,
+    is_won: save.is_won,
+    bookmark: save.bookmark,
+    guesses: save.guesses,
+    cursor: save.cursor,
+    headlines: save.headlines,
+    left_out: save.left_out,
+  }
+}

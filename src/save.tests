@@ -1,0 +1,96 @@
+import codec
+import ./gardener { Gardener }
+import ./species { Species }
+
+// Returns a game in which every part of a save has something in it.
+fn busy_game() -> App {
+  var app = App.new(154)
+  app.move_cursor(:down)
+  for _ in 0..30 { app.book_drizzle() }
+  app.toggle_cover(:glass)
+  app.toggle_cover(:cloth)
+  for _ in 0..11 { _ = app.pass_day() }
+  app.guesses[2].lines[1].cycle(:water)
+  app
+}
+
+fn check_same(app: App, other: App) {
+  expect app.garden.patches == other.garden.patches and app.garden.schedule == other.garden.schedule
+  expect (app.is_won, app.bookmark, app.cursor) == (other.is_won, other.bookmark, other.cursor)
+  expect app.headlines == other.headlines and app.left_out == other.left_out
+  expect app.guesses == other.guesses
+}
+
+test "a game that's put away each week has the same news and the same ending" {
+  set_time_limit(120s)
+  number = each(43, 76)
+  var once = App.new(number), often = App.new(number), endings = 0, days_since = 0
+  var keeper = Gardener.new(number, plays_to_win: true), twin = copy keeper
+  while days_since < 112 {
+    (once.screen, often.screen) = (:garden, :garden)
+    keeper.tend(edit once.garden)
+    twin.tend(edit often.garden)
+    expect often.pass_day() == once.pass_day() and often.screen == once.screen
+    if often.screen is :ending { endings += 1 }
+    if endings > 0 { days_since += 1 }
+    if often.garden.today % 7 == 0 {
+      often = decode(encode(often), number) else panic("it was refused")
+      check_same(often, once)
+    }
+  }
+
+  expect endings == 1
+}
+
+test "a save that's cut short, added to or has any byte changed is refused" {
+  contents = encode(busy_game())
+  expect decode(contents, 154) is not none and decode(contents + [0], 154) is none
+  for at in 0..contents.size {
+    expect decode(contents[..at], 154) is none
+    for flipped in [u8(1), 0x20, 0xff] {
+      var changed = copy contents
+      changed[at] = changed[at] ^ flipped
+      expect decode(changed, 154) is none
+    }
+  }
+}
+
+test "another garden's save is refused" {
+  expect decode(encode(busy_game()), each(0, 155, -154)) is none
+}
+
+test "a save has no words for a kind of day, or for a flower that hasn't been seen" {
+  app = busy_game()
+  text = encode(app).utf8_lossy()
+  expect not ["cold", "mild", "hot", "dry", "wet", "sunny", "shady"].any(
+    word => text.contains(word)
+  )
+  expect Species.all.all(kind => app.garden.has_sprouted(kind) or not text.contains(kind.title))
+}
+
+// `busy_game`, as the first version that saved wrote it.
+const first_save = """
+  8934075517ea65766bcd6e9fb339d1e2df16e46dc24dbe0cc0285bc24dbe0cc0c3dec1b2c502c1b2c502c1b2c502c1b2
+  c502c1b2c502c1b2c502c1b2c502c1b2c502c1b2c502c1b2c502c1b2c5020181148d781c020202020202020202020202
+  0202020202e0e0e0e0e0e0e0e0e0e0e0189a00a801d8c7a3021b24ac28e083288dd6d3b2fce0e0e0e083288dd6d3b2fc
+  e0e0e0e083288dd6d3b2fce0e0e0a3021b24ac28e083288dd6d3b2fce0e0e0e083288dd6d3b2fce0e0e0e083288dd6d3
+  b2fce0e0e0a3021b24ac28e083288dd6d3b2fce0e0e00183288dd6d3b2fce0c07b1be0e083288dd6d3b2fce0e0e0a302
+  1b24ac28e083288dd6d3b2fce0e0e0e083288dd6d3b2fce0e0e0e083288dd6d3b2fce0e0e0a3021b24ac28e083288dd6
+  d3b2fce0e0e0e083288dd6d3b2fce0e0e0e083288dd6d3b2fce0e0e0a3021b24ac28e083288dd6d3b2fce0e0e0e08328
+  8dd6d3b2fce0e0e0e083288dd6d3b2fce0e0e0a3021b24ac28e083288dd6d3b2fce0e0e0e083288dd6d3b2fce0e0e0e0
+  83288dd6d3b2fce0e0e0a3021b24ac28e083288dd6d3b2fce0e0e0e083288dd6d3b2fce0e0e0e083288dd6d3b2fce0e0
+  e00c83621f503b11f000c08ab7c00a4aa304506b1475b2c5d8f3c00541010b581a53696c766572207365656420737765
+  6c6c656420696e2042342ec00541010b5826507564646c65776f7274207370726f7574656420696e2041322041342042
+  322042332042352ec00541010b582b427574746f6e206461697379207370726f7574656420696e2041312c2041322c20
+  413320616e642042352e43fb97ed
+  """
+
+// A change to the dealing, the weather or the rules would grow another garden from an old save.
+test "a save from the first version still grows the same garden" {
+  contents = codec.from_hex(first_save.replace("\n", "")) else panic("it's hex")
+  var app = decode(contents, 154) else panic("it was refused")
+  check_same(app, busy_game())
+  for _ in 0..(3 * 112) { _ = app.pass_day() }
+  notes = app.garden.patches.map(patch => patch.spots.map(spot => spot.notes))
+  expect crc.crc32(0, "{notes}") == 2745024983
+}
