@@ -21,6 +21,9 @@ pub type Screen = letter | garden | notebook | ending
 // Where the player was when they asked to leave.
 pub type Farewell = at_full_size | on_small_terminal
 
+// How the latest save went. One that's due is made before the next frame is shown.
+pub type Saving = due | done | failed
+
 pub table Section | milestone: Milestone? {
   sprouted        | :sprouted
   swelled         | :swelled
@@ -51,6 +54,7 @@ pub data App {
   left_out: Size = 0,
   // Why the last key did nothing.
   refusal: Text = "",
+  saving: Saving = :due,
 }
 
 pub fn App.new(garden_number: Int) -> App { App { garden: Garden.new(garden_number) } }
@@ -88,6 +92,8 @@ pub fn App.toggle_cover(edit self, cover: Cover) {
   }
 }
 
+pub fn App.ask_to_leave(edit self, farewell: Farewell) { (@farewell, @saving) = (farewell, :due) }
+
 // Returns true if the morning brings something that the player may want to act on.
 pub fn App.pass_day(edit self) -> Bool {
   // The ending says that all eight are seeding themselves, so they have to be.
@@ -99,9 +105,12 @@ pub fn App.pass_day(edit self) -> Bool {
   claim @is_won == (old @is_won or @garden.is_restored())
   claim @screen == if @is_won and not old @is_won { :ending } else { old @screen }
 
+  claim @saving is :due
+
   unfinished = Species.all.filter(kind => not @garden.is_established(kind))
   living = Species.all.filter(kind => not @garden.is_lost(kind))
   @garden.pass_day()
+  @saving = :due
 
   items = news.this_morning(@garden)
   morning = morning_headlines(@garden, items, unfinished, living)

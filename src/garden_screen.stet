@@ -12,10 +12,13 @@ import ./species { Species }
 const headlines_top = page.rows - 1 - headline_count
 
 pub fn draw(edit frame: Frame, app: App) {
-  page.put_line(edit frame, 1, 0, [
-    ("The Drizzle Machine   ", page.heading),
-    (calendar.long_date(app.garden.today), page.plain),
-  ])
+  if app.saving is :failed {
+    frame.put(1, 0, "NOT SAVED", page.alarm)
+  } else {
+    frame.put(1, 0, "The Drizzle Machine", page.heading)
+  }
+
+  frame.put(23, 0, calendar.long_date(app.garden.today), page.plain)
   cursor_style = if app.schedule_cursor is none { page.accent } else { page.faint }
   plot_view.draw(edit frame, app.garden, app.cursor, cursor_style)
   patch_view.draw(edit frame, app.garden, app.cursor)

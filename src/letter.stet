@@ -1,5 +1,6 @@
 // The pages of plain words: the letter that explains the game, the ending, and a last question.
 import extra/tui { Frame }
+import ./app { App, Saving }
 import ./calendar
 import ./garden { Garden }
 import ./page
@@ -72,9 +73,17 @@ pub fn draw_ending(edit frame: Frame, garden: Garden) {
   page.put_keys(edit frame, [("enter", "keep gardening"), ("q", "quit")])
 }
 
-pub fn draw_farewell(edit frame: Frame, garden: Garden) {
-  put_centered(edit frame, 10, "Leave the garden? It isn't saved.", page.heading)
-  put_centered(edit frame, 12, "--garden {garden.number} starts this one over.", page.faint)
+pub table whether_saved(saving: Saving) -> Str {
+  :done           => "It's saved."
+  :due or :failed => "It isn't saved."
+}
+
+pub fn draw_farewell(edit frame: Frame, app: App) {
+  put_centered(edit frame, 10, "Leave the garden? {whether_saved(app.saving)}", page.heading)
+  if app.saving is :done {
+    put_centered(edit frame, 12, "--garden {app.garden.number} opens it again.", page.faint)
+  }
+
   page.put_keys(edit frame, [("y", "leave"), ("any other key", "stay")])
 }
 

@@ -43,7 +43,7 @@ fn draw(edit frame: Frame, app: App) {
 // A player can still leave from a terminal that's too small to play on.
 fn draw_cramped(edit frame: Frame, app: App) {
   text: Text = if app.farewell is not none {
-    "Leave the garden?\nIt isn't saved.\nPress y to leave."
+    "Leave the garden?\n{letter.whether_saved(app.saving)}\nPress y to leave."
   } else {
     "The garden needs\n{page.columns} by {page.rows} cells."
   }
@@ -53,7 +53,7 @@ fn draw_cramped(edit frame: Frame, app: App) {
 
 fn draw_screen(edit sheet: Frame, app: App) {
   page.clear(edit sheet)
-  if app.farewell is not none { return letter.draw_farewell(edit sheet, app.garden) }
+  if app.farewell is not none { return letter.draw_farewell(edit sheet, app) }
   match app.screen {
     :letter => letter.draw_letter(edit sheet, app.garden)
     :ending => letter.draw_ending(edit sheet, app.garden)
@@ -65,7 +65,7 @@ fn draw_screen(edit sheet: Frame, app: App) {
 fn press(edit app: App, key: Key, columns: Int, rows: Int) {
   // While the garden can't be seen, a key can only ask or answer the question about leaving.
   claim if columns < 80 or rows < 24 {
-    identical(app, App { ..old app, farewell: app.farewell })
+    identical(app, App { ..old app, farewell: app.farewell, saving: app.saving })
       and (app.farewell is not none) == (key is :char('q') and (old app).farewell is none)
   }
 
@@ -75,9 +75,17 @@ fn press(edit app: App, key: Key, columns: Int, rows: Int) {
     (app.screen is :ending) == (app.is_won and not (old app).is_won)
   }
 
+  // The question and each new day wait for a fresh save, and no key counts as one.
+  claim app.saving
+    == if app.farewell is not none or app.garden.today != (old app).garden.today {
+      :due
+    } else {
+      (old app).saving
+    }
+
   if is_too_small(columns, rows) {
     is_asking = key is :char('q') and app.farewell is none
-    app.farewell = if is_asking { :on_small_terminal } else { none }
+    if is_asking { app.ask_to_leave(:on_small_terminal) } else { app.farewell = none }
     return
   }
 
@@ -107,7 +115,7 @@ table direction_of(key: Key) -> Direction? {
 fn press_on_page(edit app: App, key: Key) {
   match key {
     :enter | :escape | :char('?') => app.screen = :garden
-    :char('q') => app.farewell = :at_full_size
+    :char('q') => app.ask_to_leave(:at_full_size)
     else => {}
   }
 }
@@ -124,7 +132,7 @@ fn press_in_garden(edit app: App, key: Key) {
     :char('w') => app.wait()
     :char('n') => app.screen = :notebook
     :char('?') => app.screen = :letter
-    :char('q') => app.farewell = :at_full_size
+    :char('q') => app.ask_to_leave(:at_full_size)
     else => {}
   }
 }

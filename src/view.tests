@@ -1,7 +1,7 @@
 // A Session runs the view with no terminal.
 
 import random
-import ./app { Bookmark, Screen, Section }
+import ./app { Bookmark, Saving, Screen, Section }
 import ./gardener
 import ./guess { Guess }
 import ./save
@@ -307,7 +307,7 @@ test "nothing runs off the edge of a screen" (number: Int, days: u8, written: Gu
 test "every screen has room for the longest garden numbers" {
   app = App.new(each(Int.min_value(), Int.max_value()))
   for screen in Screen.all { check_fits(App { ..app, screen }) }
-  check_fits(App { ..app, farewell: :at_full_size })
+  for saving in Saving.all { check_fits(App { ..app, farewell: :at_full_size, saving }) }
 }
 
 test "q asks its question on a terminal that's too small for the garden" {
@@ -525,4 +525,28 @@ test "the same keys play the same game, in one sitting or many" (
     for key in ["", "n", "n"] { expect render(edit often, key) == render(edit once, key) }
     expect often.garden.patches == once.garden.patches and often.guesses == once.guesses
   }
+}
+
+test "the question says that the garden is saved only after a save that worked" {
+  saving = each(Saving.all)
+  size = each((80, 24), (17, 3))
+  var app = App { ..new_game(), farewell: :at_full_size, saving }
+  screen = render(edit app, "", size)
+  expect screen.contains("It's saved.") == (saving is :done)
+  expect screen.contains("It isn't saved.") == (saving is not :done)
+  expect screen.contains("--garden 1 opens it again.") == (saving is :done and size.0 == 80)
+}
+
+test "NOT SAVED takes the title's place after a save that failed" {
+  var app = App { ..new_game(), saving: :failed }
+  expect render(edit app, "gd").starts_with(" NOT SAVED             Spring 1, year 1")
+  app.saving = :done
+  expect render(edit app, "").starts_with(" The Drizzle Machine   Spring 1, year 1")
+}
+
+test "a save is due when days pass, and when q asks" {
+  (keys, columns) = each((" ", 80), ("w", 80), ("q", 80), ("?q", 80), ("q", 79))
+  var app = App { ..new_game(), saving: :done }
+  expect not render(edit app, "gdnq").is_blank() and app.saving is :done
+  expect not render(edit app, keys, (columns, 24)).is_blank() and app.saving is :due
 }
