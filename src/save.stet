@@ -19,6 +19,8 @@ data Save {
   cursor: Place,
   headlines: List<Headline>,
   left_out: Size,
+  // A random number, so that a game can tell what it wrote from another's save of the same play.
+  stamp: Int,
 }
 
 Save is Bytes { is_saved = true }
@@ -26,7 +28,7 @@ Save is Bytes { is_saved = true }
 // A file is a Save, and then its CRC-32.
 const checksum_size = 4
 
-pub fn encode(app: App) -> List<u8> {
+pub fn encode(app: App, stamp: Int) -> List<u8> {
   var contents = bytes.encode(Save {
     number: app.garden.number,
     moves: app.garden.moves,
@@ -37,6 +39,7 @@ pub fn encode(app: App) -> List<u8> {
     cursor: app.cursor,
     headlines: app.headlines,
     left_out: app.left_out,
+    stamp,
   })
 
   contents.put_be32(crc.crc32(0, contents))

@@ -517,7 +517,7 @@ test "the same keys play the same game, in one sitting or many" (
   var once = App { garden: gardener.tended(number, Int(days)), screen: :garden }, often = copy once
   for choices in sittings.first_items(4) {
     for key in keys_of(choices) { expect render(edit often, key) == render(edit once, key) }
-    often = save.decode(save.encode(often), number) else panic("it was refused")
+    often = save.decode(save.encode(often, 0), number) else panic("it was refused")
 
     // The player who stays only goes back to the plot.
     (once.screen, once.farewell, once.pencil) = (:garden, none, none)

@@ -2,6 +2,8 @@
 """Plays a century in the built program, and checks that the notebook still answers promptly."""
 import fcntl, os, pty, re, select, struct, termios, time
 
+os.environ["XDG_STATE_HOME"] = os.getcwd()
+
 pid, terminal = pty.fork()
 if pid == 0:
     os.environ["TERM"] = "xterm-256color"

@@ -20,6 +20,7 @@ fn main() {
     output: :terminal,
     rows: 24,
     columns: 80,
+    settings: [exec.EnvVar { name: "XDG_STATE_HOME", value: "." }],
     input_permit: exec.any_input(),
   }
 

@@ -1,0 +1,165 @@
+// These tests play the real main in a scene, where its runs share a simulated disk.
+import io
+import unix
+import extra/tui
+import server/scenarios {
+  HostProcess, read_file_bytes, remove_file, run_command, start_command, write_file,
+}
+import ./main
+
+type Player { process: HostProcess }
+
+// Starts the game on a terminal of its own.
+fn Player.new(arguments: Str) -> Player {
+  player = Player { process: start_command(arguments, has_terminal: true) }
+  scenarios.wait(1s)
+  player
+}
+
+fn Player.screen(self) -> Text {
+  var pane = tui.Pane.new(80, 24, 0)
+  _ = pane.push(@process.terminal_output().bytes)
+  pane.frame(0).text()
+}
+
+// Types the keys, and returns the screen.
+fn Player.press(self, keys: Str) -> Text {
+  @process.type_text(keys)
+  scenarios.wait(1s)
+  @screen()
+}
+
+fn Player.exit_code(self) -> Int? { @process.wait_for_exit(10s) }
+
+fn Player.leave(self) {
+  expect @press("q").contains("Leave the garden? It's saved.")
+  @process.type_text("y")
+  expect @exit_code() == 0
+}
+
+// Opens a garden, passes some days and leaves.
+fn play(number: Int, days: Size) {
+  player = Player.new("--garden {number}")
+  _ = player.press("\r{" ".repeat(days)}")
+  player.leave()
+}
+
+// Returns what a run that's refused prints.
+fn refusal(arguments: Str) -> Text {
+  process = start_command(arguments, has_terminal: true)
+  expect process.wait_for_exit(10s) == 1
+  process.stderr()
+}
+
+fn path_of(number: Int) -> Text { "state/drizzle/{number}.garden" }
+
+fn save_of(number: Int) -> List<u8> {
+  read_file_bytes(path_of(number)) else panic("there's no save")
+}
+
+fn on_a_machine(scene: fn()) {
+  scenarios.run(main.main, autostart: false, settings: ["XDG_STATE_HOME=state"], scene)
+}
+
+test "a garden comes back as it was left at Ctrl-C" with scenarios {
+  on_a_machine(() => {
+    first = Player.new("--garden 7")
+    before = first.press("\r{"d".repeat(14)}gls     ")
+    _ = first.press("n3e11\x03")
+    expect first.exit_code() == 130
+
+    second = Player.new("--garden 7")
+    screen = second.screen()
+    expect screen == before and screen.contains("Spring 6, year 1")
+    expect screen.contains("Patch B4, under cloth") and screen.contains("glass×2")
+    expect screen.contains("drizzle B{" ≈".repeat(9)} ·")
+    expect screen.lines()[20..23].join("").trim().ends_with("Striped seed swelled in B1 and B5.")
+    page = second.press("n")
+    expect ["Striped seed", "[swelled 3]", "first 1 day mild"].all(words => page.contains(words))
+    expect second.press("nq").contains("--garden 7 opens it again.")
+    _ = second.press(" ")
+    second.leave()
+  })
+}
+
+test "a kill loses no day that was shown" with scenarios {
+  on_a_machine(() => {
+    first = Player.new("--garden 154")
+    before = first.press("\r{" ".repeat(11)}")
+    first.process.signal(:kill)
+    expect before.contains("Spring 12, year 1") and before.contains("+1 more")
+    expect Player.new("--garden 154").screen() == before
+  })
+}
+
+test "a signal or the question keeps what was done that morning" with scenarios {
+  on_a_machine(() => {
+    (keys, signal) = each(("", unix.SignalKind.term), ("", :hup), ("q", :kill))
+    first = Player.new("--garden 7")
+    before = first.press("\r gkd")
+    _ = first.press(keys)
+    first.process.signal(signal)
+    expect first.exit_code() is not none and Player.new("--garden 7").screen() == before
+  })
+}
+
+test "a damaged save is refused, and left as it is" with scenarios {
+  on_a_machine(() => {
+    play(2, 96)
+    whole = save_of(2)
+    write_file(path_of(3), whole)
+    expect refusal("--garden 3").contains("3.garden") and save_of(3) == whole
+    remove_file(path_of(3))
+
+    var changed = copy whole
+    changed[whole.size / 2] = changed[whole.size / 2] ^ 1
+    for damaged in [whole[..0], whole[..whole.size - 1], whole[..whole.size / 2], changed[..]] {
+      write_file(path_of(2), damaged)
+      message = refusal("--garden 2")
+      expect message.contains("2.garden") and message.contains("--start-over")
+      expect save_of(2) == damaged
+    }
+  })
+}
+
+test "play goes on while saving fails, and says so until a save works" with scenarios {
+  on_a_machine(() => {
+    write_file("state/drizzle", "in the way")
+    first = Player.new("--garden 7")
+    expect first.press("\r").contains("NOT SAVED")
+    question = first.press("q")
+    expect question.contains("Leave the garden? It isn't saved.") and not question.contains("again")
+    _ = first.press("y")
+    expect first.exit_code() == 1 and first.process.stderr().contains("garden 7 isn't saved: ")
+
+    second = Player.new("--garden 7")
+    expect second.press("\r  ").contains("NOT SAVED")
+    remove_file("state/drizzle")
+    expect second.press(" ").contains("The Drizzle Machine   Spring 4, year 1")
+    second.leave()
+  })
+}
+
+test "another game's save that turns up during play is never replaced" with scenarios {
+  on_a_machine(() => {
+    play(7, each(0, 1, 2, 5))
+    other = save_of(7)
+    remove_file(path_of(7))
+    scenarios.main_host().run_function(() => io.remove_tree("state/drizzle"))
+    write_file("state/drizzle", "in the way")
+    game = Player.new("--garden 7")
+    _ = game.press("\r ")
+    remove_file("state/drizzle")
+    write_file(path_of(7), other)
+    expect game.press(" ").contains("NOT SAVED")
+    expect game.press("q").contains("It isn't saved.")
+    _ = game.press("y")
+    expect game.exit_code() == 1 and save_of(7) == other
+  })
+}
+
+test "a run with no terminal saves nothing" with scenarios {
+  on_a_machine(() => {
+    expect run_command("--garden 7").exit_code == 1 and read_file_bytes(path_of(7)) is none
+  })
+}

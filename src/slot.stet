@@ -1,0 +1,93 @@
+// One garden's save, from when the garden is opened until it's left. Only this module writes files.
+import file_changes { Snapshot }
+import io
+import ./app { App }
+import ./save
+import ./shelf { Found }
+
+// Why a garden can't be opened.
+pub type Refusal = damaged(Int, Path) | unreadable(Int, io.Error)
+
+pub Refusal is Shown {
+  fn text(self) -> LogLine {
+    match self {
+      :damaged(number, path) =>
+        "{path} is damaged, or is another garden's. {how_to_start_over(number)}"
+      :unreadable(number, cause) => "can't read {cause}. {how_to_start_over(number)}"
+    }
+  }
+}
+
+fn how_to_start_over(number: Int) -> LogLine { "--garden {number} --start-over replaces it." }
+
+// Why a save failed.
+pub type Trouble = no_folder | not_ours(Path) | disk(io.Error)
+
+pub Trouble is Shown {
+  fn text(self) -> LogLine {
+    match self {
+      :no_folder => "neither XDG_STATE_HOME nor HOME is set"
+      :not_ours(path) => "{path} isn't the save that this game left, so it was kept"
+      :disk(cause) => "{cause}"
+    }
+  }
+}
+
+pub type Slot {
+  folder: Path?,
+  number: Int,
+  stamp: Int,
+  // The save as this game opened it or last left it.
+  kept: Found,
+  // What it last tried to write. A write that fails may still have replaced the file.
+  attempted: Found = :nothing,
+  pub readonly trouble: Trouble? = none,
+}
+
+// Returns the saved game, or a fresh one if there's no save.
+pub fn open(folder: Path?, number: Int) -> (App, Slot) {
+  var slot = Slot { folder, number, stamp: Random.below(Int.max_value()), kept: :nothing }
+  path = shelf.save_path(folder else return (App.new(number), slot), number)
+  slot.kept = shelf.look(path) catch e { fail Refusal.unreadable(number, e) }
+  app = match slot.kept {
+    :nothing => App.new(number)
+    :contents(contents) => save.decode(contents, number) else fail Refusal.damaged(number, path)
+    :unreadable(_, reason) => fail Refusal.unreadable(number, io.error(path, reason))
+  }
+
+  (app, slot)
+}
+
+// Saves the game, and notes in it how that went.
+pub fn Slot.save(edit self, edit app: App) {
+  contents = save.encode(app, @stamp)
+
+  // Keys are still acted on and drawn after a signal, so that mustn't cancel their saves.
+  as_cleanup(() => @write(contents)) catch e {
+    @trouble = match e {
+      Trouble(trouble) => trouble
+      io.Error(cause) => :disk(cause)
+    }
+
+    app.saving = :failed
+    return
+  }
+
+  (@trouble, app.saving) = (none, :done)
+}
+
+fn Slot.write(edit self, contents: [u8]) {
+  folder = @folder else fail Trouble.no_folder
+  if not io.exists(folder) { io.make_folders(folder) }
+  path = shelf.save_path(folder, @number)
+  found = shelf.look(path)
+  if found is not :nothing {
+    if found != @kept and found != @attempted { fail Trouble.not_ours(path) }
+    @kept = found
+  }
+
+  @attempted = :contents(contents)
+  before = Snapshot { bytes: if found is :contents(earlier) { earlier } else { none } }
+  before.replace_if_unchanged(path, contents)
+  @kept = @attempted
+}
