@@ -5,12 +5,22 @@ import ./app { App }
 import ./save
 import ./shelf { Found }
 
+// Keeps the open garden's lock. It's outside the Slot, since term_ui copies that for each key.
+shared port HeldLock = Holder { keep }
+
+type Holder { file: io.File? = none }
+
+fn Holder.keep(edit self, take file: io.File) { @file = file }
+
+default HeldLock = Holder {}
+
 // Why a garden can't be opened.
-pub type Refusal = damaged(Int, Path) | unreadable(Int, io.Error)
+pub type Refusal = already_open(Int) | damaged(Int, Path) | unreadable(Int, io.Error)
 
 pub Refusal is Shown {
   fn text(self) -> LogLine {
     match self {
+      :already_open(number) => "garden {number} is already open"
       :damaged(number, path) =>
         "{path} is damaged, or is another garden's. {how_to_start_over(number)}"
       :unreadable(number, cause) => "can't read {cause}. {how_to_start_over(number)}"
@@ -21,12 +31,13 @@ pub Refusal is Shown {
 fn how_to_start_over(number: Int) -> LogLine { "--garden {number} --start-over replaces it." }
 
 // Why a save failed.
-pub type Trouble = no_folder | not_ours(Path) | disk(io.Error)
+pub type Trouble = no_folder | open_elsewhere | not_ours(Path) | disk(io.Error)
 
 pub Trouble is Shown {
   fn text(self) -> LogLine {
     match self {
       :no_folder => "neither XDG_STATE_HOME nor HOME is set"
+      :open_elsewhere => "it's open in another terminal"
       :not_ours(path) => "{path} isn't the save that this game left, so it was kept"
       :disk(cause) => "{cause}"
     }
@@ -37,6 +48,8 @@ pub type Slot {
   folder: Path?,
   number: Int,
   stamp: Int,
+  // The file that it has locked.
+  lock: io.Stat? = none,
   // The save as this game opened it or last left it.
   kept: Found,
   // What it last tried to write. A write that fails may still have replaced the file.
@@ -47,7 +60,14 @@ pub type Slot {
 // Returns the saved game, or a fresh one if there's no save.
 pub fn open(folder: Path?, number: Int) -> (App, Slot) {
   var slot = Slot { folder, number, stamp: Random.below(Int.max_value()), kept: :nothing }
-  path = shelf.save_path(folder else return (App.new(number), slot), number)
+  some(place) = folder else return (App.new(number), slot)
+
+  // Any other failure will come again when the garden is saved, and play goes on then.
+  slot.hold_lock(place) catch e {
+    if e is Trouble(:open_elsewhere) { fail Refusal.already_open(number) }
+  }
+
+  path = shelf.save_path(place, number)
   slot.kept = shelf.look(path) catch e { fail Refusal.unreadable(number, e) }
   app = match slot.kept {
     :nothing => App.new(number)
@@ -78,7 +98,7 @@ pub fn Slot.save(edit self, edit app: App) {
 
 fn Slot.write(edit self, contents: [u8]) {
   folder = @folder else fail Trouble.no_folder
-  if not io.exists(folder) { io.make_folders(folder) }
+  @hold_lock(folder)
   path = shelf.save_path(folder, @number)
   found = shelf.look(path)
   if found is not :nothing {
@@ -90,4 +110,16 @@ fn Slot.write(edit self, contents: [u8]) {
   before = Snapshot { bytes: if found is :contents(earlier) { earlier } else { none } }
   before.replace_if_unchanged(path, contents)
   @kept = @attempted
+}
+
+// Takes the garden's lock, unless it has it. The folder may have been removed or replaced since.
+fn Slot.hold_lock(edit self, folder: Path) {
+  path: Path = "{folder}/{@number}.lock"
+  if @lock is some(held) and io.stat(path) is some(now) and now.is_same_file(held) { return }
+
+  io.make_folders(folder)
+  file = io.open_to_write(path, durable: false)
+  file.lock(0s) catch io.Error { reason: :busy, .. } { fail Trouble.open_elsewhere }
+  @lock = file.stat()
+  HeldLock.keep(file)
 }
