@@ -1,4 +1,4 @@
-// drizzle [--garden N]
+// drizzle [--garden N | --new | --list]
 //
 // Runs the game on the terminal until the player quits.
 import cli
@@ -12,9 +12,17 @@ import ./slot { Slot }
 import ./view
 
 // Wakes a garden's buried seeds with a machine that makes only drizzle.
+//
+// A garden is saved as you play, as N.garden in $XDG_STATE_HOME/drizzle, or else in
+// $HOME/.local/state/drizzle. With no option, the one that was saved last opens, or a new one if
+// there's none.
 data Options {
-  garden: Int?,  // play the garden with this number, in place of a new one
+  garden: Int?,  // open the garden with this number, or start it if it has no save
+  new: Bool,     // start a garden whose number has no save
+  list: Bool,    // list the saves, the last saved first
 }
+  where [garden is not none, new, list].count(is_given => is_given) <= 1,
+    "give only one of --garden, --new and --list"
 
 Options is cli.Cli { garden as "--garden N" }
 
@@ -55,10 +63,38 @@ fn play(edit sitting: Sitting, screen: terminal.Screen) -> ui.Ending {
   ending
 }
 
+fn print_saves(folder: Path) {
+  numbers = shelf.numbers(folder) catch e { return Log.line("drizzle: can't list the saves: {e}") }
+  for number in numbers { Console.print(shelf.summary(folder, number)) }
+}
+
+fn choose_garden(options: Options, folder: Path?) -> Int {
+  if options.garden is some(number) { return number }
+  saved = shelf.numbers(folder)
+  if not options.new and saved.first() is some(last_saved) { return last_saved }
+  first_free(Random.below(new_garden_numbers), saved)
+}
+
+fn first_free(start: Int, taken: [Int]) -> Int {
+  claim not taken.has(result)
+
+  var number = start
+  while taken.has(number) { number += 1 }
+  number
+}
+
 pub fn main() -> u8 {
   options = cli.read<Options>("drizzle") catch e { return cli.report(e) }
-  number = options.garden else Random.below(new_garden_numbers)
   folder = shelf.folder()
+  if options.list {
+    if folder is some(place) { print_saves(place) }
+    return 0
+  }
+
+  number = choose_garden(options, folder) catch e {
+    return io.report(1, "drizzle: can't list the saves: {e}")
+  }
+
   (app, opened) = slot.open(folder, number) catch e { return io.report(1, "drizzle: {e}") }
   var sitting = Sitting { app, slot: opened }
   ending = run_on_screen(edit sitting) catch e {

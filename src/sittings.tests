@@ -57,6 +57,12 @@ fn save_of(number: Int) -> List<u8> {
   read_file_bytes(path_of(number)) else panic("there's no save")
 }
 
+fn listed() -> List<Text> {
+  run = run_command("--list")
+  expect run.exit_code == 0 and run.stderr == ""
+  run.stdout.lines().map(line => copy line)
+}
+
 fn remove_folder() {
   scenarios.main_host().run_function(() => io.remove_tree("state/drizzle"))
 }
@@ -72,7 +78,7 @@ test "a garden comes back as it was left at Ctrl-C" with scenarios {
     _ = first.press("n3e11\x03")
     expect first.exit_code() == 130
 
-    second = Player.new("--garden 7")
+    second = Player.new("")
     screen = second.screen()
     expect screen == before and screen.contains("Spring 6, year 1")
     expect screen.contains("Patch B4, under cloth") and screen.contains("glass×2")
@@ -119,9 +125,11 @@ test "a damaged save is refused, and left as it is" with scenarios {
     changed[whole.size / 2] = changed[whole.size / 2] ^ 1
     for damaged in [whole[..0], whole[..whole.size - 1], whole[..whole.size / 2], changed[..]] {
       write_file(path_of(2), damaged)
-      message = refusal("--garden 2")
-      expect message.contains("2.garden") and message.contains("--start-over")
-      expect save_of(2) == damaged
+      for message in [refusal("--garden 2"), refusal("")] {
+        expect message.contains("2.garden") and message.contains("--start-over")
+      }
+
+      expect listed() == ["2  damaged"] and save_of(2) == damaged
     }
   })
 }
@@ -140,6 +148,7 @@ test "play goes on while saving fails, and says so until a save works" with scen
     expect second.press("\r  ").contains("NOT SAVED")
     remove_file("state/drizzle")
     expect second.press(" ").contains("The Drizzle Machine   Spring 4, year 1")
+    expect listed() == ["7  Spring 4, year 1  established 0/8"]
     second.leave()
   })
 }
@@ -172,7 +181,8 @@ test "a garden that's open is refused until it's left, and others aren't" with s
     first = Player.new("--garden 7")
     _ = first.press("\r  ")
     kept = save_of(7)
-    expect refusal("--garden 7").contains("garden 7 is already open") and save_of(7) == kept
+    expect refusal(each("--garden 7", "")).contains("garden 7 is already open")
+    expect listed() == ["7  Spring 3, year 1  established 0/8"] and save_of(7) == kept
     play(8, 1)
     first.leave()
     expect Player.new("--garden 7").screen().contains("Spring 3, year 1")
@@ -216,5 +226,42 @@ test "a game that has lost its lock leaves the next one's play alone" with scena
     _ = first.press("\x03")
     expect first.exit_code() == 130 and first.process.stderr().contains("isn't saved")
     expect save_of(7) == kept
+  })
+}
+
+test "the garden that was saved last is listed first, and opens with no option" with scenarios {
+  on_a_machine(() => {
+    expect listed() == []
+    play(2, 96)
+    play(154, 11)
+    for name in ["07.garden", "kew.garden", "3.garden.bak"] {
+      write_file("state/drizzle/{name}", "")
+    }
+
+    lines: List<Text> = [
+      "154  Spring 12, year 1  established 0/8",
+      "2  Winter 13, year 1  established 1/8",
+    ]
+    expect listed() == lines
+    kept = save_of(154)
+
+    Player.new("--garden 2").leave()
+    expect listed() == lines.reversed()
+    last = Player.new("")
+    expect last.screen().contains("Winter 13, year 1")
+    last.leave()
+
+    third = Player.new("--new")
+    expect third.screen().contains("The plot is yours")
+    third.leave()
+    expect listed().size == 3 and listed()[1..] == lines.reversed()
+    expect save_of(154) == kept
+  })
+}
+
+test "other mixes of the options are usage errors, and save nothing" with scenarios {
+  on_a_machine(() => {
+    arguments = each("--new --garden 7", "--list --new", "--list --garden 7")
+    expect run_command(arguments, has_terminal: true).exit_code == 2 and listed() == []
   })
 }
