@@ -1,4 +1,4 @@
-// drizzle [--garden N | --new | --list]
+// drizzle [--garden N [--start-over] | --new | --list]
 //
 // Runs the game on the terminal until the player quits.
 import cli
@@ -17,12 +17,14 @@ import ./view
 // $HOME/.local/state/drizzle. With no option, the one that was saved last opens, or a new one if
 // there's none.
 data Options {
-  garden: Int?,  // open the garden with this number, or start it if it has no save
-  new: Bool,     // start a garden whose number has no save
-  list: Bool,    // list the saves, the last saved first
+  garden: Int?,      // open the garden with this number, or start it if it has no save
+  start_over: Bool,  // with --garden, start it afresh and replace its save
+  new: Bool,         // start a garden whose number has no save
+  list: Bool,        // list the saves, the last saved first
 }
   where [garden is not none, new, list].count(is_given => is_given) <= 1,
-    "give only one of --garden, --new and --list"
+    "give only one of --garden, --new and --list",
+    garden is not none or not start_over, "--start-over needs --garden N"
 
 Options is cli.Cli { garden as "--garden N" }
 
@@ -95,7 +97,10 @@ pub fn main() -> u8 {
     return io.report(1, "drizzle: can't list the saves: {e}")
   }
 
-  (app, opened) = slot.open(folder, number) catch e { return io.report(1, "drizzle: {e}") }
+  (app, opened) = slot.open(folder, number, options.start_over) catch e {
+    return io.report(1, "drizzle: {e}")
+  }
+
   var sitting = Sitting { app, slot: opened }
   ending = run_on_screen(edit sitting) catch e {
     return io.report(1, "drizzle: can't use the terminal: {e}")

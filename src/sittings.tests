@@ -1,4 +1,5 @@
 // These tests play the real main in a scene, where its runs share a simulated disk.
+import file_details
 import io
 import unix
 import extra/tui
@@ -113,7 +114,7 @@ test "a signal or the question keeps what was done that morning" with scenarios 
   })
 }
 
-test "a damaged save is refused, and left as it is" with scenarios {
+test "a damaged save is refused, and left as it is until --start-over" with scenarios {
   on_a_machine(() => {
     play(2, 96)
     whole = save_of(2)
@@ -130,6 +131,8 @@ test "a damaged save is refused, and left as it is" with scenarios {
       }
 
       expect listed() == ["2  damaged"] and save_of(2) == damaged
+      Player.new("--garden 2 --start-over").leave()
+      expect listed() == ["2  Spring 1, year 1  established 0/8"]
     }
   })
 }
@@ -159,7 +162,7 @@ test "another game's save that turns up during play is never replaced" with scen
     other = save_of(7)
     remove_folder()
     write_file("state/drizzle", "in the way")
-    game = Player.new("--garden 7")
+    game = Player.new(each("--garden 7", "--garden 7 --start-over"))
     _ = game.press("\r ")
     remove_file("state/drizzle")
     write_file(path_of(7), other)
@@ -173,6 +176,9 @@ test "another game's save that turns up during play is never replaced" with scen
 test "a run with no terminal saves nothing" with scenarios {
   on_a_machine(() => {
     expect run_command("--garden 7").exit_code == 1 and read_file_bytes(path_of(7)) is none
+    play(7, 3)
+    kept = save_of(7)
+    expect run_command("--garden 7 --start-over").exit_code == 1 and save_of(7) == kept
   })
 }
 
@@ -181,7 +187,8 @@ test "a garden that's open is refused until it's left, and others aren't" with s
     first = Player.new("--garden 7")
     _ = first.press("\r  ")
     kept = save_of(7)
-    expect refusal(each("--garden 7", "")).contains("garden 7 is already open")
+    arguments = each("--garden 7", "--garden 7 --start-over", "")
+    expect refusal(arguments).contains("garden 7 is already open")
     expect listed() == ["7  Spring 3, year 1  established 0/8"] and save_of(7) == kept
     play(8, 1)
     first.leave()
@@ -255,13 +262,52 @@ test "the garden that was saved last is listed first, and opens with no option" 
     expect third.screen().contains("The plot is yours")
     third.leave()
     expect listed().size == 3 and listed()[1..] == lines.reversed()
+
+    again = Player.new("--garden 2 --start-over")
+    expect again.screen().contains("The plot is yours")
+    expect again.press("\r").contains("Spring 1, year 1")
+    again.leave()
     expect save_of(154) == kept
   })
 }
 
 test "other mixes of the options are usage errors, and save nothing" with scenarios {
   on_a_machine(() => {
-    arguments = each("--new --garden 7", "--list --new", "--list --garden 7")
+    arguments = each(
+      "--start-over",
+      "--new --garden 7",
+      "--list --new",
+      "--list --garden 7",
+      "--new --start-over",
+      "--list --start-over",
+    )
     expect run_command(arguments, has_terminal: true).exit_code == 2 and listed() == []
+  })
+}
+
+type Obstacle = no_permission | link | folder
+
+test "a save that can't be read is refused, until --start-over" with scenarios {
+  on_a_machine(() => {
+    play(8, 1)
+    kept = save_of(8)
+    obstacle = each(Obstacle.all)
+    scenarios.main_host().run_function(() => {
+      path: Path = "state/drizzle/7.garden"
+      match obstacle {
+        :no_permission => {
+          io.save(path, kept)
+          file_details.chmod(path, 0)
+        }
+        :link => file_details.make_symlink("8.garden", path)
+        :folder => io.make_folders(path)
+      }
+    })
+
+    message = refusal("--garden 7")
+    expect message.contains("7.garden") and message.contains("--start-over")
+    expect listed().has("7  damaged")
+    Player.new("--garden 7 --start-over").leave()
+    expect listed()[0] == "7  Spring 1, year 1  established 0/8" and save_of(8) == kept
   })
 }

@@ -57,8 +57,8 @@ pub type Slot {
   pub readonly trouble: Trouble? = none,
 }
 
-// Returns the saved game, or a fresh one if there's no save.
-pub fn open(folder: Path?, number: Int) -> (App, Slot) {
+// Returns the saved game, or a fresh one if there's no save or it's to be started over.
+pub fn open(folder: Path?, number: Int, starts_over: Bool) -> (App, Slot) {
   var slot = Slot { folder, number, stamp: Random.below(Int.max_value()), kept: :nothing }
   some(place) = folder else return (App.new(number), slot)
 
@@ -69,6 +69,7 @@ pub fn open(folder: Path?, number: Int) -> (App, Slot) {
 
   path = shelf.save_path(place, number)
   slot.kept = shelf.look(path) catch e { fail Refusal.unreadable(number, e) }
+  if starts_over { return (App.new(number), slot) }
   app = match slot.kept {
     :nothing => App.new(number)
     :contents(contents) => save.decode(contents, number) else fail Refusal.damaged(number, path)
@@ -107,9 +108,24 @@ fn Slot.write(edit self, contents: [u8]) {
   }
 
   @attempted = :contents(contents)
-  before = Snapshot { bytes: if found is :contents(earlier) { earlier } else { none } }
-  before.replace_if_unchanged(path, contents)
+  replace_whole(folder, @number, found, contents)
   @kept = @attempted
+}
+
+fn replace_whole(folder: Path, number: Int, found: Found, contents: [u8]) {
+  path = shelf.save_path(folder, number)
+  match found {
+    :nothing => Snapshot { bytes: none }.replace_if_unchanged(path, contents)
+    :contents(earlier) => Snapshot { bytes: earlier }.replace_if_unchanged(path, contents)
+
+    // Only --start-over gets here. A plain save would follow a link, or be denied as the read was.
+    :unreadable(stat, _) => {
+      draft: Path = "{folder}/{number}.new"
+      io.save(draft, contents)
+      if stat.kind is :folder { _ = io.remove_folder_if_empty(path) }
+      io.rename(draft, path)
+    }
+  }
 }
 
 // Takes the garden's lock, unless it has it. The folder may have been removed or replaced since.
