@@ -49,7 +49,7 @@
 - "Saved last" goes by the time when each file was last changed, so a damaged save has its place too.
 - Only a name such as `7.garden` or `-7.garden` is a save's, and `07.garden` isn't. If it names anything but a plain file, that's a save that can't be read. `--start-over` can't replace a folder that has anything in it.
 - An open garden holds a lock on an empty `N.lock` beside its save. That file stays afterward, and blocks nothing.
-- A game replaces only the file that it opened or last wrote, and writes a missing one again. If anything else has taken its place, the game stays "NOT SAVED". That goes for `--start-over` too, which replaces only what was there when it began.
+- A game replaces only the file that it opened or one that it wrote in this sitting, and writes a missing one again. If anything else has taken its place, the game stays "NOT SAVED". That goes for `--start-over` too, which replaces only what was there when it began.
 - If the folder can't be reached, or neither variable is set, there are no saves to open or list, and a fresh garden plays with "NOT SAVED".
 - `y` doesn't save again, so the exit code agrees with what the question said.
 - A run that's refused, or has no terminal to play on, changes no save. It may make the folder and the lock's file.

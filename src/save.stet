@@ -50,9 +50,7 @@ pub fn encode(app: App, stamp: Int) -> List<u8> {
 pub fn decode(contents: [u8], number: Int) -> App? {
   claim if result is some(app) { app.garden.number == number }
 
-  end = try Size.of(contents.size - checksum_size)
-  if contents.be32(end) != crc.crc32(0, contents[..end]) { return none }
-  save = try bytes.try_decode<Save>(contents[..end])
+  save = try read_whole(contents)
   if save.number != number { return none }
 
   var garden = try Garden.replay(number, save.moves)
@@ -67,4 +65,12 @@ pub fn decode(contents: [u8], number: Int) -> App? {
     headlines: save.headlines,
     left_out: save.left_out,
   }
+}
+
+pub fn stamp_of(contents: [u8]) -> Int? { read_whole(contents)?.stamp }
+
+fn read_whole(contents: [u8]) -> Save? {
+  end = try Size.of(contents.size - checksum_size)
+  if contents.be32(end) != crc.crc32(0, contents[..end]) { return none }
+  bytes.try_decode<Save>(contents[..end])
 }

@@ -311,3 +311,69 @@ test "a save that can't be read is refused, until --start-over" with scenarios {
     expect listed()[0] == "7  Spring 1, year 1  established 0/8" and save_of(8) == kept
   })
 }
+
+// Returns the day of spring that a screen or a line of the list shows, or 0 if it shows none.
+fn spring_day(text: Str) -> Int {
+  List.filled_by(28, day => day + 1).first_where(day => text.contains("Spring {day}, year 1"))
+    else 0
+}
+
+test "whatever fails, a save is whole and has each day that was shown as saved" with scenarios {
+  set_time_limit(300s)
+  on_a_machine(() => {
+    play(7, 1)
+    (screens, question) = simulate(() => {
+      game = Player.new("--garden 7")
+      seen = (List.filled_by(2, _ => game.press(" ")), game.press("kq"))
+      game.process.signal(:kill)
+      seen
+    })
+
+    scenarios.power_loss()
+    reopened = Player.new("--garden 7").screen()
+    is_promised = question.contains("It's saved.")
+    expect 2 <= spring_day(reopened) <= 4 and (reopened.contains("Patch A3") or not is_promised)
+
+    // A panic undoes its key, so this goes by the days that were shown, and not by the keys.
+    for screen in screens.filter(screen => is_promised or not screen.contains("NOT SAVED")) {
+      expect spring_day(screen) <= spring_day(reopened)
+    }
+  })
+}
+
+test "after any passing fault, the game can save again" with scenarios {
+  set_time_limit(300s)
+  on_a_machine(() => {
+    game = Player.new("--garden 7")
+    simulate(() => _ = game.press("\r "))
+    if game.exit_code() is none {
+      expect game.press(" ").contains("The Drizzle Machine")
+      game.leave()
+    }
+  })
+}
+
+test "whatever fails, --start-over leaves the old save or the new one" with scenarios {
+  set_time_limit(300s)
+  on_a_machine(() => {
+    play(7, 1)
+    simulate(() => Player.new("--garden 7 --start-over").process.signal(:kill))
+    scenarios.power_loss()
+    expect listed().map(line => spring_day(line)) is [1] | [2]
+  })
+}
+
+test "a save works again after the disk has failed or been full" with scenarios {
+  set_time_limit(300s)
+  on_a_machine(() => {
+    game = Player.new("--garden 7")
+    _ = game.press("\r")
+    changes = each(0..8)
+    scenarios.set_disk_fault(each(scenarios.DiskFault.full, :error_after(changes)), optional: true)
+    expect game.press("    ").contains("NOT SAVED")
+    scenarios.set_disk_fault(:ok)
+    expect game.press(" ").contains("The Drizzle Machine")
+    expect listed() == ["7  Spring 6, year 1  established 0/8"]
+    game.leave()
+  })
+}

@@ -52,8 +52,6 @@ pub type Slot {
   lock: io.Stat? = none,
   // The save as this game opened it or last left it.
   kept: Found,
-  // What it last tried to write. A write that fails may still have replaced the file.
-  attempted: Found = :nothing,
   pub readonly trouble: Trouble? = none,
 }
 
@@ -102,14 +100,16 @@ fn Slot.write(edit self, contents: [u8]) {
   @hold_lock(folder)
   path = shelf.save_path(folder, @number)
   found = shelf.look(path)
-  if found is not :nothing {
-    if found != @kept and found != @attempted { fail Trouble.not_ours(path) }
-    @kept = found
-  }
-
-  @attempted = :contents(contents)
+  if not @may_replace(found) { fail Trouble.not_ours(path) }
   replace_whole(folder, @number, found, contents)
-  @kept = @attempted
+  @kept = :contents(contents)
+}
+
+// The stamp is for a write that replaced the file, and then failed or panicked.
+fn Slot.may_replace(self, found: Found) -> Bool {
+  found is :nothing
+    or found == @kept
+    or (found is :contents(contents) and save.stamp_of(contents) == @stamp)
 }
 
 fn replace_whole(folder: Path, number: Int, found: Found, contents: [u8]) {
