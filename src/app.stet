@@ -104,8 +104,9 @@ pub fn App.pass_day(edit self) -> Bool {
   // It comes on the first such morning, and never again.
   claim @is_won == (old @is_won or @garden.is_restored())
   claim @screen == if @is_won and not old @is_won { :ending } else { old @screen }
+  claim if @is_won and not old @is_won { result }
 
-  claim @saving is :due
+  claim @garden.today == old @garden.today + 1 and @saving is :due
 
   unfinished = Species.all.filter(kind => not @garden.is_established(kind))
   living = Species.all.filter(kind => not @garden.is_lost(kind))
@@ -185,7 +186,14 @@ table section_for(happening: news.Happening) -> Section {
 
 // Passes a week, or stops sooner for important news.
 pub fn App.wait(edit self) {
-  for _ in 0..calendar.week_days {
+  claim @garden.today > old @garden.today and @saving is :due
+  claim if old @is_won { @is_won }
+  claim @screen == if @is_won and not old @is_won { :ending } else { old @screen }
+
+  for days in 0..calendar.week_days {
+    invariant @garden.today == old @garden.today + days and (days == 0 or @saving is :due)
+    invariant @is_won == old @is_won and @screen == old @screen
+
     if @pass_day() { return }
   }
 }

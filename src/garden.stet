@@ -254,6 +254,7 @@ pub fn Garden.pass_day(edit self) {
   // The forecast for each later day stays as it was, until that day comes.
   claim every day in 1..days_ahead { @forecast(day - 1) == (old self).forecast(day) }
 
+  claim @today == old @today + 1
   claim @moves == old @moves + [Move.day((old @schedule).beds[0])]
 
   days = List.filled_by(patch_count, place => @outlook(place))

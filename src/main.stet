@@ -34,6 +34,8 @@ const new_garden_numbers = 1_000_000
 // How long the program has to finish after a signal such as SIGTERM.
 const time_to_stop = 5s
 
+claim never uses files except [files.read, slot.open, Slot.save]
+
 type Sitting { app: App, slot: Slot }
 
 // Takes over the terminal, runs the view until it ends, and then puts the terminal back.
@@ -66,6 +68,8 @@ fn play(edit sitting: Sitting, screen: terminal.Screen) -> ui.Ending {
 }
 
 fn print_saves(folder: Path) {
+  claim never uses files except [files.read]
+
   numbers = shelf.numbers(folder) catch e { return Log.line("drizzle: can't list the saves: {e}") }
   for number in numbers { Console.print(shelf.summary(folder, number)) }
 }

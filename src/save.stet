@@ -74,3 +74,15 @@ fn read_whole(contents: [u8]) -> Save? {
   if contents.be32(end) != crc.crc32(0, contents[..end]) { return none }
   bytes.try_decode<Save>(contents[..end])
 }
+
+// A save gives back the same moves, and all that's kept beside them.
+pub proof fn reads_back(app: App, stamp: Int) {
+  claim stamp_of(encode(app, stamp)) == stamp
+  claim if decode(encode(app, stamp), app.garden.number) is some(back) {
+    back.garden.moves == app.garden.moves
+      and back.garden.schedule == app.garden.schedule
+      and (back.is_won, back.cursor, back.bookmark) == (app.is_won, app.cursor, app.bookmark)
+      and (back.headlines, back.left_out) == (app.headlines, app.left_out)
+      and back.guesses == app.guesses
+  }
+}

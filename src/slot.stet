@@ -57,6 +57,15 @@ pub type Slot {
 
 // Returns the saved game, or a fresh one if there's no save or it's to be started over.
 pub fn open(folder: Path?, number: Int, starts_over: Bool) -> (App, Slot) {
+  // A game takes over a file only by carrying on from it, or by starting over.
+  claim if succeeds and not starts_over and result.1.kept is not :nothing {
+    result.1.kept is :contents(contents) and any save.decode(read, _) returned app {
+      read == contents and app is some(loaded) and identical(loaded, result.0)
+    }
+  }
+
+  claim never uses files except [files.read, Slot.hold_lock]
+
   var slot = Slot { folder, number, stamp: Random.below(Int.max_value()), kept: :nothing }
   some(place) = folder else return (App.new(number), slot)
 
@@ -79,6 +88,14 @@ pub fn open(folder: Path?, number: Int, starts_over: Bool) -> (App, Slot) {
 
 // Saves the game, and notes in it how that went.
 pub fn Slot.save(edit self, edit app: App) {
+  // It's called saved only if the game, as it is now, has just been written.
+  claim if app.saving is :done {
+    any Slot.write(_, written) returned _ { written == save.encode(old app, @stamp) }
+  }
+
+  claim app.saving == if @trouble is none { :done } else { :failed }
+  claim identical(app, App { ..old app, saving: app.saving })
+
   contents = save.encode(app, @stamp)
 
   // Keys are still acted on and drawn after a signal, so that mustn't cancel their saves.
@@ -96,6 +113,22 @@ pub fn Slot.save(edit self, edit app: App) {
 }
 
 fn Slot.write(edit self, contents: [u8]) {
+  claim never uses files except [files.read, Slot.hold_lock, replace_whole]
+
+  // It replaces only what it found to be its own, after it took the lock.
+  claim before replace_whole(_, _, replaced, _) {
+    Slot.hold_lock returned _
+      and last shelf.look returned seen
+      and seen == replaced
+      and match seen {
+        :nothing => true
+        :contents(earlier) => seen == old @kept or save.stamp_of(earlier) == old @stamp
+        :unreadable(_, _) => seen == old @kept
+      }
+  }
+
+  claim if succeeds { replace_whole(contents: contents) returned _ }
+
   folder = @folder else fail Trouble.no_folder
   @hold_lock(folder)
   path = shelf.save_path(folder, @number)
@@ -113,6 +146,11 @@ fn Slot.may_replace(self, found: Found) -> Bool {
 }
 
 fn replace_whole(folder: Path, number: Int, found: Found, contents: [u8]) {
+  claim if succeeds {
+    Snapshot.replace_if_unchanged(data: contents) returned _
+      or (io.save(data: contents) returned _ and io.rename returned _)
+  }
+
   path = shelf.save_path(folder, number)
   match found {
     :nothing => Snapshot { bytes: none }.replace_if_unchanged(path, contents)
