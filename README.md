@@ -3,10 +3,13 @@
 You inherit a bare plot and a weather machine that makes only drizzle. Eight kinds of seed lie in the soil, and each is waiting for its own history, such as a cold wet spell followed by two dry weeks. Find out what each one wants, and bring it through to seed.
 
     stet build
-    tmp/main                # a new garden, with new triggers
-    tmp/main --garden 7     # the same garden every time
+    tmp/main                            # the garden that was saved last, or else a new one
+    tmp/main --new                      # a new garden, with new triggers
+    tmp/main --garden 7                 # garden 7, from its save if it has one
+    tmp/main --garden 7 --start-over    # garden 7 afresh, in place of its save
+    tmp/main --list                     # the saves, the last saved first
 
-It needs a UTF-8 terminal of at least 80 by 24, and on a smaller one you can only quit. A game isn't saved.
+It needs a UTF-8 terminal of at least 80 by 24, and on a smaller one you can only quit.
 
 ## How to play
 Each day, a patch is cold, mild or hot, dry or wet, and sunny or shady.
@@ -32,8 +35,17 @@ A plant grows on days that aren't cold. It blooms after 8 of them and reseeds af
 
 To begin, choose a patch with a round seed, hold `d` until its bed has two weeks of drizzle, press `w` until something sprouts, and then press `n`.
 
+## Saving
+Stop whenever you like. Garden N is saved as `N.garden`, in `$XDG_STATE_HOME/drizzle`, or in `$HOME/.local/state/drizzle` if that variable isn't set, and the program touches nothing outside that folder. It's saved when it's opened, when days pass, when `q` asks its question, and at Ctrl-C, SIGTERM or a closed terminal. If the program is killed outright, you lose at most what you did since the last morning that you saw.
+
+- A save that's damaged or can't be read is refused, with exit code 1, until you replace it with `--start-over`. `--list` calls it `damaged`.
+- A garden that's open in another terminal is refused too. Different gardens may be open at once.
+- If saving fails, play goes on, and "NOT SAVED" takes the place of the title until a later save works. If you leave meanwhile, the question says "It isn't saved.", and the program prints why and exits with 1.
+
+A save holds your moves, from which the garden is grown again, so it has no trigger in it.
+
 ## What's proved
-The proofs are about the garden, the records that are read from it, and the state behind the screens. They stop before anything is drawn or put into words, and they don't rule out a panic.
+The proofs are about the garden, the records that are read from it, the state behind the screens, and when a save is written. They stop before anything is drawn or put into words, and they don't rule out a panic.
 
 Seeds and plants
 - On each day, a seed sprouts exactly when its own patch's days since it fell end with its spells, in order, each for at least its number of days.
@@ -57,7 +69,13 @@ The weather and the tools
 The ending, the headlines and the keys
 - The ending comes on the first morning when all eight species are established and each has a seed or plant. No other day or key brings it.
 - Of the headlines that are gathered for a morning, each important one is either among the three to be shown, or counted, and no other is counted. Gathering and drawing them is only tested.
-- Given a size under 80 by 24, the function that acts on keys changes nothing but whether the question about leaving is up, and one `q` asks it. That it's given the terminal's size is only tested.
+- Given a size under 80 by 24, the function that acts on keys changes nothing but whether the question about leaving is up and a save is due for it, and one `q` asks it. That it's given the terminal's size is only tested.
+
+Saves
+- A key that passes a day or asks the question makes a save due, and no key marks the garden as saved. Saving marks it so only once that very game has been written without a failure. That a due save comes before the next frame, and the words on the screen, are only tested.
+- A save is written only after a look at its name has found nothing, the file that this game opened or last wrote, or one with this sitting's random stamp. Without `--start-over`, a game that opens a file carries on from it. That the lock keeps other runs out, and that the write is all or nothing, are only tested.
+- If a save is accepted, it gives back the same moves, bookings, patch, headlines and count, guesses and notebook page, and whether the ending has come. That it's accepted, and that the same moves grow the same garden, are only tested.
+- Nothing but opening and saving a garden changes a file, so `--list` doesn't.
 
 A fair puzzle
 - For each trigger, there's a season in whose last three weeks the spells fit, and covers and drizzle can give each of them whatever the rain.
@@ -74,6 +92,10 @@ A fair puzzle
 - `w` stops three days before any species dies out, when it does, when it comes back, and for the ending.
 - All that's drawn. The forecast, the plot, the panel and the notebook are read back from the screen, and compared with the garden, nothing runs off a screen's edge, and the count of headlines hides nothing. Colors aren't checked.
 - The keys, including that none swaps the garden for another, that `q` asks first even on a small terminal, and that keys dropped there don't act later.
+- The same play gives the same screens, notebook and ending in one sitting or many, and a save from the first version still grows the same garden.
+- A save that's cut short, has a byte changed or belongs to another garden is refused.
+- The options, the list, the locks and each way of leaving, in a simulation and in the built program. The simulation also kills the game, cuts the power and fails the disk as it saves.
+- A garden of 100 years opens within two seconds, and Space answers within a tenth of one.
 
 ## What's checked as it runs
 Indexes, sums and ranges that the compiler can't prove safe keep a guard, which panics on a bug. Random keys, screens of many sizes and a century of play set none off.
