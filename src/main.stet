@@ -15,7 +15,7 @@ import ./view
 //
 // A garden is saved as you play, as N.garden in $XDG_STATE_HOME/drizzle, or else in
 // $HOME/.local/state/drizzle. With no option, the one that was saved last opens, or a new one if
-// there's none.
+// there's none. If saving fails, play goes on, and the screen says NOT SAVED.
 data Options {
   garden: Int?,      // open the garden with this number, or start it if it has no save
   start_over: Bool,  // with --garden, start it afresh and replace its save

@@ -57,8 +57,12 @@ pub fn look(path: Path) -> Found {
   stat = details else return :nothing
 
   // Reading a pipe could wait forever, and a link could lead out of the folder.
-  if stat.kind is not :file { return :unreadable(stat, :not_file) }
-  :contents(io.read(path) catch e { return :unreadable(stat, e.reason) })
+  match stat.kind {
+    :file => :contents(io.read(path) catch e { return :unreadable(stat, e.reason) })
+    :folder => :unreadable(stat, :is_folder)
+    :link => :unreadable(stat, :link)
+    else => :unreadable(stat, :not_file)
+  }
 }
 
 // A folder that can't be reached has no saves, and the game is played without one.
