@@ -64,6 +64,10 @@ pub fn open(folder: Path?, number: Int, starts_over: Bool) -> (App, Slot) {
     }
   }
 
+  claim if succeeds and result.1.kept is not :nothing {
+    any shelf.look(_) returned seen { seen == result.1.kept }
+  }
+
   claim never uses files except [files.read, Slot.hold_lock]
 
   var slot = Slot { folder, number, stamp: Random.below(Int.max_value()), kept: :nothing }
@@ -127,7 +131,11 @@ fn Slot.write(edit self, contents: [u8]) {
       }
   }
 
-  claim if succeeds { replace_whole(contents: contents) returned _ }
+  claim if succeeds {
+    replace_whole(number: @number, contents: contents) returned _
+  }
+
+  claim if succeeds { @kept is :contents(now) and now == contents } else { @kept == old @kept }
 
   folder = @folder else fail Trouble.no_folder
   @hold_lock(folder)
