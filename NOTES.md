@@ -1,7 +1,7 @@
 # Notes
 
 ## Open questions about the spec
-1. If the save at Ctrl-C or a signal fails, should the exit code be 1? The ticket gives 1 for leaving by the question. For now the reason is printed, and the program still ends with 130 or by the signal.
+1. If `u` takes back the step that won the game, should the ending come again? Rule 12 suggests so, but rule 6 says that it comes exactly once, and the ticket for `u` doesn't name that rule. For now the days go back and the game stays won, so there's no second ending, and `--list` still says `won`.
 
 ## Rules that must always hold
 1. A seed sprouts only when its own patch has met its conditions in order, each for the required whole number of days. When the patch has, it sprouts that very day.
@@ -15,6 +15,8 @@
 9. Leaving and coming back changes nothing: the same play gives the same garden, notebook and ending, in one sitting or many.
 10. A save is only ever replaced whole, and only by later play of that same game or by `--start-over`.
 11. The game never says that a garden is saved when it isn't.
+12. Once a step is taken back, the garden plays on as if I had never taken it. The same keys then bring the same weather, sproutings and fallen seeds. Only an ending that has been shown doesn't come again (rule 6).
+13. `u` never changes a guess.
 
 ## Other rules that a player would notice
 - A year is four seasons of 28 days. A season's first week may have a snap of other air, and its last three keep their usual air: mild, hot, mild and cold.
@@ -42,6 +44,8 @@
 - The notebook opens at the latest important event of a species that isn't established, so the bird's seed of an established one doesn't turn its page.
 - A guess is judged only against the records, so a wrong one can fit until an experiment shows it up.
 - The game and its news go on after it's won. `q` asks before quitting, and Ctrl-C doesn't.
+- A step is one Space or `w`, with all of its days. It can still be taken back in a later sitting (rule 9), but a save from before there was a `u` has none until a day passes.
+- After `u`, a cursor that's in the schedule keeps its column, and the notebook is back at the section and line where it was.
 - While the terminal is too small, one `q` asks its question, whatever was open. Apart from that, its answer, Ctrl-C and Ctrl-L (which only repaints the message), keys are dropped, Ctrl-Z included.
 - A player who stays finds the screen as they left it. Only if the question was both asked and answered at full size does the letter or the ending give way to the garden.
 - Reading a save as text gives away no trigger.
@@ -52,5 +56,6 @@
 - A game replaces only the file that it opened or one that it wrote in this sitting, and writes a missing one again. If anything else has taken its place, the game stays "NOT SAVED". That goes for `--start-over` too, which replaces only what was there when it began.
 - If the folder can't be reached, or neither variable is set, there are no saves to open or list, and a fresh garden plays with "NOT SAVED".
 - `y` doesn't save again, so the exit code agrees with what the question said.
+- If the save at Ctrl-C or a signal fails, the reason is printed, and the program still ends with 130 or by the signal.
 - A run that's refused, or has no terminal to play on, changes no save. It may make the folder and the lock's file.
 - A garden of 100 years opens within two seconds, and Space answers within a tenth of one.
