@@ -5,7 +5,7 @@ import ./guess { Guess, LineNumber }
 import ./news
 import ./notebook { Milestone }
 import ./plot { Bed, Direction, Place }
-import ./schedule { Ahead }
+import ./schedule { Ahead, Schedule }
 import ./species { Species, species_count }
 import ./spot
 
@@ -34,6 +34,15 @@ pub table Section | milestone: Milestone? {
 // Where the notebook is open.
 pub data Bookmark { kind: Species = :puddlewort, section: Section = :sprouted, scroll: Size = 0 }
 
+// How things stood just before a Space or w. The garden then had its first `move_count` moves.
+pub data Step {
+  move_count: Size,
+  schedule: Schedule,
+  bookmark: Bookmark,
+  headlines: List<Headline>,
+  left_out: Size,
+}
+
 pub data App {
   garden: Garden,
   screen: Screen = :letter,
@@ -52,6 +61,8 @@ pub data App {
   headlines: List<Headline> = [],
   // How many of this morning's important headlines there was no room for.
   left_out: Size = 0,
+  // The one step that can be taken back.
+  last_step: Step? = none,
   // Why the last key did nothing.
   refusal: Text = "",
   saving: Saving = :due,
@@ -196,6 +207,32 @@ pub fn App.wait(edit self) {
 
     if @pass_day() { return }
   }
+}
+
+// Call this just before a key passes any days.
+pub fn App.begin_step(edit self) {
+  @last_step = Step {
+    move_count: @garden.moves.size,
+    schedule: @garden.schedule,
+    bookmark: @bookmark,
+    headlines: @headlines,
+    left_out: @left_out,
+  }
+}
+
+// Grows the garden again as far as the last step. A game that was won stays won, since the ending
+// comes only once.
+pub fn App.take_back(edit self) {
+  some(step) = @last_step.take() else {
+    @refusal = "There's no day to take back."
+    return
+  }
+
+  @garden = Garden.replay(@garden.number, @garden.moves[..step.move_count])
+    else panic("these moves were made once already")
+  @garden.schedule = step.schedule
+  (@bookmark, @headlines, @left_out) = (step.bookmark, step.headlines, step.left_out)
+  @saving = :due
 }
 
 // Turns the notebook to the species at this position, going around at either end, and opens the

@@ -30,6 +30,7 @@ const keys: List<(Text, Text)> = [
   ("x", "cancel this bed's drizzle"),
   ("space", "let a day pass"),
   ("w", "wait a week, or for news"),
+  ("u", "take back the last space or w"),
   ("n", "open the notebook"),
   ("?", "read this again"),
   ("q", "quit"),
@@ -42,7 +43,7 @@ pub fn draw_letter(edit frame: Frame, garden: Garden) {
   ])
   for down, line in letter.lines() { frame.put(3, 3 + down, line, page.plain) }
   for index, (key, action) in keys {
-    (column, row) = (3 + index / 5 * 40, 17 + index % 5)
+    (column, row) = if index < 5 { (3, 17 + index) } else { (43, 17 + index - 5) }
     frame.put(column, row, key, page.accent)
     frame.put(column + 7, row, action, page.faint)
   }

@@ -128,8 +128,15 @@ fn press_in_garden(edit app: App, key: Key) {
     :char('d') => app.book_drizzle()
     :char('x') => app.cancel_drizzle()
     :tab => app.switch_cursor()
-    :char(' ') => _ = app.pass_day()
-    :char('w') => app.wait()
+    :char(' ') => {
+      app.begin_step()
+      _ = app.pass_day()
+    }
+    :char('w') => {
+      app.begin_step()
+      app.wait()
+    }
+    :char('u') => app.take_back()
     :char('n') => app.screen = :notebook
     :char('?') => app.screen = :letter
     :char('q') => app.ask_to_leave(:at_full_size)

@@ -4,6 +4,7 @@ import random
 import ./app { Bookmark, Saving, Screen, Section }
 import ./gardener
 import ./guess { Guess }
+import ./plot
 import ./save
 import ./weather
 import ./species
@@ -549,4 +550,109 @@ test "a save is due when days pass, and when q asks" {
   var app = App { ..new_game(), saving: :done }
   expect not render(edit app, "gdnq").is_blank() and app.saving is :done
   expect not render(edit app, keys, (columns, 24)).is_blank() and app.saving is :due
+}
+
+const no_day = "There's no day to take back."
+
+fn shows(screen: Str, parts: [Str]) -> Bool { parts.all(part => screen.contains(part)) }
+
+fn last_headline(screen: Str) -> Text {
+  headlines_on(screen).last_where(line => not line.is_empty()) else panic("there's none")
+}
+
+test "before any day has passed, u only says so" {
+  var app = played(7, "g")
+  app.saving = :done
+  screen = render(edit app, "u")
+  expect headlines_on(screen) == ["", no_day, ""] and app.saving is :done
+  expect shows(screen, ["Spring 1, year 1", "Patch B3, under glass"])
+}
+
+const two_weeks_booked = "dddddddddddddd"
+
+test "u takes back one Space, and no more until another day has passed" {
+  var app = played(7, "{two_weeks_booked}gls5")
+  sixth = render(edit app, "")
+  fifth = render(edit app, "u")
+  expect sixth.contains("Spring 6, year 1")
+  expect shows(fifth, ["Spring 5, year 1", "drizzle B{" ≈".repeat(10)} ·"])
+  expect headlines_on(fifth).count(line => not line.is_empty()) == 2
+  expect last_headline(fifth).ends_with("Silver seed swelled in B4.")
+  expect shows(render(edit app, "u"), [no_day, "Spring 5, year 1"])
+  expect render(edit app, " ") == sixth
+  expect render(edit app, "u") == fifth
+}
+
+test "u takes back later covers and bookings, but not a guess or the cursor" {
+  var app = played(7, "{two_weeks_booked}gls5")
+  screen = render(edit app, "xskgn3e11\rnu")
+  expect shows(screen, ["Spring 5, year 1", "Patch A4, open to the sky"])
+  expect screen.contains("drizzle B{" ≈".repeat(10)} ·")
+  expect plot.places.filter(place => app.garden.patches[place].covers.has_glass) == [7]
+  expect plot.places.filter(place => app.garden.patches[place].covers.has_cloth) == [8]
+  expect shows(render(edit app, "n3"), ["[swelled 1]", "1 day mild"])
+}
+
+test "u takes back the notebook's records, names and page" {
+  var app = played(7, "{two_weeks_booked}ww")
+  expect shows(render(edit app, ""), ["Spring 8, year 1", "Button daisy sprouted"])
+  expect render(edit app, "nun").contains("Spring 8, year 1")
+  expect render(edit app, "u").contains("Spring 6, year 1")
+  expect shows(render(edit app, "n"), ["Striped seed", "[swelled 3]"])
+  expect shows(render(edit app, "2"), ["Flat seed", "[sprouted 0]"])
+}
+
+test "u takes back all the days of a w, so that they can be played another way" {
+  var app = played(7, "{two_weeks_booked}wwwwww")
+  thirsty = render(edit app, "")
+  expect thirsty.contains("Spring 24, year 1") and thirsty.count("needs water") == 2
+  earlier = render(edit app, "u")
+  expect earlier.contains("Spring 20, year 1")
+  expect last_headline(earlier).ends_with("Button daisy bloomed in B2 and B5.")
+  watered = render(edit app, "dw")
+  expect watered.contains("Spring 27, year 1")
+  expect last_headline(watered).ends_with("Puddlewort bloomed in B2 and B5.")
+}
+
+test "u brings back the count of headlines" {
+  var app = played(154, "12")
+  later = render(edit app, "")
+  expect later.contains("Spring 13, year 1") and not later.contains("more")
+  screen = render(edit app, "u")
+  expect shows(screen, ["Spring 12, year 1", "+1 more"])
+  expect headlines_on(screen).all(line => line.starts_with("Y1 Spr 12"))
+}
+
+test "u does nothing on other screens, or on a small terminal" {
+  (keys, size) = each(("?", (80, 24)), ("n", (80, 24)), ("ne", (80, 24)), ("", (79, 24)))
+  var app = played(7, "2")
+  before = render(edit app, keys, size)
+  expect render(edit app, "u", size) == before and app.garden.today == 2
+}
+
+test "u answers the question about leaving as any other key does" {
+  var app = played(7, "2")
+  expect render(edit app, "qu").contains("Spring 3, year 1")
+  expect render(edit app, "u").contains("Spring 2, year 1")
+}
+
+test "the letter lists u, and the line of keys beneath the garden doesn't" {
+  var app = App.new(7)
+  letter_lines = render(edit app, "").lines().map(line => copy line.trim())
+  expect letter_lines[19].ends_with("u      take back the last space or w")
+  expect letter_lines[22..] == ["q      quit", "enter go to the garden"]
+  expect render(edit app, "\r ").lines()[23].trim()
+    == "g glass×3  s shade×3  d drizzle  tab plan  space day  w week  n notes  ? help"
+}
+
+test "the winning step can be taken back, but the ending doesn't come again" {
+  set_time_limit(120s)
+  (days, key) = each((55, " "), (53, "w"))
+  var app = played(17, eight_without_puddlewort)
+  before = render(edit app, " ".repeat(days))
+  ending = render(edit app, key)
+  expect ending.contains("It took 784 days") and render(edit app, "u") == ending
+  won = render(edit app, "\r")
+  expect render(edit app, "u") == before and app.is_won
+  expect render(edit app, key) == won
 }
