@@ -2,7 +2,7 @@
 // them, so no trigger is in it, and no save can bring in a garden that breaks the rules.
 import bytes { Bytes }
 import crc
-import ./app { App, Bookmark, Headline }
+import ./app { App, Bookmark, Headline, Step }
 import ./garden { Garden, Move }
 import ./guess { Guess }
 import ./plot { Place }
@@ -21,6 +21,8 @@ data Save {
   left_out: Size,
   // A random number, so that a game can tell what it wrote from another's save of the same play.
   stamp: Int,
+  // Saves from the first version don't have this.
+  last_step: Step? = none,
 }
 
 Save is Bytes { is_saved = true }
@@ -40,6 +42,7 @@ pub fn encode(app: App, stamp: Int) -> List<u8> {
     headlines: app.headlines,
     left_out: app.left_out,
     stamp,
+    last_step: app.last_step,
   })
 
   contents.put_be32(crc.crc32(0, contents))
@@ -52,6 +55,7 @@ pub fn decode(contents: [u8], number: Int) -> App? {
 
   save = try read_whole(contents)
   if save.number != number { return none }
+  if save.last_step is some(step) and step.move_count >= save.moves.size { return none }
 
   var garden = try Garden.replay(number, save.moves)
   garden.schedule = save.schedule
@@ -64,6 +68,7 @@ pub fn decode(contents: [u8], number: Int) -> App? {
     cursor: save.cursor,
     headlines: save.headlines,
     left_out: save.left_out,
+    last_step: save.last_step,
   }
 }
 
@@ -83,6 +88,6 @@ pub proof fn reads_back(app: App, stamp: Int) {
       and back.garden.schedule == app.garden.schedule
       and (back.is_won, back.cursor, back.bookmark) == (app.is_won, app.cursor, app.bookmark)
       and (back.headlines, back.left_out) == (app.headlines, app.left_out)
-      and back.guesses == app.guesses
+      and (back.guesses, back.last_step) == (app.guesses, app.last_step)
   }
 }

@@ -9,7 +9,11 @@ fn busy_game() -> App {
   for _ in 0..30 { app.book_drizzle() }
   app.toggle_cover(:glass)
   app.toggle_cover(:cloth)
-  for _ in 0..11 { _ = app.pass_day() }
+  for _ in 0..11 {
+    app.begin_step()
+    _ = app.pass_day()
+  }
+
   app.guesses[2].lines[1].cycle(:water)
   app
 }
@@ -18,7 +22,7 @@ fn check_same(app: App, other: App) {
   expect app.garden.patches == other.garden.patches and app.garden.schedule == other.garden.schedule
   expect (app.is_won, app.bookmark, app.cursor) == (other.is_won, other.bookmark, other.cursor)
   expect app.headlines == other.headlines and app.left_out == other.left_out
-  expect app.guesses == other.guesses
+  expect app.guesses == other.guesses and app.last_step == other.last_step
 }
 
 test "a game that's put away each week has the same news and the same ending" {
@@ -30,6 +34,8 @@ test "a game that's put away each week has the same news and the same ending" {
     (once.screen, often.screen) = (:garden, :garden)
     keeper.tend(edit once.garden)
     twin.tend(edit often.garden)
+    once.begin_step()
+    often.begin_step()
     expect often.pass_day() == once.pass_day() and often.screen == once.screen
     if often.screen is :ending { endings += 1 }
     if endings > 0 { days_since += 1 }
@@ -57,6 +63,13 @@ test "a save that's cut short, added to or has any byte changed is refused" {
 
 test "another garden's save is refused" {
   expect decode(encode(busy_game(), 0), each(0, 155, -154)) is none
+}
+
+test "a save whose step isn't among its moves is refused" {
+  var app = busy_game()
+  edit step = app.last_step else panic("days have passed")
+  step.move_count += each(1, 2, 1 << 40)
+  expect decode(encode(app, 0), 154) is none
 }
 
 test "a save has no words for a kind of day, or for a flower that hasn't been seen" {
@@ -89,7 +102,7 @@ const first_save = """
 test "a save from the first version still grows the same garden" {
   contents = codec.from_hex(first_save.replace("\n", "")) else panic("it's hex")
   var app = decode(contents, 154) else panic("it was refused")
-  check_same(app, busy_game())
+  check_same(app, App { ..busy_game(), last_step: none })
   for _ in 0..(3 * 112) { _ = app.pass_day() }
   notes = app.garden.patches.map(patch => patch.spots.map(spot => spot.notes))
   expect crc.crc32(0, "{notes}") == 2745024983

@@ -103,6 +103,39 @@ test "a kill loses no day that was shown" with scenarios {
   })
 }
 
+test "a step that's taken back is saved at once" with scenarios {
+  on_a_machine(() => {
+    game = Player.new("--garden 2")
+    third = game.press("\r{" ".repeat(30)}")
+    expect third.contains("Summer 3, year 1") and third.contains("established 1/8")
+    second = game.press("u")
+    expect second.contains("Summer 2, year 1") and second.contains("established 0/8")
+    expect listed() == ["2  Summer 2, year 1  established 0/8"]
+    expect game.press(" ") == third
+    expect third.contains("Puddlewort seed fell on A2 A3 A4 B2 C4.")
+    expect third.contains("Puddlewort is established!")
+    game.leave()
+  })
+}
+
+test "a step can be taken back in a later sitting, but only once" with scenarios {
+  on_a_machine(() => {
+    first = Player.new("--garden 7")
+    before = first.press("\r{"d".repeat(14)}wg")
+    after = first.press("w")
+    _ = first.press("xs")
+    first.leave()
+
+    second = Player.new("--garden 7")
+    expect second.press("u") == before
+    second.process.signal(:kill)
+
+    third = Player.new("--garden 7")
+    expect third.screen() == before and third.press("u").contains("There's no day to take back.")
+    expect third.press("w") == after
+  })
+}
+
 test "a signal or the question keeps what was done that morning" with scenarios {
   on_a_machine(() => {
     (keys, signal) = each(("", unix.SignalKind.term), ("", :hup), ("q", :kill))
@@ -153,6 +186,23 @@ test "play goes on while saving fails, and says so until a save works" with scen
     expect second.press(" ").contains("The Drizzle Machine   Spring 4, year 1")
     expect listed() == ["7  Spring 4, year 1  established 0/8"]
     second.leave()
+  })
+}
+
+test "a save that fails at Ctrl-C or a signal is reported, and ends the same way" with scenarios {
+  on_a_machine(() => {
+    is_signal = each(false, true)
+    for is_saving in [true, false] {
+      game = Player.new("--garden 7")
+      if not is_saving {
+        remove_folder()
+        write_file("state/drizzle", "in the way")
+      }
+
+      if is_signal { game.process.signal(:term) } else { game.process.type_text("\x03") }
+      expect game.exit_code() == if is_signal { 143 } else { 130 }
+      expect game.process.stderr().contains("garden 7 isn't saved: ") == not is_saving
+    }
   })
 }
 
