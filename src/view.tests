@@ -2,6 +2,7 @@
 
 import random
 import ./app { Bookmark, Saving, Screen, Section }
+import ./garden
 import ./gardener
 import ./guess { Guess }
 import ./plot
@@ -216,7 +217,7 @@ test "a whole game can be won from the keyboard, and goes on after its ending" {
   expect render(edit app, "\rwww").contains("established 8/8")
 }
 
-const every_key = "hjklgsdx\t wwwnne123456789?\r\x1bq"
+const every_key = "hjklgsdx\t wwwuunne123456789?\r\x1bq"
 
 test "no keys break a screen" (number: Int, choices: List<u8>) {
   set_time_limit(120s)
@@ -243,15 +244,19 @@ test "scrolling comes back up a line at a time, and another page starts at its t
   expect app.bookmark.scroll == 0
 }
 
-test "keys never rewrite the past, and only Space and w move time on" (
+test "only u rewrites the past, and only Space and w move time on" (
   number: Int,
   choices: List<u8>,
 ) {
   set_time_limit(120s)
   var app = App { garden: gardener.tended(number, 112), screen: :garden }
+  var before_step: garden.Garden? = none
   for choice in choices.first_items(60) {
     key = Char(every_key[choice % every_key.size])
-    (was, is_in_garden) = (copy app.garden, app.screen is :garden and app.farewell is none)
+    is_in_garden = app.screen is :garden and app.farewell is none
+    var was = copy app.garden
+    if is_in_garden and key is ' ' | 'w' { before_step = was }
+    if is_in_garden and key == 'u' and before_step.take() is some(earlier) { was = earlier }
     _ = render(edit app, "{key}")
     days = app.garden.today - was.today
     expect match key {
@@ -655,4 +660,54 @@ test "the winning step can be taken back, but the ending doesn't come again" {
   won = render(edit app, "\r")
   expect render(edit app, "u") == before and app.is_won
   expect render(edit app, key) == won
+}
+
+// Returns these keys, chosen at random.
+fn chosen_from(keys: Str, choices: [u8]) -> Text {
+  choices.first_items(20).map(choice => "{Char(keys[choice % keys.size])}").join("")
+}
+
+test "after u, the garden plays on as if the step had never been taken" (
+  number: Int,
+  days: u8,
+  is_week: Bool,
+  in_garden: List<u8>,
+  in_notebook: List<u8>,
+  in_guess: List<u8>,
+  afterward: List<u8>,
+) {
+  set_time_limit(120s)
+  var steady = App.new(number), keeper = gardener.Gardener.new(number)
+  for _ in 0..days {
+    keeper.tend(edit steady.garden)
+    _ = steady.pass_day()
+  }
+
+  steady.screen = :garden
+  var slipped = copy steady
+  _ = render(
+    edit slipped,
+    "{if is_week { "w" } else { " " }}{chosen_from("hjklgsdx\t", in_garden)}",
+  )
+  _ = render(edit slipped, "n{chosen_from("hjkl\t", in_notebook)}")
+  _ = render(edit slipped, "e{chosen_from("hjkl123", in_guess)}\rn")
+
+  // These are all that stay as they are.
+  (steady.cursor, steady.schedule_cursor) = (slipped.cursor, slipped.schedule_cursor)
+  steady.guesses = slipped.guesses
+  expect render(edit slipped, "u") == render(edit steady, "")
+  expect slipped.guesses == steady.guesses and slipped.bookmark == steady.bookmark
+  for key in ["n", "n"] + keys_of(afterward) {
+    expect render(edit slipped, key) == render(edit steady, key)
+  }
+
+  // Another year shows that the same seeds fall.
+  var twin = copy keeper
+  for _ in 0..112 {
+    keeper.tend(edit steady.garden)
+    twin.tend(edit slipped.garden)
+    expect slipped.pass_day() == steady.pass_day()
+  }
+
+  expect slipped.garden.patches == steady.garden.patches
 }

@@ -1,7 +1,7 @@
 #!/usr/bin/env python3
 """Plays a century in the built program, and checks that it still opens and answers promptly."""
 import os, time
-from terminal import Game
+from terminal import Game, listed
 
 os.environ["XDG_STATE_HOME"] = os.getcwd()
 
@@ -36,4 +36,15 @@ game.press(" " * 20 + "?", "The plot is yours")
 elapsed = (time.monotonic() - start) / 20
 print(f"each Space took {elapsed:.4f} s")
 assert elapsed < 0.1
+
+# Taking a step back grows the garden again, as opening it does.
+before = listed()
+game.press("\r", "established")
+game.press("w?", "The plot is yours")
+assert listed() != before
+start = time.monotonic()
+game.press("\ruu", "There's no day to take back")
+elapsed = time.monotonic() - start
+print(f"u took {elapsed:.3f} s")
+assert elapsed < 2 and listed() == before
 game.leave()
