@@ -223,6 +223,23 @@ pub fn App.begin_step(edit self) {
 // Grows the garden again as far as the last step. A game that was won stays won, since the ending
 // comes only once.
 pub fn App.take_back(edit self) {
+  claim if (old self).last_step is some(step) {
+    @garden.number == old @garden.number
+      and @garden.moves == (old @garden.moves)[..step.move_count]
+      and @garden.schedule == step.schedule
+      and identical(self, App {
+        ..old self,
+        garden: @garden,
+        bookmark: step.bookmark,
+        headlines: step.headlines,
+        left_out: step.left_out,
+        last_step: none,
+        saving: :due,
+      })
+  } else {
+    identical(self, App { ..old self, refusal: @refusal })
+  }
+
   some(step) = @last_step.take() else {
     @refusal = "There's no day to take back."
     return

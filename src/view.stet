@@ -1,7 +1,7 @@
 // Which screen is shown, and what each key does there.
 import extra/term_ui as ui
 import extra/tui { Frame, Key }
-import ./app { App }
+import ./app { App, Step }
 import ./garden_screen
 import ./guess { Line, LineNumber }
 import ./letter
@@ -75,9 +75,45 @@ fn press(edit app: App, key: Key, columns: Int, rows: Int) {
     (app.screen is :ending) == (app.is_won and not (old app).is_won)
   }
 
-  // The question and each new day wait for a fresh save, and no key counts as one.
+  // The step to take back begins just before the latest Space or w, and u uses it up.
+  spec is_in_garden =
+    columns >= 80 and rows >= 24 and (old app).farewell is none and (old app).screen is :garden
+  spec is_taking_back = is_in_garden and key is :char('u') and (old app).last_step is not none
+  claim app.last_step
+    == if is_in_garden and key is :char(' ' | 'w') {
+      some(Step {
+        move_count: (old app).garden.moves.size,
+        schedule: (old app).garden.schedule,
+        bookmark: (old app).bookmark,
+        headlines: (old app).headlines,
+        left_out: (old app).left_out,
+      })
+    } else if is_taking_back {
+      none
+    } else {
+      (old app).last_step
+    }
+
+  // No other key loses a move, and u loses only those of that step and since.
+  spec kept = if is_taking_back and (old app).last_step is some(step) {
+    step.move_count
+  } else {
+    (old app).garden.moves.size
+  }
+
+  claim app.garden.number == (old app).garden.number
+  claim kept <= app.garden.moves.size and app.garden.moves[..kept] == (old app).garden.moves[..kept]
+  claim if is_taking_back { app.garden.moves.size == kept }
+
+  // Wherever it's pressed, u changes no guess and moves no cursor.
+  claim if key is :char('u') {
+    app.guesses == (old app).guesses
+      and (app.cursor, app.schedule_cursor) == ((old app).cursor, (old app).schedule_cursor)
+  }
+
+  // The question, each new day and a step taken back wait for a fresh save. No key counts as one.
   claim app.saving
-    == if app.farewell is not none or app.garden.today != (old app).garden.today {
+    == if app.farewell is not none or app.garden.today != (old app).garden.today or is_taking_back {
       :due
     } else {
       (old app).saving
