@@ -58,4 +58,4 @@
 - `y` doesn't save again, so the exit code agrees with what the question said.
 - If the save at Ctrl-C or a signal fails, the reason is printed, and the program still ends with 130 or by the signal.
 - A run that's refused, or has no terminal to play on, changes no save. It may make the folder and the lock's file.
-- A garden of 100 years opens within two seconds, and Space answers within a tenth of one.
+- A garden of 100 years opens, or takes a step back, within two seconds, and Space answers within a tenth of one.

@@ -29,14 +29,17 @@ A plant grows on days that aren't cold. It blooms after 8 of them and reseeds af
 | `d`, `x` | book the next free day of drizzle for this bed, or cancel all of its days | |
 | Tab | move to the schedule, where `d` books or frees an exact day, and back | next section |
 | Space, `w` | pass a day, or wait up to a week for news | |
+| `u` | take back the last Space or `w` | |
 | `n` | open the notebook | close it |
 | `e` | | write a guess |
 | `?`, `q` | help, quit | |
 
+If you press Space or `w` once too often, `u` takes it back, with all of its days. The garden, the headlines and the notebook are then as they were just before that key, so any covers that you've moved and drizzle that you've booked or canceled since go back too. Your guesses and the cursor stay as they are. It goes back one step only, even if you've left and come back meanwhile. If that step won the game, it stays won, and the ending doesn't come again.
+
 To begin, choose a patch with a round seed, hold `d` until its bed has two weeks of drizzle, press `w` until something sprouts, and then press `n`.
 
 ## Saving
-Stop whenever you like. Garden N is saved as `N.garden`, in `$XDG_STATE_HOME/drizzle`, or in `$HOME/.local/state/drizzle` if that variable isn't set, and the program touches nothing outside that folder. It's saved when it's opened, when days pass, when `q` asks its question, and at Ctrl-C, SIGTERM or a closed terminal. If the program is killed outright, you lose at most what you did since the last morning that you saw.
+Stop whenever you like. Garden N is saved as `N.garden`, in `$XDG_STATE_HOME/drizzle`, or in `$HOME/.local/state/drizzle` if that variable isn't set, and the program touches nothing outside that folder. It's saved when it's opened, when days pass or are taken back, when `q` asks its question, and at Ctrl-C, SIGTERM or a closed terminal. If the program is killed outright, you lose at most what you did since the last morning that you saw.
 
 - A save that's damaged or can't be read is refused, with exit code 1, until you replace it with `--start-over`. `--list` calls it `damaged`.
 - A garden that's open in another terminal is refused too. Different gardens may be open at once.
@@ -45,7 +48,7 @@ Stop whenever you like. Garden N is saved as `N.garden`, in `$XDG_STATE_HOME/dri
 A save holds your moves, from which the garden is grown again, so it has no trigger in it.
 
 ## What's proved
-The proofs are about the garden, the records that are read from it, the state behind the screens, and when a save is written. They stop before anything is drawn or put into words, and they don't rule out a panic.
+The proofs are about the garden, the records that are read from it, the state behind the screens, and when a save is written. They stop before anything is drawn or put into words, and they don't rule out a panic. What's proved of a garden's past is about play going forward, since `u` puts an earlier garden in its place, grown again from the same number.
 
 Seeds and plants
 - On each day, a seed sprouts exactly when its own patch's days since it fell end with its spells, in order, each for at least its number of days.
@@ -71,10 +74,15 @@ The ending, the headlines and the keys
 - Of the headlines that are gathered for a morning, each important one is either among the three to be shown, or counted, and no other is counted. Gathering and drawing them is only tested.
 - Given a size under 80 by 24, the function that acts on keys changes nothing but whether the question about leaving is up and a save is due for it, and one `q` asks it. That it's given the terminal's size is only tested.
 
+Taking a step back
+- On the garden's screen, Space and `w` note how things stood just before them, and `u` uses that up. No other key changes it, or loses a move.
+- `u` gives back the moves, bookings, headlines and count, and notebook page that were noted. With no step to take back, it changes nothing but the message. That those moves grow the same garden is only tested.
+- On any screen, `u` changes no guess and doesn't move the cursor.
+
 Saves
-- A key that passes a day or asks the question makes a save due, and no key marks the garden as saved. Saving marks it so only once that very game has been written without a failure. That a due save comes before the next frame, and the words on the screen, are only tested.
+- A key that passes a day, takes a step back or asks the question makes a save due, and no key marks the garden as saved. Saving marks it so only once that very game has been written without a failure. That a due save comes before the next frame, and the words on the screen, are only tested.
 - A save is written only after a look at its name has found nothing, the file that this game opened or last wrote, or one with this sitting's random stamp. Without `--start-over`, a game that opens a file carries on from it. That the lock keeps other runs out, and that the write is all or nothing, are only tested.
-- If a save is accepted, it gives back the same moves, bookings, patch, headlines and count, guesses and notebook page, and whether the ending has come. That it's accepted, and that the same moves grow the same garden, are only tested.
+- If a save is accepted, it gives back the same moves, bookings, patch, headlines and count, guesses, notebook page and step to take back, and whether the ending has come. That it's accepted, and that the same moves grow the same garden, are only tested.
 - Nothing but opening and saving a garden changes a file, so `--list` doesn't.
 
 A fair puzzle
@@ -91,11 +99,12 @@ A fair puzzle
 - The story, the headlines and where `w` stops, which are compared with what an onlooker saw over several years. Each story is also replayed, to see that it could have happened in the order that it's told.
 - `w` stops three days before any species dies out, when it does, when it comes back, and for the ending.
 - All that's drawn. The forecast, the plot, the panel and the notebook are read back from the screen, and compared with the garden, nothing runs off a screen's edge, and the count of headlines hides nothing. Colors aren't checked.
-- The keys, including that none swaps the garden for another, that `q` asks first even on a small terminal, and that keys dropped there don't act later.
+- The keys, including that none but `u` swaps the garden for another, that `q` asks first even on a small terminal, and that keys dropped there don't act later.
+- After `u`, the same keys give the same screens as in a game that never took the step, and another year brings the same seeds and plants.
 - The same play gives the same screens, notebook and ending in one sitting or many, and a save from the first version still grows the same garden.
 - A save that's cut short, has a byte changed or belongs to another garden is refused.
 - The options, the list, the locks and each way of leaving, in a simulation and in the built program. The simulation also kills the game, cuts the power and fails the disk as it saves.
-- A garden of 100 years opens within two seconds, and Space answers within a tenth of one.
+- A garden of 100 years opens, or takes a step back, within two seconds, and Space answers within a tenth of one.
 
 ## What's checked as it runs
 Indexes, sums and ranges that the compiler can't prove safe keep a guard, which panics on a bug. Random keys, screens of many sizes and a century of play set none off.
