@@ -48,21 +48,24 @@ Stop whenever you like. Garden N is saved as `N.garden`, in `$XDG_STATE_HOME/dri
 A save holds your moves, from which the garden is grown again, so it has no trigger in it.
 
 ## What's proved
-The proofs are about the garden, the records that are read from it, the state behind the screens, and when a save is written. They stop before anything is drawn or put into words, and they don't rule out a panic. What's proved of a garden's past is about play going forward, since `u` puts an earlier garden in its place, grown again from the same number.
+The proofs are about the garden, the records that are read from it, the state behind the screens, and when a save is written. They don't rule out a panic. Three things that many of the rules depend on are only tested:
+- What's drawn on the screen or put into words.
+- That each key does its own job and nothing more, except where a rule below names keys.
+- That the same moves grow the same garden. Opening a save and `u` both grow the garden again from your moves, and the rules about its past hold from there on.
 
 Seeds and plants
 - On each day, a seed sprouts exactly when its own patch's days since it fell end with its spells, in order, each for at least its number of days.
 - A garden's triggers never change.
-- A seed counts as swollen or split exactly when it has met one or two of its spells, and every day since has suited the next.
+- A seed counts as swollen or split exactly when it has met its first spell or its first two, and every day since has suited the next.
 - A plant blooms on its 8th day that isn't cold and reseeds on its 20th, unless it wilts, which it does on its 8th dry day in a row.
 - A rare species is established exactly when it has reseeded in two different years, and any other when it has reseeded at all.
 
 The notebook
 - Diaries and notes are never rewritten. Each swelling, splitting, sprouting, blooming, wilting, reseeding and arrival is noted once, under the morning when it happened, and nothing else is. A patch's own diary bears out each of its notes.
-- A seed is noted as thrown only beside a plant that has just reseeded, and as the bird's only on the first day of spring, when its species has died out. That's proved of the one function that sows a patch.
+- A seed is thrown only beside a plant of its species that has just reseeded. The bird brings one only on the first day of spring, and only if its species has died out. That's proved of the one place in the program that sows a patch.
 - The comparison has a record for each noted swelling, splitting or sprouting and no others, newest first. Each has its patch's last 21 days, or all since its seed fell if that's fewer.
-- "In common" names a part of a day exactly when every record has it.
-- A guess meets no objection exactly when it would have woken each seed of that species on the day that it sprouted, and none that's still asleep.
+- "In common" names a part of a day exactly when every record has it, as far back as the shortest record goes.
+- A guess meets no objection exactly when it would have woken each seed of that species on the day that it sprouted, and none that's still buried. Swellings and splittings don't count against a guess. That the guess being judged is the one that you wrote is only tested.
 
 The weather and the tools
 - The day that's written in a patch's diary is that morning's forecast, under the patch's own covers and with the drizzle booked for its bed. The forecast for a later day doesn't change as it comes closer.
@@ -70,25 +73,27 @@ The weather and the tools
 - No more than three glass covers and three cloths are ever out. Only a fourth is refused, and laying or lifting one moves no other, and nor does a passing day.
 
 The ending, the headlines and the keys
-- The ending comes on the first morning when all eight species are established and each has a seed or plant. No other day or key brings it.
-- Of the headlines that are gathered for a morning, each important one is either among the three to be shown, or counted, and no other is counted. Gathering and drawing them is only tested.
-- Given a size under 80 by 24, the function that acts on keys changes nothing but whether the question about leaving is up and a save is due for it, and one `q` asks it. That it's given the terminal's size is only tested.
+- A passing day brings the ending on the first morning when all eight species are established and each has a seed or plant, and on no other. Once the game is won, no key brings the ending again, even after `u`. That no key brings it early isn't proved.
+- Each of a morning's important headlines is either among the three to be shown, or counted, and no other is counted. Finding the headlines, and which are important, is only tested.
+- On a terminal under 80 by 24, no key changes the game, and one `q` asks about leaving. Reading the terminal's size is only tested.
 
 Taking a step back
-- On the garden's screen, Space and `w` note how things stood just before them, and `u` uses that up. No other key changes it, or loses a move.
-- `u` gives back the moves, bookings, headlines and count, and notebook page that were noted. With no step to take back, it changes nothing but the message. That those moves grow the same garden is only tested.
+- On the garden's screen, Space and `w` make a note of how things stood just before them, and `u` uses that note up. No other key changes the note, or loses a move.
+- Taking the step back restores your moves (the covers moved and the days passed), the bookings, the headlines and their count, and the notebook's page. With no step to take back, only the message changes. That `u` does all of this, and no more, is only tested.
 - On any screen, `u` changes no guess and doesn't move the cursor.
 
 Saves
-- A key that passes a day, takes a step back or asks the question makes a save due, and no key marks the garden as saved. Saving marks it so only once that very game has been written without a failure. That a due save comes before the next frame, and the words on the screen, are only tested.
-- A save is written only after a look at its name has found nothing, the file that this game opened or last wrote, or one with this sitting's random stamp. Without `--start-over`, a game that opens a file carries on from it. That the lock keeps other runs out, and that the write is all or nothing, are only tested.
-- If a save is accepted, it gives back the same moves, bookings, patch, headlines and count, guesses, notebook page and step to take back, and whether the ending has come. That it's accepted, and that the same moves grow the same garden, are only tested.
+- A key that passes a day, takes a step back or asks about leaving calls for a save. That the save is made before you see the next screen is only tested.
+- A garden is marked as saved only once the game, as it then stood, has been written without a failure.
+- Before it writes, the game looks at what's there, and goes on only if it finds nothing, the file that it opened, or one that it wrote in this sitting. Without `--start-over`, a game that opens a file carries on from it.
+- Those two leave three things only tested: that it's the right file, that the write is all or nothing, and that the lock keeps other runs out.
+- If a save opens, it gives back the same moves, bookings, chosen patch, headlines and count, guesses, notebook page and step to take back, and whether the game is won. That a good save does open is only tested.
 - Nothing but opening and saving a garden changes a file, so `--list` doesn't.
 
 A fair puzzle
 - For each trigger, there's a season in whose last three weeks the spells fit, and covers and drizzle can give each of them whatever the rain.
 - No scarce or rare seed sprouts on an untouched patch in the first three years.
-- Those two hold because dealing checks each trigger, and draws again if it fails. That the dealing ends is only tested.
+- Those two hold because each trigger is checked as the garden is made, and drawn again if it fails. That a good one always turns up is only tested.
 - Once the first year is over, every species is somewhere in the garden on each first day of spring.
 
 ## What's only tested
