@@ -23,3 +23,25 @@ Each of these follows README.md or NOTES.md, but could hurt a player. The worst 
 5. **A guess can "fit the records" when the same page rules it out.** In garden 17, play the first sitting of test/sittings.py, and guess "14 days dry" for Thawbell. The verdict is "It fits the records: 1 sprouting, and no false alarms." But the page says "swelled 1", and a seed with one spell never swells. Should swellings and splittings count against a guess?
 6. **After `u` on the winning step, the garden is `won` without being finished** (NOTES.md's open question). Play garden 17 as test/sittings.py does to its ending, and press Enter and `u`. Puddlewort is marked as died out, but `--list` prints `17  Winter 28, year 7  established 8/8  won`, and Space brings no ending. Should `u` take the win back too?
 7. **The program from before `u` calls a newer save damaged.** Once a day has passed, it refuses the save and suggests `--start-over`, which would destroy a good garden. The same could happen at the next change to saves. Should a save from a newer version get a message of its own?
+
+## 2027-01-08, a second look: the puzzle, the notebook and the terminal (597ad8f)
+No bug was found.
+
+### What was tried
+All but the dealing was in the built program, on a terminal.
+- **The rules.** A separate model, which matches triggers with regular expressions, followed 140 gardens through 81,000 days of random, careful and idle play. It was given the triggers, and read the forecast and where new seeds landed from the screen. The plot, the panel, the bookings, the tally, each morning's headlines and their count, and where 9,000 presses of `w` stopped all matched it. So did 82 returns of the bird.
+- **Finishing.** A script that knew the triggers won each of gardens 0 to 99 by keys alone, in 246 to 585 days. The ending came on the right morning, and only once. Dealing the triggers finished for each of gardens 0 to 29,999.
+- **The notebook.** The model matched 2,400 pages: the records, "in common" and its sentence, the story and scrolling. It also matched the verdicts on 7,300 guesses, both right and nearly right.
+- **Terminals.** No colors, 16, 256 and true color, looking for a mark in its background's color. `TERM` unset or `dumb`, sizes from 0 by 0 to 2000 by 600, and stale cells after keys and resizing. Alt, Ctrl and keypad keys, unfinished escape codes, and keys typed after `y` or Ctrl-C.
+- **Options and folders.** Repeated and misspelled options. A state folder with `..` or odd characters in its name, and a linked home, `.local` or `state`. `7.lock` and `7.new` as links out of the folder, a hard link to a save, another program's lock on it, and file times from 1969 to centuries ahead.
+
+A folder that denies access still wasn't tried, since this review also ran as root.
+
+### For the owner to decide
+These are smaller than the seven above, which are still open. None breaks a rule in README.md or NOTES.md.
+
+8. **Deleting a lock file during play can cost the rest of the sitting.** Play garden 7 to Spring 4, delete `7.lock`, and open and leave the garden in a second terminal without playing. The first game says "NOT SAVED" from then on, though the save holds just what it had played. As in question 1, should it have a way to save?
+9. **After a thirst warning, `d` can book drizzle too late, with no message.** In garden 16, press `d` 14 times, `k`, `d` 14 times, `j`, and `w` 5 times. Puddlewort "needs water within 3 days" in bed B. `d` books the next free day, which is five days off, and all three plants wilt on Spring 27. Only the schedule shows it. Should `d` say so?
+10. **The notebook's first advice can't work.** In a fresh garden, `n` opens at the Round seed, with "Try other covers on their patches, and see what makes them swell." That seed has one spell, so it never swells, and nor does the Flat seed. It wants water, which glass keeps off. Should the advice mention drizzle, and that some seeds sprout without swelling?
+11. **In the schedule, `d` takes another bed's day without asking, and a second `d` there doesn't give it back.** In garden 7, press `d` 6 times, `j`, Tab, and `dddhhhddd`. Bed B has lost its first three days. A held `d` also keeps booking and freeing the schedule's last day, so 29 presses book 27 days. Are both wanted?
+12. **A run with no option can open an unexpected garden, and the garden's screen doesn't give its number.** Mistype `--garden 77`, and press Ctrl-C at the letter. The next run opens that bare plot, which looks like lost progress. A save dated an hour ahead, as after the clock is put back, also opens in place of the one just played. Should a saved garden show its number when it opens?
