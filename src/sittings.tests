@@ -427,3 +427,46 @@ test "a save works again after the disk has failed or been full" with scenarios 
     game.leave()
   })
 }
+
+const start_over_question = "Start garden 7 over? It's at Summer 13, year 1."
+
+test "--start-over asks before it replaces a good save" with scenarios {
+  on_a_machine(() => {
+    play(7, 40)
+    first = Player.new("--garden 7 --start-over")
+    question = first.screen()
+    first.process.type_text("\x03")
+    expect first.exit_code() == 130 and listed() == ["7  Summer 13, year 1  established 0/8"]
+    expect question.contains(start_over_question)
+    expect question.lines()[23].trim() == "y start over  any other key keep it"
+
+    second = Player.new("--garden 7 --start-over")
+    expect second.press(" ").contains("The Drizzle Machine   Summer 13, year 1")
+    second.leave()
+
+    third = Player.new("--garden 7 --start-over")
+    expect third.press("y").contains("The plot is yours")
+    expect listed() == ["7  Spring 1, year 1  established 0/8"]
+    expect third.press("\ru").contains("There's no day to take back.")
+  })
+}
+
+test "y doesn't start over on a small terminal, and a damaged save gets no question"
+    with scenarios {
+  on_a_machine(() => {
+    play(7, 40)
+    small = Player { process: start_command("--garden 7 --start-over", has_terminal: true) }
+    small.process.resize(40, 10)
+    expect small.press("").contains("The garden needs")
+    small.process.type_text("yqy")
+    expect small.exit_code() == 0 and listed() == ["7  Summer 13, year 1  established 0/8"]
+
+    if each(true, false) {
+      write_file(path_of(7), save_of(7)[..20])
+    } else {
+      remove_file(path_of(7))
+    }
+
+    expect Player.new("--garden 7 --start-over").screen().contains("The plot is yours")
+  })
+}
