@@ -470,3 +470,32 @@ test "y doesn't start over on a small terminal, and a damaged save gets no quest
     expect Player.new("--garden 7 --start-over").screen().contains("The plot is yours")
   })
 }
+
+// None of these passes a day. Each is typed in one go, with no look at the screen between its keys.
+const bursts: List<Text> = ["y", "y", "q", "Y", "\r", "xy", "", ""]
+
+test "a saved garden is lost only to a y that's pressed with the question on the screen" (
+  starts_over: Bool,
+  turns: List<(u8, Bool)>,
+) with scenarios {
+  set_time_limit(300s)
+  on_a_machine(() => {
+    play(7, 2)
+    arguments = if starts_over { "--garden 7 --start-over" } else { "--garden 7" }
+    game = Player { process: start_command(arguments, has_terminal: true) }
+
+    // The first turn comes before the program has drawn anything.
+    var screen = "", day = 3, was_small = false
+    for (choice, is_small) in turns.first_items(6) {
+      keys = bursts[choice % bursts.size]
+      if screen.contains("Start garden 7 over?") and keys == "y" and not is_small { day = 1 }
+      if is_small != was_small {
+        game.process.resize(if is_small { 40 } else { 80 }, 24)
+      }
+
+      (screen, was_small) = (game.press(keys), is_small)
+      expect listed().map(line => spring_day(line)) == [day]
+      if game.process.exit_code() is not none { break }
+    }
+  })
+}

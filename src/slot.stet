@@ -64,6 +64,13 @@ pub fn open(folder: Path?, number: Int, starts_over: Bool) -> (App, Slot) {
     }
   }
 
+  // Whatever the options, a good save opens as the game that it holds.
+  claim if succeeds and result.1.kept is :contents(contents) {
+    any save.decode(read, wanted) returned app {
+      read == contents and wanted == number and (app is none or identical(app, some(result.0)))
+    }
+  }
+
   claim if succeeds and result.1.kept is not :nothing {
     any shelf.look(_) returned seen { seen == result.1.kept }
   }
