@@ -17,6 +17,7 @@
 11. The game never says that a garden is saved when it isn't.
 12. Once a step is taken back, the garden plays on as if I had never taken it. The same keys then bring the same weather, sproutings and fallen seeds. Only an ending that has been shown doesn't come again (rule 6).
 13. `u` never changes a guess.
+14. `--start-over` never replaces a good save with a fresh garden until I've seen its question and pressed `y`.
 
 ## Other rules that a player would notice
 - A year is four seasons of 28 days. A season's first week may have a snap of other air, and its last three keep their usual air: mild, hot, mild and cold.
@@ -48,6 +49,8 @@
 - After `u`, a cursor that's in the schedule keeps its column, and the notebook is back at the section and line where it was.
 - While the terminal is too small, one `q` asks its question, whatever was open. Apart from that, its answer, Ctrl-C and Ctrl-L (which only repaints the message), keys are dropped, Ctrl-Z included.
 - A player who stays finds the screen as they left it. Only if the question was both asked and answered at full size does the letter or the ending give way to the garden.
+- Keys that are typed before the question about starting over is drawn are dropped, apart from Ctrl-C. The question waits behind a small terminal's message, and Ctrl-L and Ctrl-Z leave it open.
+- A garden that opens under that question is saved as any opened garden is, so it counts as saved last.
 - Reading a save as text gives away no trigger.
 - A saved garden opens on the garden's screen, with the cursor out of the schedule and no refusal showing. A half-written guess is kept, but the pencil is put down, so `e` takes it up again.
 - "Saved last" goes by the time when each file was last changed, so a damaged save has its place too.

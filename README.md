@@ -6,7 +6,7 @@ You inherit a bare plot and a weather machine that makes only drizzle. Eight kin
     tmp/main                            # the garden that was saved last, or else a new one
     tmp/main --new                      # a new garden, with new triggers
     tmp/main --garden 7                 # garden 7, from its save if it has one
-    tmp/main --garden 7 --start-over    # garden 7 afresh, in place of its save
+    tmp/main --garden 7 --start-over    # garden 7 afresh, asking first if it has a good save
     tmp/main --list                     # the saves, the last saved first
 
 It needs a UTF-8 terminal of at least 80 by 24, and on a smaller one you can only quit.
@@ -41,7 +41,8 @@ To begin, choose a patch with a round seed, hold `d` until its bed has two weeks
 ## Saving
 Stop whenever you like. Garden N is saved as `N.garden`, in `$XDG_STATE_HOME/drizzle`, or in `$HOME/.local/state/drizzle` if that variable isn't set, and the program touches nothing outside that folder. It's saved when it's opened, when days pass or are taken back, when `q` asks its question, and at Ctrl-C, SIGTERM or a closed terminal. If the program is killed outright, you lose at most what you did since the last morning that you saw.
 
-- A save that's damaged or can't be read is refused, with exit code 1, until you replace it with `--start-over`. `--list` calls it `damaged`.
+- With a good save, `--start-over` opens the saved game under a question. `y` starts afresh and saves at once, and any other key keeps the garden.
+- A save that's damaged or can't be read is refused, with exit code 1, until you replace it with `--start-over`, which then asks nothing. `--list` calls it `damaged`.
 - A garden that's open in another terminal is refused too. Different gardens may be open at once.
 - If saving fails, play goes on, and "NOT SAVED" takes the place of the title until a later save works. If you leave meanwhile, the question says "It isn't saved.", and the program prints why and exits with 1.
 

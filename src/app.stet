@@ -21,6 +21,9 @@ pub type Screen = letter | garden | notebook | ending
 // Where the player was when they asked to leave.
 pub type Farewell = at_full_size | on_small_terminal
 
+// Whether the latest frame had the question about starting over. Only then can it be answered.
+pub type Offer = hidden | shown
+
 // How the latest save went. One that's due is made before the next frame is shown.
 pub type Saving = due | done | failed
 
@@ -48,6 +51,8 @@ pub data App {
   screen: Screen = :letter,
   // While the question about leaving is up, it covers the screen.
   farewell: Farewell? = none,
+  // The question about starting over covers the screen too, and lies beneath that one.
+  start_over: Offer? = none,
   // This stays true if a species dies out afterward, so that the ending comes only once.
   is_won: Bool = false,
   bookmark: Bookmark = Bookmark {},

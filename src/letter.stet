@@ -1,4 +1,4 @@
-// The pages of plain words: the letter that explains the game, the ending, and a last question.
+// The pages of plain words: the letter that explains the game, the ending, and two questions.
 import extra/tui { Frame }
 import ./app { App, Saving }
 import ./calendar
@@ -72,6 +72,12 @@ pub fn draw_ending(edit frame: Frame, garden: Garden) {
     page.plain,
   )
   page.put_keys(edit frame, [("enter", "keep gardening"), ("q", "quit")])
+}
+
+pub fn draw_start_over(edit frame: Frame, garden: Garden) {
+  question = "Start garden {garden.number} over? It's at {calendar.long_date(garden.today)}."
+  put_centered(edit frame, 10, question, page.heading)
+  page.put_keys(edit frame, [("y", "start over"), ("any other key", "keep it")])
 }
 
 pub table whether_saved(saving: Saving) -> Str {

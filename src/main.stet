@@ -4,6 +4,7 @@
 import cli
 import io
 import screen_io { ScreenIo }
+import tasks
 import terminal
 import extra/term_ui as ui
 import ./app { App }
@@ -18,7 +19,7 @@ import ./view
 // there's none. If saving fails, play goes on, and the screen says NOT SAVED.
 data Options {
   garden: Int?,      // open the garden with this number, or start it if it has no save
-  start_over: Bool,  // with --garden, start it afresh and replace its save
+  start_over: Bool,  // with --garden, start it afresh, asking first if it has a good save
   new: Bool,         // start a garden whose number has no save
   list: Bool,        // list the saves, the last saved first
 }
@@ -33,6 +34,8 @@ const new_garden_numbers = 1_000_000
 
 // How long the program has to finish after a signal such as SIGTERM.
 const time_to_stop = 5s
+
+const ctrl_c: u8 = 3
 
 claim never uses files except [files.read, slot.open, Slot.save]
 
@@ -52,6 +55,12 @@ fn run_on_screen(edit sitting: Sitting) -> ui.Ending {
 // Nothing is saved outside this, so a run with no terminal changes no save.
 fn play(edit sitting: Sitting, screen: terminal.Screen) -> ui.Ending {
   sitting.slot.save(edit sitting.app)
+
+  // What was typed before the question about starting over appears isn't an answer to it.
+  if view.is_offering(sitting.app, screen.size()) and take_typed_ahead().has(ctrl_c) {
+    return :interrupted
+  }
+
   options = ui.Options { uses_mouse: false, uses_alt: false }
   ending = ui.run(
     edit sitting,
@@ -65,6 +74,13 @@ fn play(edit sitting: Sitting, screen: terminal.Screen) -> ui.Ending {
   // A player who quits has just been told how the question's save went.
   if ending is :interrupted { sitting.slot.save(edit sitting.app) }
   ending
+}
+
+// Returns the keys that are waiting. If input has ended or failed, term_ui will find that too.
+fn take_typed_ahead() -> List<u8> {
+  var typed = List<u8>()
+  while tasks.limit_waits(10ms, () => Stdin.read(4096)) is :ok(keys) { typed.extend(keys) }
+  typed
 }
 
 fn print_saves(folder: Path) {

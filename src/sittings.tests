@@ -314,7 +314,7 @@ test "the garden that was saved last is listed first, and opens with no option" 
     expect listed().size == 3 and listed()[1..] == lines.reversed()
 
     again = Player.new("--garden 2 --start-over")
-    expect again.screen().contains("The plot is yours")
+    expect again.press("y").contains("The plot is yours")
     expect again.press("\r").contains("Spring 1, year 1")
     again.leave()
     expect save_of(154) == kept
@@ -407,7 +407,12 @@ test "whatever fails, --start-over leaves the old save or the new one" with scen
   set_time_limit(300s)
   on_a_machine(() => {
     play(7, 1)
-    simulate(() => Player.new("--garden 7 --start-over").process.signal(:kill))
+    simulate(() => {
+      game = Player.new("--garden 7 --start-over")
+      _ = game.press("y")
+      game.process.signal(:kill)
+    })
+
     scenarios.power_loss()
     expect listed().map(line => spring_day(line)) is [1] | [2]
   })
@@ -497,5 +502,19 @@ test "a saved garden is lost only to a y that's pressed with the question on the
       expect listed().map(line => spring_day(line)) == [day]
       if game.process.exit_code() is not none { break }
     }
+  })
+}
+
+test "of the keys typed before the question appears, only Ctrl-C acts" with scenarios {
+  on_a_machine(() => {
+    play(7, 40)
+    hasty = Player { process: start_command("--garden 7 --start-over", has_terminal: true) }
+    expect hasty.press("y".repeat(5000)).contains(start_over_question)
+    hasty.process.signal(:kill)
+
+    sorry = Player { process: start_command("--garden 7 --start-over", has_terminal: true) }
+    while not sorry.process.terminal_output().contains("\x1b[?1049h") { scenarios.wait(1ms) }
+    expect not sorry.press("y\x03").contains(start_over_question) and sorry.exit_code() == 130
+    expect listed() == ["7  Summer 13, year 1  established 0/8"]
   })
 }

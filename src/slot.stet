@@ -55,7 +55,8 @@ pub type Slot {
   pub readonly trouble: Trouble? = none,
 }
 
-// Returns the saved game, or a fresh one if there's no save or it's to be started over.
+// Returns the saved game, or a fresh one if there's no save. With `starts_over`, a good save opens
+// under a question, and a bad one gives way to a fresh game.
 pub fn open(folder: Path?, number: Int, starts_over: Bool) -> (App, Slot) {
   // A game takes over a file only by carrying on from it, or by starting over.
   claim if succeeds and not starts_over and result.1.kept is not :nothing {
@@ -67,7 +68,14 @@ pub fn open(folder: Path?, number: Int, starts_over: Bool) -> (App, Slot) {
   // Whatever the options, a good save opens as the game that it holds.
   claim if succeeds and result.1.kept is :contents(contents) {
     any save.decode(read, wanted) returned app {
-      read == contents and wanted == number and (app is none or identical(app, some(result.0)))
+      read == contents
+        and wanted == number
+        and if app is some(loaded) {
+          identical(result.0, App {
+            ..loaded,
+            start_over: if starts_over { :hidden } else { none },
+          })
+        }
     }
   }
 
@@ -87,14 +95,19 @@ pub fn open(folder: Path?, number: Int, starts_over: Bool) -> (App, Slot) {
 
   path = shelf.save_path(place, number)
   slot.kept = shelf.look(path) catch e { fail Refusal.unreadable(number, e) }
-  if starts_over { return (App.new(number), slot) }
-  app = match slot.kept {
-    :nothing => App.new(number)
-    :contents(contents) => save.decode(contents, number) else fail Refusal.damaged(number, path)
-    :unreadable(_, reason) => fail Refusal.unreadable(number, io.error(path, reason))
+  match slot.kept {
+    :nothing => {}
+    :contents(contents) => if save.decode(contents, number) is some(saved) {
+      return (App { ..saved, start_over: if starts_over { :hidden } else { none } }, slot)
+    } else if not starts_over {
+      fail Refusal.damaged(number, path)
+    }
+    :unreadable(_, reason) => if not starts_over {
+      fail Refusal.unreadable(number, io.error(path, reason))
+    }
   }
 
-  (app, slot)
+  (App.new(number), slot)
 }
 
 // Saves the game, and notes in it how that went.

@@ -9,7 +9,7 @@ import ./notebook_screen
 import ./page
 import ./plot { Direction }
 
-// This runs again after every key, so the state changes only inside the handler.
+// This runs again after every key, so the game changes only inside the handler.
 //
 // `size` comes straight from the terminal, since term_ui may hear of a resize after the next key.
 pub fn show(edit app: App, size: (Int, Int)) {
@@ -20,13 +20,34 @@ pub fn show(edit app: App, size: (Int, Int)) {
       :key(key, :plain) => press(edit app, key, columns, rows)
       // At any size, term_ui quits at Ctrl-C and repaints at Ctrl-L.
       :key(:char('c' | 'l'), :ctrl) => return false
+      :key(:char('z'), :ctrl) => return is_too_small(columns, rows)
+      // Any other key keeps the garden, even one with a modifier.
+      :key(_, _) if is_offering(app, size) => press(edit app, :escape, columns, rows)
       else => return is_too_small(columns, rows)
     }
 
     true
   })
 
-  ui.canvas((edit frame) => draw(edit frame, app))
+  ui.with_size((width, height) => {
+    if app.start_over is not none { watch_offer(edit app, (width, height)) }
+    ui.canvas((edit frame) => draw(edit frame, app))
+  })
+}
+
+// Keys that arrive together are handled with no frame between them. Even the shortest timer waits
+// for a frame, so it tells when the question has reached the terminal.
+fn watch_offer(edit app: App, drawn_size: (Int, Int)) {
+  if not is_offering(app, drawn_size) {
+    app.start_over = :hidden
+  } else if ui.after("offer", 1us) {
+    app.start_over = :shown
+  }
+}
+
+// Returns whether a terminal of this size gets the question about starting over.
+pub fn is_offering(app: App, size: (Int, Int)) -> Bool {
+  app.start_over is not none and app.farewell is none and not is_too_small(size.0, size.1)
 }
 
 fn is_too_small(columns: Int, rows: Int) -> Bool { columns < page.columns or rows < page.rows }
@@ -54,6 +75,7 @@ fn draw_cramped(edit frame: Frame, app: App) {
 fn draw_screen(edit sheet: Frame, app: App) {
   page.clear(edit sheet)
   if app.farewell is not none { return letter.draw_farewell(edit sheet, app) }
+  if app.start_over is not none { return letter.draw_start_over(edit sheet, app.garden) }
   match app.screen {
     :letter => letter.draw_letter(edit sheet, app.garden)
     :ending => letter.draw_ending(edit sheet, app.garden)
@@ -69,15 +91,25 @@ fn press(edit app: App, key: Key, columns: Int, rows: Int) {
       and (app.farewell is not none) == (key is :char('q') and (old app).farewell is none)
   }
 
+  // Only a y to the question on the screen starts over, and any other key there just closes it.
+  spec is_uncovered = columns >= 80 and rows >= 24 and (old app).farewell is none
+  spec is_answering = is_uncovered and (old app).start_over == :shown
+  spec is_starting_over = is_answering and key is :char('y')
+  claim app.start_over == if is_answering { none } else { (old app).start_over }
+  claim if is_starting_over {
+    app.garden.moves.is_empty() and app.screen is :letter and not app.is_won
+  } else if is_answering {
+    identical(app, App { ..old app, start_over: none })
+  }
+
   // No key brings the ending but the one that wins the game, and a game stays won.
-  claim if (old app).is_won { app.is_won }
+  claim if (old app).is_won and not is_starting_over { app.is_won }
   claim if (old app).screen is not :ending {
     (app.screen is :ending) == (app.is_won and not (old app).is_won)
   }
 
   // The step to take back begins just before the latest Space or w, and u uses it up.
-  spec is_in_garden =
-    columns >= 80 and rows >= 24 and (old app).farewell is none and (old app).screen is :garden
+  spec is_in_garden = is_uncovered and (old app).start_over is none and (old app).screen is :garden
   spec is_taking_back = is_in_garden and key is :char('u') and (old app).last_step is not none
   claim app.last_step
     == if is_in_garden and key is :char(' ' | 'w') {
@@ -88,15 +120,17 @@ fn press(edit app: App, key: Key, columns: Int, rows: Int) {
         headlines: (old app).headlines,
         left_out: (old app).left_out,
       })
-    } else if is_taking_back {
+    } else if is_taking_back or is_starting_over {
       none
     } else {
       (old app).last_step
     }
 
-  // No other key loses a move, and u loses only those of that step and since.
+  // Short of starting over, only u loses moves, and only those of that step and since.
   spec kept = if is_taking_back and (old app).last_step is some(step) {
     step.move_count
+  } else if is_starting_over {
+    0
   } else {
     (old app).garden.moves.size
   }
@@ -111,9 +145,10 @@ fn press(edit app: App, key: Key, columns: Int, rows: Int) {
       and (app.cursor, app.schedule_cursor) == ((old app).cursor, (old app).schedule_cursor)
   }
 
-  // The question, each new day and a step taken back wait for a fresh save. No key counts as one.
+  // Asking to leave, each new day and each way back wait for a fresh save. No key counts as one.
+  spec is_going_back = is_taking_back or is_starting_over
   claim app.saving
-    == if app.farewell is not none or app.garden.today != (old app).garden.today or is_taking_back {
+    == if app.farewell is not none or app.garden.today != (old app).garden.today or is_going_back {
       :due
     } else {
       (old app).saving
@@ -127,6 +162,12 @@ fn press(edit app: App, key: Key, columns: Int, rows: Int) {
 
   if app.farewell.take() is some(asked) {
     if asked is :at_full_size { app.screen = :garden }
+    return
+  }
+
+  if app.start_over is some(offer) {
+    if offer is :hidden { return }
+    if key is :char('y') { app = App.new(app.garden.number) } else { app.start_over = none }
     return
   }
 

@@ -313,6 +313,7 @@ test "nothing runs off the edge of a screen" (number: Int, days: u8, written: Gu
 test "every screen has room for the longest garden numbers" {
   app = App.new(each(Int.min_value(), Int.max_value()))
   for screen in Screen.all { check_fits(App { ..app, screen }) }
+  check_fits(App { ..app, start_over: :shown })
   for saving in Saving.all { check_fits(App { ..app, farewell: :at_full_size, saving }) }
 }
 
@@ -448,6 +449,7 @@ fn Sitting.new(take app: App) -> Sitting { Sitting { app, session: ui.Session.ne
 
 // The keys come straight after the resize, with no frame between.
 fn Sitting.press(edit self, keys: Str, size: (Int, Int) = (80, 24)) -> Text {
+  @session.advance(1ms)
   @session.resize(size)
   @session.send_keys(keys, uses_alt: false)
   @session.render((edit provider) => with ui.View = edit provider { show(edit @app, size) }).text()
@@ -710,4 +712,34 @@ test "after u, the garden plays on as if the step had never been taken" (
   }
 
   expect slipped.garden.patches == steady.garden.patches
+}
+
+// A game that has a step, a guess and a win to lose, under the question about starting over.
+fn offered_a_fresh_start() -> Sitting {
+  var sitting = Sitting.new(App { ..played(7, "dg3ne1\rn"), is_won: true, start_over: :hidden })
+  expect sitting.press("").contains("Start garden 7 over? It's at Spring 4, year 1.")
+  sitting
+}
+
+test "y leaves nothing of the old game" {
+  var sitting = offered_a_fresh_start()
+  expect sitting.press("y").contains("The plot is yours")
+  expect save.encode(sitting.app, 0) == save.encode(App.new(7), 0)
+}
+
+test "any other key only closes the question about starting over" {
+  var sitting = offered_a_fresh_start(), unasked = App { ..sitting.app, start_over: none }
+  key = each("q", " ", "w", "u", "d", "g", "n", "?", "Y", "\r", "\x1b[A", "\x19", "\x1b[Z")
+  expect sitting.press("{key}y") == render(edit unasked, "") and not sitting.session.has_quit()
+  expect save.encode(sitting.app, 0) == save.encode(unasked, 0)
+}
+
+test "the question about starting over waits behind a small terminal and the one about leaving" {
+  var sitting = offered_a_fresh_start()
+  expect sitting.press("y \x19", (40, 10)).contains("The garden needs")
+  expect sitting.press("y").contains("Start garden 7 over?")
+  expect sitting.press("q", (40, 10)).contains("Leave the garden?")
+  expect sitting.press("").contains("Leave the garden?")
+  expect sitting.press(" y").contains("Start garden 7 over?")
+  expect sitting.press("y").contains("The plot is yours")
 }

@@ -70,6 +70,18 @@ game = Game("--garden", "154")
 game.wait_for(r"(?s)Spring 12.*\+1 more")
 game.leave()
 
+# A y that's typed ahead doesn't start over, and one that follows the question at once does.
+game = Game("--garden", "2")
+game.wait_for("The plot is yours")
+game.press("\r  ", "Spring 3")
+game.leave()
+for answer, screen, day in [(" ", "established", 3), ("y", "The plot is yours", 1)]:
+    game = Game("--garden", "2", "--start-over", typed_ahead="y")
+    game.wait_for(r"Start garden 2 over\? It's at Spring 3, year 1\.")
+    game.press(answer, screen)
+    assert listed()[0] == f"2  Spring {day}, year 1  established 0/8"
+    game.leave()
+
 # A plain file is in the folder's place, and then nothing or another game's folder is.
 os.rename("state/drizzle", "other")
 with open("other/154.garden", "rb") as file:

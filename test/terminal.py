@@ -3,12 +3,16 @@ import fcntl, os, pty, re, select, struct, subprocess, termios
 
 
 class Game:
-    def __init__(self, *arguments):
+    def __init__(self, *arguments, typed_ahead=""):
+        waiting, ready = os.pipe()
         self.pid, self.terminal = pty.fork()
         if self.pid == 0:
+            os.read(waiting, 1)
             fcntl.ioctl(0, termios.TIOCSWINSZ, struct.pack("HHHH", 24, 80, 0, 0))
             os.environ["TERM"] = "xterm-256color"
             os.execv(os.environ["PROGRAM"], ["drizzle", *arguments])
+        os.write(self.terminal, typed_ahead.encode())
+        os.write(ready, b".")
 
     def wait_for(self, pattern):
         """Returns the match once the program has drawn `pattern`."""
