@@ -518,3 +518,38 @@ test "of the keys typed before the question appears, only Ctrl-C acts" with scen
     expect listed() == ["7  Summer 13, year 1  established 0/8"]
   })
 }
+
+const rescue: List<Text> = [
+  "7.garden isn't the save that this game left.",
+  "Stay, move that file away, and press q again to save.",
+]
+
+// Returns the lines between the question about leaving and its keys.
+fn beneath_question(screen: Str) -> List<Text> {
+  screen.lines()[11..23].filter(line => not line.is_blank()).map(line => copy line.trim())
+}
+
+test "the question says how to rescue a garden whose save was damaged or replaced" with scenarios {
+  on_a_machine(() => {
+    game = Player.new("--garden 7")
+    _ = game.press("\r   ")
+    if each(true, false) {
+      write_file(path_of(7), save_of(7)[..20])
+    } else {
+      remove_file("state/drizzle/7.lock")
+      Player.new("--garden 7").leave()
+    }
+
+    other = save_of(7)
+    question = game.press("   q")
+    expect question.contains("Leave the garden? It isn't saved.")
+    expect beneath_question(question) == rescue and save_of(7) == other
+
+    _ = game.press("\r")
+    remove_file(path_of(7))
+    expect beneath_question(game.press("q")) == ["--garden 7 opens it again."]
+    expect game.screen().contains("Leave the garden? It's saved.")
+    game.process.type_text("y")
+    expect game.exit_code() == 0 and listed() == ["7  Spring 7, year 1  established 0/8"]
+  })
+}
