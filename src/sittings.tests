@@ -553,3 +553,59 @@ test "the question says how to rescue a garden whose save was damaged or replace
     expect game.exit_code() == 0 and listed() == ["7  Spring 7, year 1  established 0/8"]
   })
 }
+
+type Mishap =
+  | overwritten(List<u8>)
+  | linked
+  | made_a_folder
+  | folder_blocked
+  | lock_taken
+  | disk_full
+  | disk_broken
+
+fn suffer(mishap: Mishap) {
+  match mishap {
+    :overwritten(contents) => write_file(path_of(7), contents)
+    :linked | :made_a_folder => scenarios.main_host().run_function(() => {
+      path: Path = "state/drizzle/7.garden"
+      io.remove(path)
+      if mishap is :linked {
+        file_details.make_symlink("8.garden", path)
+      } else {
+        io.make_folders(path)
+      }
+    })
+    :folder_blocked => {
+      remove_folder()
+      write_file("state/drizzle", "in the way")
+    }
+    :lock_taken => {
+      remove_file("state/drizzle/7.lock")
+      _ = Player.new("--garden 7")
+    }
+    :disk_full => scenarios.set_disk_fault(:full)
+    :disk_broken => scenarios.set_disk_fault(:error_after(0))
+  }
+}
+
+test "whatever stops a save, the player is told while they can still stay" (mishap: Mishap)
+    with scenarios {
+  set_time_limit(300s)
+  on_a_machine(() => {
+    game = Player.new("--garden 7")
+    _ = game.press("\r ")
+    suffer(mishap)
+    told = beneath_question(game.press(" q"))
+    if mishap is :overwritten(_) | :linked | :made_a_folder {
+      expect told == rescue
+      _ = game.press("\r")
+      scenarios.main_host().run_function(() => io.rename("state/drizzle/7.garden", "state/away"))
+      game.leave()
+      expect listed() == ["7  Spring 3, year 1  established 0/8"]
+    } else {
+      game.process.type_text("y")
+      expect game.exit_code() == 1
+      expect game.process.stderr().trim() == "drizzle: garden 7 isn't saved: {told.join(" ")}"
+    }
+  })
+}
