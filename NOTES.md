@@ -58,7 +58,8 @@
 - An open garden holds a lock on an empty `N.lock` beside its save. That file stays afterward, and blocks nothing.
 - A game replaces only the file that it opened or one that it wrote in this sitting, and writes a missing one again. If anything else has taken its place, the game stays "NOT SAVED". That goes for `--start-over` too, which replaces only what was there when it began.
 - If the folder can't be reached, or neither variable is set, there are no saves to open or list, and a fresh garden plays with "NOT SAVED".
-- `y` doesn't save again, so the exit code agrees with what the question said.
+- While another terminal has the garden's lock, the question about leaving gives that as its reason, since moving the file away wouldn't help yet. A reason is cut after ten lines.
+- The `y` that leaves doesn't save again, so the exit code agrees with what the question said.
 - If the save at Ctrl-C or a signal fails, the reason is printed, and the program still ends with 130 or by the signal.
 - A run that's refused, or has no terminal to play on, changes no save. It may make the folder and the lock's file.
 - A garden of 100 years opens, or takes a step back, within two seconds, and Space answers within a tenth of one.

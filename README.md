@@ -44,7 +44,8 @@ Stop whenever you like. Garden N is saved as `N.garden`, in `$XDG_STATE_HOME/dri
 - With a good save, `--start-over` opens the saved game under a question. `y` starts afresh and saves at once, and any other key keeps the garden.
 - A save that's damaged or can't be read is refused, with exit code 1, until you replace it with `--start-over`, which then asks nothing. `--list` calls it `damaged`.
 - A garden that's open in another terminal is refused too. Different gardens may be open at once.
-- If saving fails, play goes on, and "NOT SAVED" takes the place of the title until a later save works. If you leave meanwhile, the question says "It isn't saved.", and the program prints why and exits with 1.
+- If saving fails, play goes on, and "NOT SAVED" takes the place of the title until a later save works. If you leave meanwhile, the question says "It isn't saved." and why. The program then prints the reason, and exits with 1.
+- If the save is damaged or replaced during play, the game leaves that file alone, and can't save. Move the file away and press `q`, as the question tells you to, and the garden is saved again.
 
 A save holds your moves, from which the garden is grown again, so it has no trigger in it.
 

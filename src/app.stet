@@ -25,7 +25,11 @@ pub type Farewell = at_full_size | on_small_terminal
 pub type Offer = hidden | shown
 
 // How the latest save went. One that's due is made before the next frame is shown.
-pub type Saving = due | done | failed
+pub type Saving =
+  | due
+  | done
+  | displaced  // Something else has taken the save's place.
+  | failed(reason: Text)
 
 pub table Section | milestone: Milestone? {
   sprouted        | :sprouted

@@ -81,19 +81,33 @@ pub fn draw_start_over(edit frame: Frame, garden: Garden) {
 }
 
 pub table whether_saved(saving: Saving) -> Str {
-  :done           => "It's saved."
-  :due or :failed => "It isn't saved."
+  :done => "It's saved."
+  else  => "It isn't saved."
 }
 
 pub fn draw_farewell(edit frame: Frame, app: App) {
   put_centered(edit frame, 10, "Leave the garden? {whether_saved(app.saving)}", page.heading)
-  if app.saving is :done {
-    put_centered(edit frame, 12, "--garden {app.garden.number} opens it again.", page.faint)
+  style = if app.saving is :done { page.faint } else { page.plain }
+  text = about_the_save(app.saving, app.garden.number)
+  for down, line in tui.wrap([tui.Run { text, style }], page.columns - 6).first_items(10) {
+    put_centered(edit frame, 12 + down, line.map(run => run.text).join("").trim_end(), style)
   }
 
   page.put_keys(edit frame, [("y", "leave"), ("any other key", "stay")])
 }
 
+fn about_the_save(saving: Saving, number: Int) -> Text {
+  match saving {
+    :due => ""
+    :done => "--garden {number} opens it again."
+    :displaced => """
+      {number}.garden isn't the save that this game left.
+      Stay, move that file away, and press q again to save.
+      """
+    :failed(reason) => reason
+  }
+}
+
 fn put_centered(edit frame: Frame, row: Int, text: Str, style: tui.Style) {
-  frame.put((page.columns - text.char_count()) / 2, row, text, style)
+  frame.put((page.columns - tui.display_width(text)) / 2, row, text, style)
 }

@@ -1,7 +1,7 @@
 // One garden's save, from when the garden is opened until it's left. Only this module writes files.
 import file_changes { Snapshot }
 import io
-import ./app { App }
+import ./app { App, Saving }
 import ./save
 import ./shelf { Found }
 
@@ -41,6 +41,16 @@ pub Trouble is Shown {
       :not_ours(path) => "{path} isn't the save that this game left, so it was kept"
       :disk(cause) => "{cause}"
     }
+  }
+}
+
+fn Trouble.outcome(self) -> Saving {
+  claim result is :displaced | :failed(_)
+
+  match self {
+    // The second is a file that was replaced between the look at it and the write.
+    :not_ours(_) | :disk(io.Error { reason: :changed, .. }) => :displaced
+    else => :failed("{self}")
   }
 }
 
@@ -117,19 +127,20 @@ pub fn Slot.save(edit self, edit app: App) {
     any Slot.write(_, written) returned _ { written == save.encode(old app, @stamp) }
   }
 
-  claim app.saving == if @trouble is none { :done } else { :failed }
+  // The game is told of the same trouble that would be printed on leaving.
+  claim app.saving == if @trouble is some(trouble) { trouble.outcome() } else { :done }
   claim identical(app, App { ..old app, saving: app.saving })
 
   contents = save.encode(app, @stamp)
 
   // Keys are still acted on and drawn after a signal, so that mustn't cancel their saves.
   as_cleanup(() => @write(contents)) catch e {
-    @trouble = match e {
-      Trouble(trouble) => trouble
+    trouble: Trouble = match e {
+      Trouble(known) => known
       io.Error(cause) => :disk(cause)
     }
 
-    app.saving = :failed
+    (@trouble, app.saving) = (trouble, trouble.outcome())
     return
   }
 

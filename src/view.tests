@@ -310,11 +310,13 @@ test "nothing runs off the edge of a screen" (number: Int, days: u8, written: Gu
   }
 }
 
+const savings: List<Saving> = [:due, :done, :displaced, :failed("the disk is full")]
+
 test "every screen has room for the longest garden numbers" {
   app = App.new(each(Int.min_value(), Int.max_value()))
   for screen in Screen.all { check_fits(App { ..app, screen }) }
   check_fits(App { ..app, start_over: :shown })
-  for saving in Saving.all { check_fits(App { ..app, farewell: :at_full_size, saving }) }
+  for saving in savings { check_fits(App { ..app, farewell: :at_full_size, saving }) }
 }
 
 test "q asks its question on a terminal that's too small for the garden" {
@@ -536,17 +538,29 @@ test "the same keys play the same game, in one sitting or many" (
 }
 
 test "the question says that the garden is saved only after a save that worked" {
-  saving = each(Saving.all)
+  saving = each(savings)
   size = each((80, 24), (17, 3))
   var app = App { ..new_game(), farewell: :at_full_size, saving }
   screen = render(edit app, "", size)
   expect screen.contains("It's saved.") == (saving is :done)
   expect screen.contains("It isn't saved.") == (saving is not :done)
   expect screen.contains("--garden 1 opens it again.") == (saving is :done and size.0 == 80)
+  expect screen.contains("1.garden isn't") == (saving is :displaced and size.0 == 80)
+  expect screen.contains("the disk is full") == (saving is :failed(_) and size.0 == 80)
+}
+
+test "a long reason is wrapped, and then cut above the keys" {
+  (letter_of_path, count) = (each("#", "庭"), each(100, 4000))
+  reason = "/{letter_of_path.repeat(count)}: it's full"
+  var app = App { ..new_game(), farewell: :at_full_size, saving: :failed(reason) }
+  check_fits(app)
+  screen = render(edit app, "")
+  expect (screen.count(letter_of_path) == count and screen.contains("full")) == (count == 100)
+  expect screen.lines()[22..].map(line => line.trim()) == ["", "y leave  any other key stay"]
 }
 
 test "NOT SAVED takes the title's place after a save that failed" {
-  var app = App { ..new_game(), saving: :failed }
+  var app = App { ..new_game(), saving: each(Saving.displaced, :failed("")) }
   expect render(edit app, "gd").starts_with(" NOT SAVED             Spring 1, year 1")
   app.saving = :done
   expect render(edit app, "").starts_with(" The Drizzle Machine   Spring 1, year 1")
