@@ -757,3 +757,37 @@ test "the question about starting over waits behind a small terminal and the one
   expect sitting.press(" y").contains("Start garden 7 over?")
   expect sitting.press("y").contains("The plot is yours")
 }
+
+// The keys that write each condition in a guess.
+const cold = "1"
+const cold_and_wet = "122"
+const dry = "2"
+
+fn verdict_on_thawbell(take app: App, spells: [(Size, Str)]) -> Text {
+  keys = spells.map(((days, condition)) => "{condition}{"l".repeat(days - 1)}").join("j")
+  render(edit app, "n3e{keys}")
+    .lines()[19..23]
+    .map(line => copy line.pad_end(42)[42..].trim())
+    .join(" ")
+    .trim()
+}
+
+const swelled_in_b1 = "The seed in B1 swelled on Y1 Spr 06, but this guess says it wouldn't."
+
+test "a swelling counts against a guess before anything has sprouted" {
+  app = played(7, "{two_weeks_booked}5")
+  expect verdict_on_thawbell(app, [(4, cold_and_wet), (14, dry)]) == swelled_in_b1
+  expect verdict_on_thawbell(app, [(3, cold_and_wet), (14, dry)])
+    == "Untested: none of these seeds has had that history yet."
+}
+
+test "a guess that explains a sprouting has to explain the swellings and splittings too" {
+  app = played(7, "{two_weeks_booked}5lg14")
+  expect verdict_on_thawbell(app, [(14, dry)]) == swelled_in_b1
+  expect verdict_on_thawbell(app, [(3, cold), (14, dry)])
+    == "The seed in A3 didn't swell on Y1 Spr 06, but this guess says it would."
+  expect verdict_on_thawbell(app, [(3, cold_and_wet), (7, dry), (7, dry)])
+    == "The seed in B4 didn't split on Y1 Spr 13, but this guess says it would."
+  expect verdict_on_thawbell(app, [(3, cold_and_wet), (14, dry)])
+    == "It fits the records: 1 sprouting, and no false alarms."
+}
