@@ -91,10 +91,27 @@ spec fn Burial.fits(self, spells: Trigger, diary: [Day]) -> Bool {
     }
 }
 
+// With these spells, the seed would have swelled or split as the note says.
+spec fn Burial.would_stir(self, note: Note, spells: Trigger, diary: [Day]) -> Bool {
+  note.event is :stirred(sown, done)
+    and sown == @sown < note.day <= @end <= diary.size
+    and trigger.has_just_done(done, spells, diary[@sown..note.day])
+}
+
+// With these spells, a spot's seeds would have swelled and split on just the mornings they did.
+spec fn stir_as_noted(buried: [Burial], notes: [Note], spells: Trigger, diary: [Day]) -> Bool {
+  every note: Note {
+    (note.event is :stirred(_, _) and notes.has(note))
+      == any burial in buried { burial.would_stir(note, spells, diary) }
+  }
+}
+
 pub fn judge(spells: Trigger, garden: Garden, kind: Species) -> Verdict {
   // There's no objection exactly when the guess is right about each seed that there has been.
   claim (result.latest_objection is none) == every patch in garden.patches {
-    every burial in burials(patch.spot(kind), garden.today) { burial.fits(spells, patch.diary) }
+    seeds = burials(patch.spot(kind), garden.today)
+    every burial in seeds { burial.fits(spells, patch.diary) }
+      and stir_as_noted(seeds, patch.spot(kind).notes, spells, patch.diary)
   }
 
   var verdict = Verdict {}, objections = List<Objection>()

@@ -50,6 +50,13 @@ pub spec fn has_done(done: Int, spells: [Spell], days: [Day]) -> Bool {
     and every more in (done + 1)..spells.size { not is_past(more, spells, days) }
 }
 
+// The last of these days put more spells behind a seed: it swelled if `done` is 1, and split if 2.
+pub spec fn has_just_done(done: Int, spells: [Spell], days: [Day]) -> Bool {
+  days.size > 0
+    and has_done(done, spells, days)
+    and any fewer in 0..done { has_done(fewer, spells, days[..days.size - 1]) }
+}
+
 // The first `count` spells were met, and every day since then has suited the next one.
 spec fn is_past(count: Int, spells: [Spell], days: [Day]) -> Bool {
   any start in 0..=days.size { began_at(spells, count, days, start) }
