@@ -18,6 +18,7 @@
 12. Once a step is taken back, the garden plays on as if I had never taken it. The same keys then bring the same weather, sproutings and fallen seeds. Only an ending that has been shown doesn't come again (rule 6).
 13. `u` never changes a guess.
 14. `--start-over` never replaces a good save with a fresh garden until I've seen its question and pressed `y`.
+15. A guess meets no objection exactly when it would have made each seed of its species swell, split and sprout on just the mornings when it did.
 
 ## Other rules that a player would notice
 - A year is four seasons of 28 days. A season's first week may have a snap of other air, and its last three keep their usual air: mild, hot, mild and cold.
@@ -44,6 +45,7 @@
 - On the morning when the eighth species is established, the dying out of each species that's gone is told, once.
 - The notebook opens at the latest important event of a species that isn't established, so the bird's seed of an established one doesn't turn its page.
 - A guess is judged only against the records, so a wrong one can fit until an experiment shows it up.
+- An objection about sprouting comes first, and only it says how many sproutings the guess explains. Otherwise the objection is about the latest morning with a swelling or splitting that the guess gets wrong. Ties go to the first patch, from A1 to C5, and then to what the seed really did.
 - The game and its news go on after it's won. `q` asks before quitting, and Ctrl-C doesn't.
 - A step is one Space or `w`, with all of its days. It can still be taken back in a later sitting (rule 9), but a save from before there was a `u` has none until a day passes.
 - After `u`, a cursor that's in the schedule keeps its column, and the notebook is back at the section and line where it was.

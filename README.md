@@ -18,7 +18,7 @@ Each day, a patch is cold, mild or hot, dry or wet, and sunny or shady.
 - **Glass** makes a patch a step warmer, and keeps all water off. You have three.
 - **Shade cloth** makes a patch a step cooler, and shady. You have three, and they fit over glass.
 
-A trigger is one to three spells of weather. A seed swells (`o`) after its first spell and splits (`Ø`) after its second, and it shrinks again on a day that doesn't suit it. The notebook lines up the days before each swelling, splitting and sprouting, and shows what they have in common. Change one thing, repeat it, and see what stays. You can also pencil in a guess, and the notebook will say whether the records bear it out.
+A trigger is one to three spells of weather. A seed swells (`o`) after its first spell and splits (`Ø`) after its second, and it shrinks again on a day that doesn't suit it. The notebook lines up the days before each swelling, splitting and sprouting, and shows what they have in common. Change one thing, repeat it, and see what stays. You can also pencil in a guess, and the notebook will say whether the swellings, splittings and sproutings bear it out.
 
 A plant grows on days that aren't cold. It blooms after 8 of them and reseeds after 20, but 8 dry days in a row kill it. A species is established once it has reseeded, or for the three rare ones, once it has done so in two different years. You win on the first morning when all eight are established and none has died out. While an established species has no seed or plant left, its mark in the tally is `×`, until a bird brings a seed in spring.
 
@@ -67,7 +67,7 @@ The notebook
 - A seed is thrown only beside a plant of its species that has just reseeded. The bird brings one only on the first day of spring, and only if its species has died out. That's proved of the one place in the program that sows a patch.
 - The comparison has a record for each noted swelling, splitting or sprouting and no others, newest first. Each has its patch's last 21 days, or all since its seed fell if that's fewer.
 - "In common" names a part of a day exactly when every record has it, as far back as the shortest record goes.
-- A guess meets no objection exactly when it would have woken each seed of that species on the day that it sprouted, and none that's still buried. Swellings and splittings don't count against a guess. That the guess being judged is the one that you wrote is only tested.
+- A guess meets no objection exactly when it would have made each seed of that species swell, split and sprout on just the mornings when it did. That the guess being judged is the one that you wrote is only tested.
 
 The weather and the tools
 - The day that's written in a patch's diary is that morning's forecast, under the patch's own covers and with the drizzle booked for its bed. The forecast for a later day doesn't change as it comes closer.

@@ -45,7 +45,12 @@ pub fn Guess.spells(self) -> Trigger? {
   })))
 }
 
-pub type Mistake = expected_a_sprouting | missed_a_sprouting
+// A stirring is a swelling if one spell is done, and a splitting if two are.
+pub type Mistake =
+  | expected_a_sprouting
+  | missed_a_sprouting
+  | expected_a_stirring(spells_done: Size)
+  | missed_a_stirring(spells_done: Size)
 
 pub data Objection { day: Size, place: Place, mistake: Mistake }
 
@@ -112,6 +117,85 @@ pub fn judge(spells: Trigger, garden: Garden, kind: Species) -> Verdict {
     seeds = burials(patch.spot(kind), garden.today)
     every burial in seeds { burial.fits(spells, patch.diary) }
       and stir_as_noted(seeds, patch.spot(kind).notes, spells, patch.diary)
+  }
+
+  verdict = judge_sproutings(spells, garden, kind)
+  if verdict.latest_objection is not none { return verdict }
+
+  var objections = List<Objection>()
+  for place, patch in garden.patches {
+    invariant objections.is_empty() == every done in garden.patches[..place] {
+      seeds = burials(done.spot(kind), garden.today)
+      stir_as_noted(seeds, done.spot(kind).notes, spells, done.diary)
+    }
+
+    buried = burials(patch.spot(kind), garden.today)
+    objections.append(wrong_stirrings(buried, patch.spot(kind).notes, spells, patch.diary, place))
+  }
+
+  Verdict { ..verdict, latest_objection: objections.max_by(objection => objection.day) }
+}
+
+// Returns the stirrings in one patch that the spells miss, and then those they wrongly expect.
+fn wrong_stirrings(
+  buried: [Burial],
+  notes: [Note],
+  spells: Trigger,
+  diary: [Day],
+  place: Place,
+) -> List<Objection> {
+  claim result.is_empty() == stir_as_noted(buried, notes, spells, diary)
+
+  seen = Set.of(notes)
+  expected = expected_stirrings(buried, spells, diary)
+  missed = notes.filter_map(note => {
+    :stirred(_, done) = note.event else return none
+    if expected.has(note) { return none }
+    Objection { day: note.day, place, mistake: :missed_a_stirring(done) }
+  })
+
+  unfounded = expected.keys().filter_map(note => {
+    :stirred(_, done) = note.event else return none
+    if seen.has(note) { return none }
+    Objection { day: note.day, place, mistake: :expected_a_stirring(done) }
+  })
+
+  missed + unfounded
+}
+
+// Returns the notes of swelling and splitting that these seeds would have with these spells.
+fn expected_stirrings(buried: [Burial], spells: Trigger, diary: [Day]) -> Set<Note> {
+  claim every note: Note {
+    result.has(note) == any burial in buried { burial.would_stir(note, spells, diary) }
+  }
+
+  var expected = Set<Note>()
+  for at, burial in buried {
+    invariant every note: Note {
+      expected.has(note) == any done in buried[..at] { done.would_stir(note, spells, diary) }
+    }
+
+    spec earlier = expected
+    stirrings = trigger.stirrings(spells, diary[..burial.end], burial.sown)
+    for count, stirring in stirrings {
+      invariant every note: Note {
+        expected.has(note)
+          == (earlier.has(note)
+            or (note.event is :stirred(sown, spells_done)
+              and sown == burial.sown
+              and stirrings[..count].has(trigger.Stirring { day: note.day, spells_done })))
+      }
+
+      expected.add(Note { day: stirring.day, event: :stirred(burial.sown, stirring.spells_done) })
+    }
+  }
+
+  expected
+}
+
+fn judge_sproutings(spells: Trigger, garden: Garden, kind: Species) -> Verdict {
+  claim (result.latest_objection is none) == every patch in garden.patches {
+    every burial in burials(patch.spot(kind), garden.today) { burial.fits(spells, patch.diary) }
   }
 
   var verdict = Verdict {}, objections = List<Objection>()

@@ -105,7 +105,46 @@ fn plain_verdict(spells: Trigger, played: Garden, kind: Species) -> Verdict {
     }
   }
 
-  verdict
+  Verdict {
+    ..verdict,
+    latest_objection: verdict.latest_objection else plain_stirring_objection(spells, played, kind),
+  }
+}
+
+// Returns 1 if these days would leave a seed swollen, 2 if split, and 0 if asleep.
+fn plain_stage(spells: Trigger, days: [Day]) -> Size {
+  for done in reverse 1..spells.size {
+    for end in reverse 1..=days.size {
+      if ends_with(spells[..done], days[..end]) { return done }
+      if not spells[done].condition.allows(days[end - 1]) { break }
+    }
+  }
+
+  0
+}
+
+// Goes back a morning at a time, from A1 to C5, to the first seed that the guess is wrong about.
+fn plain_stirring_objection(spells: Trigger, played: Garden, kind: Species) -> Objection? {
+  for day in reverse 1..=played.today {
+    for place, patch in played.patches {
+      notes = patch.spot(kind).notes
+      fell =
+        notes.last_where(note => note.day < day and note.event is not :stirred(_, _)) else continue
+      if fell.event is not :arrived(_) | :reseeded { continue }
+
+      was = plain_stage(spells, patch.diary[fell.day..day - 1])
+      now = plain_stage(spells, patch.diary[fell.day..day])
+      if notes.first_where(note => note.day == day)?.event is some(:stirred(_, done)) {
+        if now <= was or now != done {
+          return Objection { day, place, mistake: :missed_a_stirring(done) }
+        }
+      } else if now > was {
+        return Objection { day, place, mistake: :expected_a_stirring(now) }
+      }
+    }
+  }
+
+  none
 }
 
 test "a verdict agrees with a plain replay of the diaries" (number: Int, wild_guess: Trigger) {
@@ -115,6 +154,32 @@ test "a verdict agrees with a plain replay of the diaries" (number: Int, wild_gu
     kind = Species.all[index]
     hasty: Trigger = real.map(spell => Spell { ..spell, days: spell.days - 1 })
     for spells in [real, hasty, [real[0]], wild_guess] {
+      expect judge(spells, played, kind) == plain_verdict(spells, played, kind)
+    }
+  }
+}
+
+// Returns the guesses that cut one of the spells in two. They'd wake a seed on just the same days.
+fn recut(spells: Trigger) -> List<Trigger> {
+  var guesses = List<Trigger>()
+  for at, spell in spells {
+    for days in 1..spell.days {
+      halves = [Spell { ..spell, days }, Spell { ..spell, days: spell.days - days }]
+      if Trigger.of(spells[..at] + halves + spells[at + 1..]) is some(cut) { guesses.push(cut) }
+    }
+  }
+
+  guesses
+}
+
+test "so does one on a guess that's right about sprouting" (number: Int, days: u8, wild: Spell) {
+  set_time_limit(120s)
+  played = gardener.tended(number, Int(days))
+  unlikely = Spell { condition: Condition { warmth: :hot, water: :wet, light: :shady }, days: 14 }
+  for index, real in gardener.triggers_of(number) {
+    kind = Species.all[index]
+    sleepers: List<Trigger> = [[unlikely], [real[0], unlikely], [wild, real[0], unlikely]]
+    for spells in recut(real) + sleepers {
       expect judge(spells, played, kind) == plain_verdict(spells, played, kind)
     }
   }

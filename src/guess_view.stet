@@ -45,10 +45,18 @@ fn verdict_text(verdict: Verdict) -> Text {
     return "It fits the records: {sproutings}, and no false alarms."
   }
 
-  occasion = "{plot.name(objection.place)} on {calendar.short_date(objection.day)}"
+  (patch, date) = (plot.name(objection.place), calendar.short_date(objection.day))
   reason = match objection.mistake {
-    :expected_a_sprouting => "It was met in {occasion}, but the seed didn't sprout."
-    :missed_a_sprouting => "It wasn't met in {occasion}, but the seed sprouted."
+    :expected_a_sprouting => "It was met in {patch} on {date}, but the seed didn't sprout."
+    :missed_a_sprouting => "It wasn't met in {patch} on {date}, but the seed sprouted."
+    :expected_a_stirring(spells_done) => {
+      stir = if spells_done == 1 { "swell" } else { "split" }
+      return "The seed in {patch} didn't {stir} on {date}, but this guess says it would."
+    }
+    :missed_a_stirring(spells_done) => {
+      stirred = if spells_done == 1 { "swelled" } else { "split" }
+      return "The seed in {patch} {stirred} on {date}, but this guess says it wouldn't."
+    }
   }
 
   if verdict.sproutings == 0 {

@@ -84,14 +84,15 @@ test "the sentence below the records tells of their days in order" {
   expect sheet.at(1, 15) == "All came after 2 days cold, wet and shady, then 1 day dry."
 }
 
-test "a guess's verdict is worded with its own patch, date and counts" {
-  var app = App { garden: gardener.tended(1, 4 * 112) }, mistakes = Set<guess.Mistake>()
+// Returns the kinds of mistake that came up.
+fn check_verdicts(days_tended: Size) -> Set<guess.Mistake> {
+  var app = App { garden: gardener.tended(1, days_tended) }, mistakes = Set<guess.Mistake>()
   for index, real in gardener.triggers_of(1) {
     kind = Species.all[index]
     app.bookmark = Bookmark { kind }
-    for error in [-1, 1] {
+    for (wrong, error) in [(0, -1), (0, 0), (0, 1), (1, -1), (1, 1)] {
       for at, spell in real {
-        days = trigger.SpellDays(spell.days + if at == 0 { error } else { 0 })
+        days = trigger.SpellDays(min(spell.days + if at == wrong { error } else { 0 }, 14))
         app.guesses[index].lines[at] = guess.Line { condition: spell.condition, days }
       }
 
@@ -105,15 +106,31 @@ test "a guess's verdict is worded with its own patch, date and counts" {
       }
 
       mistakes.add(objection.mistake)
-      verb = if objection.mistake is :expected_a_sprouting { "was" } else { "wasn't" }
-      date = calendar.short_date(objection.day)
-      expect shown.starts_with("It {verb} met in {plot.name(objection.place)} on {date},")
+      (patch, date) = (plot.name(objection.place), calendar.short_date(objection.day))
+      expect shown.starts_with(match objection.mistake {
+        :expected_a_sprouting => "It was met in {patch} on {date},"
+        :missed_a_sprouting => "It wasn't met in {patch} on {date},"
+        :expected_a_stirring(1) => "The seed in {patch} didn't swell on {date},"
+        :expected_a_stirring(_) => "The seed in {patch} didn't split on {date},"
+        :missed_a_stirring(1) => "The seed in {patch} swelled on {date},"
+        :missed_a_stirring(_) => "The seed in {patch} split on {date},"
+      })
+
       expect shown.contains("It explains {verdict.explained} of {verdict.sproutings} sprouting")
-        == (verdict.sproutings > 0)
+        == (verdict.sproutings > 0
+          and objection.mistake is :expected_a_sprouting | :missed_a_sprouting)
     }
   }
 
-  expect mistakes.size == 2
+  mistakes
+}
+
+test "a guess's verdict is worded with its own patch, date and counts" {
+  var mistakes = check_verdicts(4 * 112)
+
+  // Early on, a seed may have split though none of its species has sprouted.
+  for days in 0..(2 * 112) by 5 { mistakes.add_all(check_verdicts(days)) }
+  expect mistakes.size == 6
 }
 
 test "the story is drawn newest first, back to the first day" {

@@ -141,6 +141,40 @@ pub fn days_to_wake(spells: Trigger, days: [Day]) -> Size? {
   none
 }
 
+// A swelling or a splitting, and the morning when it's seen.
+pub data Stirring { day: Size, spells_done: Size }
+
+// Returns when a seed with this trigger would swell or split, if it stayed buried from `sown` on.
+pub fn stirrings(spells: Trigger, diary: [Day], sown: Size) -> List<Stirring> {
+  require sown <= diary.size
+  claim every stirring: Stirring {
+    result.has(stirring) == stirring.comes_by(diary.size, spells, diary, sown)
+  }
+
+  var progress = Progress.new(), found = List<Stirring>()
+  for at in sown..diary.size {
+    invariant progress.follows(spells, diary[sown..at])
+    invariant every stirring: Stirring {
+      found.has(stirring) == stirring.comes_by(at, spells, diary, sown)
+    }
+
+    proof counts_spells_done(progress, spells, diary[sown..at])
+    proof keeps_following(progress, spells, diary[sown..at], diary[at])
+    before = progress.spells_done(spells)
+    progress = progress.after(spells, diary[at])
+
+    proof counts_spells_done(progress, spells, diary[sown..at + 1])
+    spells_done = progress.spells_done(spells)
+    if spells_done > before { found.push(Stirring { day: at + 1, spells_done }) }
+  }
+
+  found
+}
+
+spec fn Stirring.comes_by(self, end: Int, spells: [Spell], diary: [Day], sown: Size) -> Bool {
+  sown < @day <= end <= diary.size and has_just_done(@spells_done, spells, diary[sown..@day])
+}
+
 // The spells aren't met on any of these days.
 pub spec fn sleeps_through(spells: [Spell], days: [Day]) -> Bool {
   every count in 1..=days.size { not has_met(spells, days[..count]) }

@@ -779,6 +779,10 @@ test "a swelling counts against a guess before anything has sprouted" {
   expect verdict_on_thawbell(app, [(4, cold_and_wet), (14, dry)]) == swelled_in_b1
   expect verdict_on_thawbell(app, [(3, cold_and_wet), (14, dry)])
     == "Untested: none of these seeds has had that history yet."
+
+  // By this guess it would have split that morning, but what really happened is told first.
+  expect verdict_on_thawbell(app, [(2, cold_and_wet), (1, cold_and_wet), (14, dry)])
+    == swelled_in_b1
 }
 
 test "a guess that explains a sprouting has to explain the swellings and splittings too" {
