@@ -795,3 +795,22 @@ test "a guess that explains a sprouting has to explain the swellings and splitti
   expect verdict_on_thawbell(app, [(3, cold_and_wet), (14, dry)])
     == "It fits the records: 1 sprouting, and no false alarms."
 }
+
+const too_late = "That's too late for a plant in this bed. Tab picks an earlier day."
+
+test "d says so when the next free day is too late for a thirsty plant" {
+  var app = played(16, "{two_weeks_booked}k{two_weeks_booked}jwwwww")
+  expect shows(render(edit app, ""), ["Spring 24", "needs water within 3 days in B1, B2 and B5."])
+  expect headlines_on(render(edit app, "d")) == ["", too_late, ""]
+  expect app.garden.schedule.beds[5] == 1
+
+  var unheeded = copy app
+  expect render(edit unheeded, "   ").contains("Y1 Spr 27 Puddlewort wilted in B1, B2 and B5.")
+
+  for day in [0, 6] {
+    expect not render(edit app, "\td").contains(too_late) and app.garden.schedule.beds[day] == 1
+  }
+
+  _ = render(edit app, "   ")
+  expect [5, 6, 9].all(place => app.garden.patches[place].spot(:puddlewort).life is :plant(_))
+}
