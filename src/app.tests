@@ -1,3 +1,4 @@
+import random
 import ./garden_screen
 import ./gardener { Gardener }
 import ./reader { Sheet }
@@ -277,3 +278,53 @@ test "thirst gets room first and then dying out, which is told once and last" {
   expect app.headlines.map(line => line.topic) == [:thirst, :thirst, :died_out]
     and app.left_out == 3
 }
+
+// Lets the days pass, and returns whether a plant that's now in the open in this bed has wilted.
+fn loses_a_plant(garden: Garden, bed: Bed, days: Size) -> Bool {
+  var later = copy garden
+  for _ in 0..days { later.pass_day() }
+  plot.places.any(place => {
+    patch = garden.patches[place]
+    place / 5 == bed and not patch.covers.has_glass and Species.all.any(kind => {
+      since = later.patches[place].spot(kind).notes[patch.spot(kind).notes.size..]
+      end = since.first_where(note => note.event is :wilted | :reseeded)
+      patch.spot(kind).life is :plant(_) and end?.event == :wilted
+    })
+  })
+}
+
+// Presses d on each morning of a year, with other covers and bookings. Returns how often it warned.
+fn check_late_drizzle(number: Int) -> Int {
+  var garden = Garden.new(number), keeper = Gardener.new(number)
+  var rng = random.new(number), warnings = 0
+  for _ in 0..112 {
+    keeper.tend(edit garden)
+    garden.pass_day()
+
+    var app = App { garden, cursor: Place(rng.below(15)) }
+    _ = app.garden.toggle_cover(app.cursor, Cover.all[rng.below(2)])
+    free = rng.below(28)
+    for day in 0..free {
+      bed = if rng.below(8) == 0 { app.bed() } else { (app.bed() + 1) % 3 }
+      app.garden.schedule.toggle(day, bed)
+    }
+
+    var planner = App { ..app, schedule_cursor: Ahead(free) }
+    planner.book_drizzle()
+    app.book_drizzle()
+    expect planner.refusal.is_empty() and app.garden.schedule == planner.garden.schedule
+
+    is_too_late = loses_a_plant(app.garden, app.bed(), free)
+    expect app.refusal.contains("too late") == is_too_late
+    if is_too_late { warnings += 1 }
+  }
+
+  warnings
+}
+
+test "d warns exactly when a plant would wilt before its drizzle" (number: Int) {
+  set_time_limit(120s)
+  _ = check_late_drizzle(number)
+}
+
+test "in some gardens, d often warns" { expect check_late_drizzle(each(1, 2, 3)) > 5 }
