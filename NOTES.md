@@ -32,6 +32,7 @@
 - A plant counts dry days only from when it sprouted.
 - A plant wilts, and leaves no seed, if its eighth dry day in a row is also the day that it would reseed.
 - A thirsty plant that's about to reseed still gets its warning, and the panel still says "wilts in 3d".
+- Outside the schedule, `d` says that its day is too late exactly when, with the forecast, bookings and covers as they stand, a plant now in that bed and not under glass would have wilted by that morning. One that would reseed first doesn't count. If no day is free, it says only that.
 - The panel's "blooms in" and "seeds in" count only days that aren't cold.
 - A plant that reseeds leaves a seed in its own patch, and one in a patch beside it if any has room. One that wilts leaves none.
 - A species has died out when, on a morning, no patch has a seed or plant of it. A bird then drops one seed on the next first day of spring, which counts that same morning. An established species stays established and counted.

@@ -34,6 +34,8 @@ A plant grows on days that aren't cold. It blooms after 8 of them and reseeds af
 | `e` | | write a guess |
 | `?`, `q` | help, quit | |
 
+If the next free day is too late for a plant in that bed, `d` still books it, and says so. You can then pick an earlier day in the schedule, where `d` takes the day even from another bed.
+
 If you press Space or `w` once too often, `u` takes it back, with all of its days. The garden, the headlines and the notebook are then as they were just before that key, so any covers that you've moved and drizzle that you've booked or canceled since go back too. Your guesses and the cursor stay as they are. It goes back one step only, even if you've left and come back meanwhile. If that step won the game, it stays won, and the ending doesn't come again.
 
 To begin, choose a patch with a round seed, hold `d` until its bed has two weeks of drizzle, press `w` until something sprouts, and then press `n`.

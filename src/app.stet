@@ -72,7 +72,7 @@ pub data App {
   left_out: Size = 0,
   // The one step that can be taken back.
   last_step: Step? = none,
-  // Why the last key did nothing.
+  // Why the last key did nothing, or not enough.
   refusal: Text = "",
   saving: Saving = :due,
 }
@@ -99,7 +99,11 @@ pub fn App.book_drizzle(edit self) {
   if @schedule_cursor is some(day) {
     @garden.schedule.toggle(day, @bed())
     @move_cursor(:right)
-  } else if @garden.schedule.book_next(@bed()) is none {
+  } else if @garden.schedule.book_next(@bed()) is some(day) {
+    if @garden.is_too_late(@bed(), day) {
+      @refusal = "That's too late for a plant in this bed. Tab picks an earlier day."
+    }
+  } else {
     @refusal = "The machine is fully booked."
   }
 }

@@ -293,19 +293,24 @@ fn loses_a_plant(garden: Garden, bed: Bed, days: Size) -> Bool {
   })
 }
 
-// Presses d on each morning of a year, with other covers and bookings. Returns how often it warned.
+// Presses d each morning, with other covers and bookings, and returns how often it warned.
 fn check_late_drizzle(number: Int) -> Int {
   var garden = Garden.new(number), keeper = Gardener.new(number)
   var rng = random.new(number), warnings = 0
-  for _ in 0..112 {
+  for _ in 0..(2 * 112) {
     keeper.tend(edit garden)
     garden.pass_day()
 
-    var app = App { garden, cursor: Place(rng.below(15)) }
+    planted = Species.all.flat_map(kind => garden.places_where(kind, life => life is :plant(_)))
+    var app = App {
+      garden,
+      cursor: rng.choice(planted + planted + plot.places) else panic("there are 15"),
+    }
+
     _ = app.garden.toggle_cover(app.cursor, Cover.all[rng.below(2)])
     free = rng.below(28)
     for day in 0..free {
-      bed = if rng.below(8) == 0 { app.bed() } else { (app.bed() + 1) % 3 }
+      bed = if rng.below(20) == 0 { app.bed() } else { (app.bed() + 1) % 3 }
       app.garden.schedule.toggle(day, bed)
     }
 

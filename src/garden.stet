@@ -177,9 +177,19 @@ pub fn Garden.forecast(self, day: Ahead) -> Weather {
   weather.on(@number, @today + day)
 }
 
-// Returns the day that a patch is about to have, if nothing is changed.
-pub fn Garden.outlook(self, place: Place) -> Day {
-  @forecast(0).under(@patches[place].covers, @schedule.beds[0] == plot.bed_of(place))
+// Returns a day that a patch is going to have, if nothing is changed.
+pub fn Garden.outlook(self, place: Place, day: Ahead = 0) -> Day {
+  @forecast(day).under(@patches[place].covers, @schedule.beds[day] == plot.bed_of(place))
+}
+
+// Returns whether a plant that drizzle could reach in this bed would have wilted by that morning.
+pub fn Garden.is_too_late(self, bed: Bed, drizzle: Ahead) -> Bool {
+  plot.places.any(place => {
+    patch = @patches[place]
+    if plot.bed_of(place) != bed or patch.covers.has_glass { return false }
+    days = List.filled_by(drizzle, day => @outlook(place, day))
+    patch.spots.any(here => here.life is :plant(plant) and plant.would_wilt(days, @today))
+  })
 }
 
 fn Patch.has(self, cover: Cover) -> Bool {

@@ -113,6 +113,18 @@ fn Plant.after(self, day: Day, tomorrow: Size) -> (Life, Event?) {
   (:plant(Plant { growth, dry_days }), if has_bloomed { :bloomed } else { none })
 }
 
+// Returns whether it would wilt, before it has reseeded, if it had these days from today on.
+pub fn Plant.would_wilt(self, days: [Day], today: Size) -> Bool {
+  var plant = self
+  for at, day in days {
+    (life, event) = plant.after(day, today + at + 1)
+    :plant(grown) = life else return event == :wilted
+    plant = grown
+  }
+
+  false
+}
+
 pub fn Spot.has_just_reseeded(self, today: Size) -> Bool {
   @notes.last() == Note { day: today, event: :reseeded }
 }
