@@ -814,3 +814,11 @@ test "d says so when the next free day is too late for a thirsty plant" {
   _ = render(edit app, "   ")
   expect [5, 6, 9].all(place => app.garden.patches[place].spot(:puddlewort).life is :plant(_))
 }
+
+test "the notebook's first advice is to try drizzle, and not to count on a swelling" {
+  var app = played(7, "n")
+  expect render(edit app, each("", "8")).lines()[7..9].map(line => line.trim()) == [
+    "None of these seeds has sprouted yet.",
+    "Try drizzle or other covers on their patches. Not every seed swells first.",
+  ]
+}
