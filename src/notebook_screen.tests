@@ -197,3 +197,18 @@ test "a line's label isn't cut short in an old garden" {
   sheet = Sheet.drawn_by((edit frame) => draw_comparison(edit frame, records, Bookmark {}))
   expect sheet.at(1, 6, 14) == label and sheet.at(15, 6, 21) == "m".repeat(21)
 }
+
+test "the advice on a seed suits its real trigger, and gives none away" (number: Int) {
+  set_time_limit(120s)
+  app = App.new(number)
+  for index, spells in gardener.triggers_of(number) {
+    told = sheet_of(App { ..app, bookmark: Bookmark { kind: Species.all[index] } }).at(1, 8)
+    if spells.any(spell => spell.condition.water == :wet) { expect told.contains("drizzle") }
+    if spells.any(spell => spell.condition.light == :shady) { expect told.contains("covers") }
+    if spells.size == 1 {
+      expect told.count("swell") == told.count("Not every seed swells")
+    }
+
+    expect told == sheet_of(app).at(1, 8)
+  }
+}
