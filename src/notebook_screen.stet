@@ -159,7 +159,7 @@ fn line_label(record: Record, count: Size) -> Text {
 }
 
 table advice(section: Section) -> Str {
-  :sprouted => "Try other covers on their patches, and see what makes them swell."
+  :sprouted => "Try drizzle or other covers on their patches. Not every seed swells first."
   :swelled  => "A seed swells after its first spell, if it's waiting for more."
   else      => "A seed splits after its second spell, if it's waiting for a third."
 }
