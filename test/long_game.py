@@ -21,7 +21,14 @@ elapsed = time.monotonic() - start
 print(f"in year {year}, 11 keys in the notebook took {elapsed:.3f} s")
 assert elapsed < 5
 
-game.press("n", "The Drizzle Machine")
+# No seed would sprout by this guess, so a century of swellings and splittings is judged too.
+start = time.monotonic()
+game.press("8e22j2j1112233" + "l" * 13, r"(?s)The seed in.*14 days hot, wet and shady")
+elapsed = time.monotonic() - start
+print(f"27 keys of a guess took {elapsed:.3f} s")
+assert elapsed < 5
+
+game.press("\rn", "The Drizzle Machine")
 game.leave()
 
 start = time.monotonic()
