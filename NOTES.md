@@ -1,7 +1,7 @@
 # Notes
 
 ## Open questions about the spec
-1. If `u` takes back the step that won the game, should the ending come again? Rule 12 suggests so, but rule 6 says that it comes exactly once, and the ticket for `u` doesn't name that rule. For now the days go back and the game stays won, so there's no second ending, and `--list` still says `won`.
+None.
 
 ## Rules that must always hold
 1. A seed sprouts only when its own patch has met its conditions in order, each for the required whole number of days. When the patch has, it sprouts that very day.

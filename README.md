@@ -36,7 +36,7 @@ A plant grows on days that aren't cold. It blooms after 8 of them and reseeds af
 
 If the next free day is too late for a plant in that bed, `d` still books it, and says so. You can then pick an earlier day in the schedule, where `d` takes the day even from another bed.
 
-If you press Space or `w` once too often, `u` takes it back, with all of its days. The garden, the headlines and the notebook are then as they were just before that key, so any covers that you've moved and drizzle that you've booked or canceled since go back too. Your guesses and the cursor stay as they are. It goes back one step only, even if you've left and come back meanwhile. If that step won the game, it stays won, and the ending doesn't come again.
+If you press Space or `w` once too often, `u` takes it back, with all of its days. The garden, the headlines and the notebook are then as they were just before that key, so any covers that you've moved and drizzle that you've booked or canceled since go back too. Your guesses and the cursor stay as they are. It goes back one step only, even if you've left and come back meanwhile. If that step won the game, it stays won, in `--list` too, and the ending doesn't come again.
 
 To begin, choose a patch with a round seed, hold `d` until its bed has two weeks of drizzle, press `w` until something sprouts, and then press `n`.
 
@@ -48,6 +48,8 @@ Stop whenever you like. Garden N is saved as `N.garden`, in `$XDG_STATE_HOME/dri
 - A garden that's open in another terminal is refused too. Different gardens may be open at once.
 - If saving fails, play goes on, and "NOT SAVED" takes the place of the title until a later save works. If you leave meanwhile, the question says "It isn't saved." and why. The program then prints the reason, and exits with 1.
 - If the save is damaged or replaced during play, the game leaves that file alone, and can't save. Move the file away and press `q`, as the question tells you to, and the garden is saved again.
+- Saves that are out of reach, as on a disk that isn't mounted, look like no saves: `--list` prints nothing, and a garden opens afresh.
+- Put back a copy of a save only while its garden is closed, since an open game may write over it.
 
 A save holds your moves, from which the garden is grown again, so it has no trigger in it.
 
@@ -77,20 +79,21 @@ The weather and the tools
 - No more than three glass covers and three cloths are ever out. Only a fourth is refused, and laying or lifting one moves no other, and nor does a passing day.
 
 The ending, the headlines and the keys
-- A passing day brings the ending on the first morning when all eight species are established and each has a seed or plant, and on no other. Once the game is won, no key brings the ending again, even after `u`. That no key brings it early isn't proved.
+- A passing day brings the ending on the first morning when all eight species are established and each has a seed or plant, and on no other. Once the game is won, no key brings the ending again, even after `u`, unless you start over. That no key brings it early isn't proved.
 - Each of a morning's important headlines is either among the three to be shown, or counted, and no other is counted. Finding the headlines, and which are important, is only tested.
 - On a terminal under 80 by 24, no key changes the game, and one `q` asks about leaving. Reading the terminal's size is only tested.
 
 Taking a step back
-- On the garden's screen, Space and `w` make a note of how things stood just before them, and `u` uses that note up. No other key changes the note, or loses a move.
+- On the garden's screen, Space and `w` make a note of how things stood just before them, and `u` uses that note up. No other key changes the note, or loses a move, but the `y` that starts over.
 - Taking the step back restores your moves (the covers moved and the days passed), the bookings, the headlines and their count, and the notebook's page. With no step to take back, only the message changes. That `u` does all of this, and no more, is only tested.
 - On any screen, `u` changes no guess and doesn't move the cursor.
 
 Saves
-- A key that passes a day, takes a step back or asks about leaving calls for a save. That the save is made before you see the next screen is only tested.
+- A key that passes a day, takes a step back, starts over or asks about leaving calls for a save. That the save is made before you see the next screen is only tested.
 - A garden is marked as saved only once the game, as it then stood, has been written without a failure.
 - Before it writes, the game looks at what's there, and goes on only if it finds nothing, the file that it opened, or one that it wrote in this sitting. Without `--start-over`, a game that opens a file carries on from it.
 - Those two leave three things only tested: that it's the right file, that the write is all or nothing, and that the lock keeps other runs out.
+- With `--start-over`, a good save still opens as the game that it holds, under the question. Only `y` then starts over, and only at full size, while the question is marked as shown. Another plain key there just closes it. That it's marked only when it's on the screen, and that keys typed ahead are dropped, is only tested.
 - If a save opens, it gives back the same moves, bookings, chosen patch, headlines and count, guesses, notebook page and step to take back, and whether the game is won. That a good save does open is only tested.
 - Nothing but opening and saving a garden changes a file, so `--list` doesn't.
 
@@ -107,8 +110,10 @@ A fair puzzle
 - Which objection to a guess is shown, and how many sproutings the guess explains. These are compared with a plain replay of the diaries.
 - The story, the headlines and where `w` stops, which are compared with what an onlooker saw over several years. Each story is also replayed, to see that it could have happened in the order that it's told.
 - `w` stops three days before any species dies out, when it does, when it comes back, and for the ending.
+- `d` says that its day is too late exactly when a plant would wilt first. This is compared with letting the days pass.
+- The question about leaving says why a save failed, and its advice does rescue a garden.
 - All that's drawn. The forecast, the plot, the panel and the notebook are read back from the screen, and compared with the garden, nothing runs off a screen's edge, and the count of headlines hides nothing. Colors aren't checked.
-- The keys, including that none but `u` swaps the garden for another, that `q` asks first even on a small terminal, and that keys dropped there don't act later.
+- The keys, including that none but `u` and the `y` that starts over swaps the garden for another, that `q` asks first even on a small terminal, and that keys dropped there don't act later.
 - After `u`, the same keys give the same screens as in a game that never took the step, and another year brings the same seeds and plants.
 - The same play gives the same screens, notebook and ending in one sitting or many, and a save from the first version still grows the same garden.
 - A save that's cut short, has a byte changed or belongs to another garden is refused.

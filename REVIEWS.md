@@ -1,4 +1,5 @@
 # Reviews
+The owner has since settled all twelve questions below. Numbers 1, 2, 5, 8, 9 and 10 changed the game, and the rest stay as they are.
 
 ## 2027-01-08, after `u` was added (e2f2f4e)
 No bug was found.

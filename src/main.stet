@@ -19,7 +19,7 @@ import ./view
 // there's none. If saving fails, play goes on, and the screen says NOT SAVED.
 data Options {
   garden: Int?,      // open the garden with this number, or start it if it has no save
-  start_over: Bool,  // with --garden, start it afresh, asking first if it has a good save
+  start_over: Bool,  // with --garden, start it afresh, asking first if it's saved
   new: Bool,         // start a garden whose number has no save
   list: Bool,        // list the saves, the last saved first
 }
