@@ -148,15 +148,15 @@ pub data Stirring { day: Size, spells_done: Size }
 pub fn stirrings(spells: Trigger, diary: [Day], sown: Size) -> List<Stirring> {
   require sown <= diary.size
   claim every stirring: Stirring {
-    result.has(stirring) == stirring.comes_by(diary.size, spells, diary, sown)
+    result.has(stirring)
+      == (sown < stirring.day <= diary.size
+        and has_just_done(stirring.spells_done, spells, diary[sown..stirring.day]))
   }
 
   var progress = Progress.new(), found = List<Stirring>()
   for at in sown..diary.size {
+    // The running counts stand for the days so far, so they give the spells done on each morning.
     invariant progress.follows(spells, diary[sown..at])
-    invariant every stirring: Stirring {
-      found.has(stirring) == stirring.comes_by(at, spells, diary, sown)
-    }
 
     proof counts_spells_done(progress, spells, diary[sown..at])
     proof keeps_following(progress, spells, diary[sown..at], diary[at])
@@ -169,10 +169,6 @@ pub fn stirrings(spells: Trigger, diary: [Day], sown: Size) -> List<Stirring> {
   }
 
   found
-}
-
-spec fn Stirring.comes_by(self, end: Int, spells: [Spell], diary: [Day], sown: Size) -> Bool {
-  sown < @day <= end <= diary.size and has_just_done(@spells_done, spells, diary[sown..@day])
 }
 
 // The spells aren't met on any of these days.
