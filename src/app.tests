@@ -38,10 +38,8 @@ const games: List<(Int, Bool)> = [(1, false), (2, false), (3, false), (76, true)
 
 test "waiting stops on the first morning that matters, or after a week" {
   (number, plays_to_win) = each(games)
-  var app = App.new(number), keeper = Gardener.new(number, plays_to_win)
-  while app.garden.today < 4 * 112 {
-    keeper.tend(edit app.garden)
-    var expected = copy app.garden, waiting = copy app
+  for day in gardener.watch(number, 4 * 112, plays_to_win) {
+    var expected = copy day.before.garden, waiting = copy day.before
     for _ in 0..7 {
       was = copy expected
       expected.pass_day()
@@ -50,7 +48,6 @@ test "waiting stops on the first morning that matters, or after a week" {
 
     waiting.wait()
     expect waiting.garden.today == expected.today
-    _ = app.pass_day()
   }
 }
 
@@ -99,11 +96,9 @@ fn headlines_due(was: Garden, now: Garden) -> List<Due> {
 
 // Returns how many headlines were counted in all.
 fn check_shown_or_counted(number: Int) -> Int {
-  var app = App.new(number), keeper = Gardener.new(number), total = 0
-  for _ in 0..(2 * 112) {
-    keeper.tend(edit app.garden)
-    was = copy app.garden
-    _ = app.pass_day()
+  var total = 0
+  for day in gardener.watch(number, 2 * 112) {
+    (was, app) = (day.before.garden, day.after)
     screen = Sheet.drawn_by((edit frame) => garden_screen.draw(edit frame, app)).text
     missing = headlines_due(was, app.garden).count(due => {
       due.is_important and not screen.contains("{calendar.short_date(app.garden.today)} {due.text}")
@@ -128,28 +123,22 @@ test "some mornings have one or two more than there's room for" {
 
 test "the headlines are the last three things that happened, under their own dates" {
   (number, plays_to_win) = each(games)
-  var app = App.new(number), keeper = Gardener.new(number, plays_to_win)
   var happened = List<(Size, Text)>()
-  while app.garden.today < 4 * 112 {
-    keeper.tend(edit app.garden)
-    was = copy app.garden
-    _ = app.pass_day()
-    now = app.garden
-
+  for day in gardener.watch(number, 4 * 112, plays_to_win) {
+    (was, now) = (day.before.garden, day.after.garden)
     for due in headlines_due(was, now).last_items(3).sorted_by(line => line.turn) {
       happened.push((now.today, due.text))
     }
 
-    expect app.headlines.map(line => (line.day, copy line.text)) == happened.last_items(3)
-    expect (app.screen is :ending) == now.is_restored()
+    expect day.after.headlines.map(line => (line.day, copy line.text)) == happened.last_items(3)
+    expect (day.after.screen is :ending) == now.is_restored()
   }
 }
 
 test "the notebook is left open where the morning's clue is" {
-  var app = App.new(1), keeper = Gardener.new(1), opened = Set<Section>()
-  while app.garden.today < 4 * 112 {
-    keeper.tend(edit app.garden)
-    _ = app.pass_day()
+  var opened = Set<Section>()
+  for day in gardener.watch(1, 4 * 112) {
+    app = day.after
     clue = news.this_morning(app.garden).last_where(item => item.is_clue(app.garden)) else continue
     section = Section.from_name(clue.happening.name) else :story
     expect app.bookmark == Bookmark { kind: clue.kind, section }
@@ -168,12 +157,9 @@ test "the bird's headline comes after that of the last plant's wilting" {
 
 test "a species' headlines are in the order of its story" (number: Int) {
   set_time_limit(120s)
-  var app = App.new(number), keeper = Gardener.new(number)
-  for _ in 0..(2 * 112) {
-    keeper.tend(edit app.garden)
-    _ = app.pass_day()
-    now = app.garden
-    shown = app.headlines.filter(line => line.day == now.today).map(line => copy line.text)
+  for day in gardener.watch(number, 2 * 112) {
+    now = day.after.garden
+    shown = day.after.headlines.filter(line => line.day == now.today).map(line => copy line.text)
     for kind in Species.all {
       story = news.about(now, kind, now.today).map(item => item.text(now))
       expect shown.filter(text => story.has(text)) == story.filter(text => shown.has(text))
@@ -187,8 +173,7 @@ fn check_ending(number: Int) -> Int {
   var is_won = false, days_since = 0, days_waited = 0
   while days_since < 112 {
     app.screen = :garden
-    keeper.tend(edit app.garden)
-    stops = app.pass_day()
+    stops = keeper.spend_day(edit app)
     now = app.garden
     is_awaited = not is_won and Species.all.all(kind => now.is_established(kind))
     is_due = is_awaited and Species.all.all(kind => is_alive(now, kind))
@@ -213,18 +198,14 @@ test "in some gardens, the ending has to wait for a bird" { expect check_ending(
 
 // Returns how many times an established species died out.
 fn check_losses(number: Int, plays_to_win: Bool) -> Int {
-  var app = App.new(number), keeper = Gardener.new(number, plays_to_win), losses = 0
-  var stops = Map<Size, List<Text>>()
-  for _ in 0..(3 * 112) {
-    keeper.tend(edit app.garden)
-    living = Species.all.filter(kind => is_alive(app.garden, kind))
-    does_stop = app.pass_day()
-    now = app.garden
-    shown = app.headlines.filter(line => line.day == now.today).map(line => copy line.text)
-    if does_stop { stops[now.today] = shown }
+  var stops = Map<Size, List<Text>>(), losses = 0
+  for day in gardener.watch(number, 3 * 112, plays_to_win) {
+    (was, now) = (day.before.garden, day.after.garden)
+    shown = day.after.headlines.filter(line => line.day == now.today).map(line => copy line.text)
+    if day.stops { stops[now.today] = shown }
 
-    for kind in Species.all.filter(kind => living.has(kind) != is_alive(now, kind)) {
-      expect does_stop
+    for kind in Species.all.filter(kind => is_alive(was, kind) != is_alive(now, kind)) {
+      expect day.stops
       if is_alive(now, kind) { continue }
       expect stops.get(now.today - 3) is some(earlier)
         and tells(earlier, "{kind.title} needs water")
@@ -253,12 +234,8 @@ test "no species dies out without three days' warning, or goes or returns unseen
 test "in some gardens, an established species dies out" { expect check_losses(76, true) > 0 }
 
 test "the bird's seed of an established species is news, but doesn't turn the notebook's page" {
-  var app = App.new(76), keeper = Gardener.new(76, plays_to_win: true)
-  for _ in 0..(4 * 112 - 1) {
-    keeper.tend(edit app.garden)
-    _ = app.pass_day()
-  }
-
+  var keeper = Gardener.new(76, plays_to_win: true)
+  var app = keeper.play(4 * 112 - 1)
   app.bookmark = Bookmark { kind: :mistflax }
   expect app.garden.is_established(:button_daisy) and not is_alive(app.garden, :button_daisy)
   expect app.pass_day() and app.bookmark == Bookmark { kind: :mistflax }
@@ -295,12 +272,9 @@ fn loses_a_plant(garden: Garden, bed: Bed, days: Size) -> Bool {
 
 // Presses d each morning, with other covers and bookings, and returns how often it warned.
 fn check_late_drizzle(number: Int) -> Int {
-  var garden = Garden.new(number), keeper = Gardener.new(number)
   var rng = random.new(number), warnings = 0
-  for _ in 0..(2 * 112) {
-    keeper.tend(edit garden)
-    garden.pass_day()
-
+  for day in gardener.watch(number, 2 * 112) {
+    garden = day.after.garden
     planted = Species.all.flat_map(kind => garden.places_where(kind, life => life is :plant(_)))
     var app = App {
       garden,
@@ -309,9 +283,9 @@ fn check_late_drizzle(number: Int) -> Int {
 
     _ = app.garden.toggle_cover(app.cursor, Cover.all[rng.below(2)])
     free = rng.below(28)
-    for day in 0..free {
+    for ahead in 0..free {
       bed = if rng.below(20) == 0 { app.bed() } else { (app.bed() + 1) % 3 }
-      app.garden.schedule.toggle(day, bed)
+      app.garden.schedule.toggle(ahead, bed)
     }
 
     var planner = App { ..app, schedule_cursor: Ahead(free) }

@@ -1,4 +1,4 @@
-import ./gardener { Gardener }
+import ./gardener
 import ./trigger { Trigger }
 
 fn living(garden: Garden, kind: Species) -> List<Place> {
@@ -136,10 +136,8 @@ fn places_noting(garden: Garden, kind: Species, event: spot.Event) -> List<Place
 
 test "each plant that reseeds throws one seed, unless there's no room beside it" (number: Int) {
   set_time_limit(120s)
-  var garden = Garden.new(number), keeper = Gardener.new(number)
-  for _ in 0..(2 * 112) {
-    keeper.tend(edit garden)
-    garden.pass_day()
+  for day in gardener.watch(number, 2 * 112) {
+    garden = day.after.garden
     for kind in Species.all {
       parents = places_noting(garden, kind, :reseeded)
       fallen = places_noting(garden, kind, :arrived(:scattered))

@@ -1,4 +1,4 @@
-import ./gardener { Gardener }
+import ./gardener
 import ./plot { Place }
 import ./reader { Sheet }
 import ./spot
@@ -101,17 +101,15 @@ fn check_picture(sheet: Sheet, garden: Garden, place: Place) {
 }
 
 test "the plot and the panel show each seed and plant as it is" {
-  var app = App.new(each(1..=2)), keeper = Gardener.new(app.garden.number), states = Set<Text>()
-  for _ in 0..(3 * 112) {
-    keeper.tend(edit app.garden)
-    app.cursor = keeper.favorite
+  var states = Set<Text>()
+  for day in gardener.watch(each(1..=2), 3 * 112) {
+    app = App { ..day.before, cursor: day.favorite }
     sheet = sheet_of(app)
     check_panel(sheet, app.garden, app.cursor)
     for place in plot.places { check_picture(sheet, app.garden, place) }
     for row in 6..14 { states.add(sheet.at(66, row).cut(' ').0) }
 
-    _ = app.pass_day()
-    had = app.garden.patches[app.cursor].diary[app.garden.today - 1]
+    had = day.after.garden.patches[app.cursor].diary[app.garden.today]
     expect sheet.at(58, 2) == "{had.warmth.name}, {had.water.name} and {had.light.name}"
   }
 
@@ -120,10 +118,9 @@ test "the plot and the panel show each seed and plant as it is" {
 
 test "the tally counts only what's established, and each headline keeps its date" {
   (number, plays_to_win) = each((1, false), (76, true))
-  var app = App.new(number), keeper = Gardener.new(number, plays_to_win), was_ever_halfway = false
-  for _ in 0..(4 * 112) {
-    keeper.tend(edit app.garden)
-    _ = app.pass_day()
+  var was_ever_halfway = false
+  for day in gardener.watch(number, 4 * 112, plays_to_win) {
+    app = day.after
     sheet = sheet_of(app)
     established = Species.all.filter(kind => app.garden.is_established(kind))
     marks = Species.all.map(kind => {

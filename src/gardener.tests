@@ -1,6 +1,7 @@
 // A gardener for other tests to watch. Random moves hardly ever wake a rare seed, so this one knows
 // the triggers and stages one each season. It's careless too, so that seeds shrink and plants wilt.
 import random
+import ./app { App }
 import ./garden { Cover, Garden }
 import ./plot { Place }
 import ./species { Species, Triggers }
@@ -16,6 +17,7 @@ pub fn triggers_of(garden_number: Int) -> Triggers {
 const weed: Species = :ember_poppy
 
 pub type Gardener {
+  garden_number: Int,
   triggers: Triggers,
   rng: random.Rng,
   plays_to_win: Bool,
@@ -27,11 +29,11 @@ pub type Gardener {
 // One who plays to win works only on the species that aren't established, so the rest may die out.
 pub fn Gardener.new(garden_number: Int, plays_to_win: Bool = false) -> Gardener {
   rng = random.stream(garden_number, 1 << 40)
-  Gardener { triggers: triggers_of(garden_number), rng, plays_to_win }
+  Gardener { garden_number, triggers: triggers_of(garden_number), rng, plays_to_win }
 }
 
 // Does a morning's work, with only a player's tools.
-pub fn Gardener.tend(edit self, edit garden: Garden) {
+fn Gardener.tend(edit self, edit garden: Garden) {
   if garden.today % 28 == 7 { @choose_plan(garden) }
   if not @plays_to_win and @rng.below(10) == 0 {
     _ = garden.toggle_cover(Place(@rng.below(15)), Cover.all[@rng.below(2)])
@@ -85,13 +87,47 @@ table includes(covers: Covers, cover: Cover) -> Bool {
   _ | :cloth => covers.has_cloth
 }
 
-// Returns the garden after this many days of that care.
-pub fn tended(garden_number: Int, days: Size) -> Garden {
-  var garden = Garden.new(garden_number), gardener = Gardener.new(garden_number)
-  for _ in 0..days {
-    gardener.tend(edit garden)
-    garden.pass_day()
-  }
+// Does a morning's work and lets the day pass. Returns whether `w` would stop there.
+pub fn Gardener.spend_day(edit self, edit app: App) -> Bool {
+  @tend(edit app.garden)
+  app.pass_day()
+}
 
-  garden
+// Returns a new game after this many days of that care.
+pub fn Gardener.play(edit self, days: Size) -> App {
+  var app = App.new(@garden_number)
+  for _ in 0..days { _ = @spend_day(edit app) }
+  app
+}
+
+pub fn tended(garden_number: Int, days: Size) -> Garden {
+  var gardener = Gardener.new(garden_number)
+  gardener.play(days).garden
+}
+
+// The game once a morning's work was done, and on the next morning. `stops` says whether `w` would
+// stop there, and `favorite` is the patch that was looked after.
+pub data TendedDay { before: App, after: App, stops: Bool, favorite: Place }
+
+pub type Watch { gardener: Gardener, app: App, days: Size }
+
+// Yields each of a new game's first days, for a test to loop over.
+pub fn watch(garden_number: Int, days: Size, plays_to_win: Bool = false) -> Watch {
+  Watch { gardener: Gardener.new(garden_number, plays_to_win), app: App.new(garden_number), days }
+}
+
+pub Watch is Iterator {
+  fn next(edit self) -> TendedDay? {
+    if @app.garden.today == @days { return none }
+    @gardener.tend(edit @app.garden)
+    before = copy @app
+    stops = @app.pass_day()
+    TendedDay { before, after: @app, stops, favorite: @gardener.favorite }
+  }
+}
+
+// A watch that yielded nothing would let every test that loops over it pass.
+test "a watch yields each day once" {
+  expect watch(1, 3).map(day => (day.before.garden.today, day.after.garden.today))
+    == [(0, 1), (1, 2), (2, 3)]
 }

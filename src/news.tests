@@ -1,4 +1,4 @@
-import ./gardener { Gardener }
+import ./gardener
 import ./plot
 
 fn garden_after_drizzle(days: Int) -> Garden {
@@ -70,11 +70,8 @@ fn seen_overnight(was: Garden, now: Garden, kind: Species, place: Place) -> List
 test "each morning's news says what an onlooker saw" {
   var all_told = ""
   for number in 1..=3 {
-    var garden = Garden.new(number), keeper = Gardener.new(number)
-    for _ in 0..(4 * 112) {
-      keeper.tend(edit garden)
-      was = copy garden
-      garden.pass_day()
+    for day in gardener.watch(number, 4 * 112) {
+      (was, garden) = (day.before.garden, day.after.garden)
       var seen = Map<Text, List<Place>>()
       for kind in Species.all {
         for place in plot.places {

@@ -1,4 +1,4 @@
-import ./gardener { Gardener }
+import ./gardener
 
 const cold_wet = Day { warmth: :cold, water: :wet, light: :shady }
 const mild_wet = Day { warmth: :mild, water: :wet, light: :sunny }
@@ -75,15 +75,12 @@ test "a few years of sproutings narrow down to Puddlewort's trigger" {
 
 test "each swelling, splitting and sprouting has a record, back to when its seed fell" {
   number = each(1..=3)
-  var garden = Garden.new(number), keeper = Gardener.new(number)
   var seen = List<(Species, Milestone, Record)>()
 
   // The days that each seed in the soil has been through.
   var buried = Map<(Species, Place), List<Day>>()
-  for _ in 0..(4 * 112) {
-    keeper.tend(edit garden)
-    was = copy garden
-    garden.pass_day()
+  for day in gardener.watch(number, 4 * 112) {
+    (was, garden) = (day.before.garden, day.after.garden)
     for kind in Species.all {
       for place in was.places_where(kind, life => life is :seed(_)) {
         edit days = buried.get_or_insert((kind, place), [])
@@ -100,6 +97,7 @@ test "each swelling, splitting and sprouting has a record, back to when its seed
     }
   }
 
+  garden = gardener.tended(number, 4 * 112)
   for milestone in Milestone.all {
     expect seen.any(sight => sight.1 == milestone)
     for kind in Species.all {

@@ -151,12 +151,10 @@ test "the story is drawn newest first, back to the first day" {
 }
 
 test "a page says how a species stands, and names it only once it has sprouted" {
-  var app = App.new(1), keeper = gardener.Gardener.new(1), has_sprouted = [false; 8]
+  var has_sprouted = [false; 8]
   var years_seen = List.filled(8, Set<Int>()), was_ever_lost = false
-  for _ in 0..(4 * 112) {
-    keeper.tend(edit app.garden)
-    _ = app.pass_day()
-    garden = app.garden
+  for day in gardener.watch(1, 4 * 112) {
+    garden = day.after.garden
     for index, kind in Species.all {
       seeds = garden.places_where(kind, life => life is :seed(_))
       plants = garden.places_where(kind, life => life is :plant(_))
@@ -166,8 +164,7 @@ test "a page says how a species stands, and names it only once it has sprouted" 
       }
 
       if garden.today % 4 != 0 { continue }
-      app.bookmark = Bookmark { kind, section: :story }
-      sheet = sheet_of(app)
+      sheet = sheet_of(App { ..day.after, bookmark: Bookmark { kind, section: :story } })
       (years, needed) = (years_seen[index].size, if index >= 5 { 2 } else { 1 })
       expect sheet.text.contains(kind.title) == has_sprouted[index]
       expect sheet.at(1, 2).contains(

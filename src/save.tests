@@ -32,11 +32,9 @@ test "a game that's put away each week has the same news and the same ending" {
   var keeper = Gardener.new(number, plays_to_win: true), twin = copy keeper
   while days_since < 112 {
     (once.screen, often.screen) = (:garden, :garden)
-    keeper.tend(edit once.garden)
-    twin.tend(edit often.garden)
     once.begin_step()
     often.begin_step()
-    expect often.pass_day() == once.pass_day() and often.screen == once.screen
+    expect twin.spend_day(edit often) == keeper.spend_day(edit once) and often.screen == once.screen
     if often.screen is :ending { endings += 1 }
     if endings > 0 { days_since += 1 }
     if often.garden.today % 7 == 0 {

@@ -294,13 +294,9 @@ fn check_fits(app: App) {
 
 test "nothing runs off the edge of a screen" (number: Int, days: u8, written: Guess) {
   set_time_limit(120s)
-  var app = App { ..App.new(number), guesses: [written; 8] }, keeper = gardener.Gardener.new(number)
-  for _ in 0..days {
-    keeper.tend(edit app.garden)
-    _ = app.pass_day()
-  }
-
-  app.cursor = keeper.favorite
+  var keeper = gardener.Gardener.new(number)
+  var app = keeper.play(days)
+  (app.guesses, app.cursor) = ([written; 8], keeper.favorite)
   for screen in Screen.all { check_fits(App { ..app, screen }) }
   check_fits(App { ..app, farewell: :at_full_size })
   for kind in species.Species.all {
@@ -693,13 +689,8 @@ test "after u, the garden plays on as if the step had never been taken" (
   afterward: List<u8>,
 ) {
   set_time_limit(120s)
-  var steady = App.new(number), keeper = gardener.Gardener.new(number)
-  for _ in 0..days {
-    keeper.tend(edit steady.garden)
-    _ = steady.pass_day()
-  }
-
-  steady.screen = :garden
+  var keeper = gardener.Gardener.new(number)
+  var steady = App { ..keeper.play(days), screen: :garden }
   var slipped = copy steady
   _ = render(
     edit slipped,
@@ -720,9 +711,7 @@ test "after u, the garden plays on as if the step had never been taken" (
   // Another year shows that the same seeds fall.
   var twin = copy keeper
   for _ in 0..112 {
-    keeper.tend(edit steady.garden)
-    twin.tend(edit slipped.garden)
-    expect slipped.pass_day() == steady.pass_day()
+    expect twin.spend_day(edit slipped) == keeper.spend_day(edit steady)
   }
 
   expect slipped.garden.patches == steady.garden.patches
