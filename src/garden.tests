@@ -64,31 +64,17 @@ test "only common seeds sprout in three years of neglect" (number: Int) {
 
 // The rest of these tests play as a gardener who knows the triggers, and has only a player's tools.
 
-fn Garden.lift_covers(edit self, place: Place) {
-  for cover in Cover.all {
-    if @patches[place].has(cover) { _ = @toggle_cover(place, cover) }
-  }
-}
-
 // Waits for a season that suits the trigger, and then plays its spells on this patch.
 fn Garden.stage(edit self, place: Place, spells: Trigger) {
-  while @today % 28 != 7 or spells.any(spell => {
-    species.covers_for(spell.condition, @forecast(0).air) is none
-  }) {
+  while gardener.plan_for(spells, self) is none { @pass_day() }
+  plan = gardener.plan_for(spells, self) else panic("it was waited for")
+  for covers in plan {
+    gardener.set_covers(edit self, place, covers)
+    @drizzle_today(plot.bed_of(place))
     @pass_day()
   }
 
-  for spell in spells {
-    covers = species.covers_for(spell.condition, @forecast(0).air) else panic("it was checked")
-    if covers.has_glass { expect @toggle_cover(place, :glass) }
-    if covers.has_cloth { expect @toggle_cover(place, :cloth) }
-    for _ in 0..spell.days {
-      @drizzle_today(plot.bed_of(place))
-      @pass_day()
-    }
-
-    @lift_covers(place)
-  }
+  gardener.set_covers(edit self, place, Covers {})
 }
 
 // Wakes a seed of this species, and returns its place.
@@ -173,7 +159,7 @@ test "reseeding on two days of one year doesn't establish a rare flower" {
     if garden.today % 7 > 0 { _ = garden.toggle_cover(place, :glass) }
     garden.drizzle_today(plot.bed_of(place))
     garden.pass_day()
-    garden.lift_covers(place)
+    gardener.set_covers(edit garden, place, Covers {})
   }
 
   expect garden.today < 112
@@ -187,7 +173,7 @@ test "a bird brings back a lost species on the first day of spring" {
     place = garden.wake(:thawbell)
     _ = garden.toggle_cover(place, :glass)
     for _ in 0..8 { garden.pass_day() }
-    garden.lift_covers(place)
+    gardener.set_covers(edit garden, place, Covers {})
   }
 
   while garden.today % year_days != 0 {

@@ -5,12 +5,25 @@ import ./app { App }
 import ./garden { Cover, Garden }
 import ./plot { Place }
 import ./species { Species, Triggers }
+import ./trigger { Trigger }
 import ./weather { Covers }
 
 // Returns the triggers that the garden with this number is dealt.
 pub fn triggers_of(garden_number: Int) -> Triggers {
   var rng = random.new(garden_number)
   species.deal_triggers(edit rng, garden_number)
+}
+
+// Returns each day's covers, from today on, that give a drizzled patch these spells. Returns none
+// unless a season's settled weeks begin today, and their air suits.
+pub fn plan_for(spells: Trigger, garden: Garden) -> List<Covers>? {
+  if garden.today % 28 != 7 { return none }
+  var plan = List<Covers>()
+  for spell in spells {
+    plan.grow_by(spell.days, try species.covers_for(spell.condition, garden.forecast(0).air))
+  }
+
+  plan
 }
 
 // It goes out of its way to wake this species and parch it, so that the bird has work to do.
@@ -55,25 +68,20 @@ fn Gardener.has_plant_to_raise(self, garden: Garden) -> Bool {
 }
 
 fn Gardener.choose_plan(edit self, garden: Garden) {
-  air = garden.forecast(0).air
   possible = Species.all.filter(kind => {
-    @triggers[Int(kind)].all(spell => species.covers_for(spell.condition, air) is not none)
+    plan_for(@triggers[Int(kind)], garden) is not none
       and not (@plays_to_win and garden.is_established(kind))
   })
 
   is_weeding = possible.has(weed) and garden.today < 2 * 112
   kind = if is_weeding { weed } else { @rng.choice(possible) else return }
   @favorite = @rng.choice(garden.places_where(kind, life => life is :seed(_))) else return
-  @plan = @triggers[Int(kind)].flat_map(spell => {
-    covers = species.covers_for(spell.condition, air) else panic("it was checked")
-    List.filled(spell.days, covers)
-  })
-
+  @plan = plan_for(@triggers[Int(kind)], garden) else panic("it was checked")
   if @rng.below(5) == 0 { @plan.truncate(@plan.size - 2) }
 }
 
 // Takes covers from other patches if there are none to spare.
-fn set_covers(edit garden: Garden, place: Place, wanted: Covers) {
+pub fn set_covers(edit garden: Garden, place: Place, wanted: Covers) {
   for cover in Cover.all {
     if includes(garden.patches[place].covers, cover) == includes(wanted, cover) { continue }
     if garden.toggle_cover(place, cover) { continue }

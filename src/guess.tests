@@ -1,4 +1,3 @@
-import random
 import ./gardener
 
 fn mild_and_wet(days: SpellDays) -> Trigger {
@@ -41,14 +40,14 @@ test "the real trigger always fits the records" (
   number: Int,
   moves: List<(Place, garden.Cover, u8)>,
 ) {
-  var played = Garden.new(number), rng = random.new(number)
+  var played = Garden.new(number)
   for (place, cover, days) in moves.first_items(30) {
     _ = played.toggle_cover(place, cover)
     for _ in 0..(days % 8) { _ = played.schedule.book_next(plot.bed_of(place)) }
     for _ in 0..(days % 23) { played.pass_day() }
   }
 
-  triggers = species.deal_triggers(edit rng, number)
+  triggers = gardener.triggers_of(number)
   for index, kind in Species.all {
     verdict = judge(triggers[index], played, kind)
     expect verdict.latest_objection is none and verdict.explained == verdict.sproutings

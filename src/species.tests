@@ -1,7 +1,4 @@
-fn triggers_of(garden_number: Int) -> Triggers {
-  var rng = random.new(garden_number)
-  deal_triggers(edit rng, garden_number)
-}
+import ./gardener { triggers_of }
 
 // Plays the spells on one patch, in the real weather of a season's last three weeks.
 fn wakes_when_staged(spells: Trigger, garden_number: Int, season: Size) -> Bool {

@@ -1,6 +1,5 @@
 // A Session runs the view with no terminal.
 
-import random
 import ./app { Bookmark, Saving, Screen, Section }
 import ./garden
 import ./gardener
@@ -182,20 +181,14 @@ fn cover_keys(covers: weather.Covers) -> Text {
 
 // Plays one attempt at waking this species and watering it until it seeds.
 fn raise_by_keys(edit app: App, kind: species.Species, spells: trigger.Trigger) {
-  air = app.garden.forecast(0).air
-  plan = spells.filter_map(spell => species.covers_for(spell.condition, air))
   seeds = app.garden.places_where(kind, life => life is :seed(_))
-  if app.garden.today % 28 != 7 or plan.size < spells.size or seeds.is_empty() {
+  (some(place), some(plan)) = (seeds.first(), gardener.plan_for(spells, app.garden)) else {
     _ = render(edit app, " ")
     return
   }
 
-  place = seeds[0]
   var keys = "kkhhhh{"j".repeat(place / 5)}{"l".repeat(place % 5)}"
-  for at, spell in spells {
-    keys.add("{cover_keys(plan[at])}{"d ".repeat(spell.days)}{cover_keys(plan[at])}")
-  }
-
+  for covers in plan { keys.add("{cover_keys(covers)}d {cover_keys(covers)}") }
   _ = render(edit app, keys)
   while app.screen is :garden and app.garden.patches[place].spot(kind).life is :plant(_) {
     _ = render(edit app, "d ")
@@ -204,8 +197,8 @@ fn raise_by_keys(edit app: App, kind: species.Species, spells: trigger.Trigger) 
 
 test "a whole game can be won from the keyboard, and goes on after its ending" {
   set_time_limit(120s)
-  var app = new_game(), rng = random.new(1)
-  triggers = species.deal_triggers(edit rng, 1)
+  var app = new_game()
+  triggers = gardener.triggers_of(1)
   for index, kind in species.Species.all {
     while not app.garden.is_established(kind) {
       expect app.screen is :garden and app.garden.today < 2000
