@@ -50,6 +50,17 @@ game.press(keys("112"), r"Y9 Spr 01\S* Puddlewort seed was dropped by a bird on 
 game.leave()
 assert listed() == ["17  Spring 1, year 9  established 8/8  won"]
 
+# The folder's name may be relative, and keys are drawn without a Ctrl-L.
+os.environ["XDG_STATE_HOME"] = "."
+game = Game()
+game.wait_for("The plot is yours")
+game.press("\r", "Spring 1, year 1")
+game.press(" ", "Spring 2, year 1")
+game.type("n")
+game.wait_for("Notebook")
+game.type("nqy")
+assert game.exit_code() == 0 and len(listed()) == 1
+
 # Closing the terminal keeps what was done that morning.
 os.environ["XDG_STATE_HOME"] = os.path.abspath("state")
 game = Game("--garden", "154")
@@ -95,7 +106,7 @@ for is_replaced in [True, False]:
     if is_replaced:
         os.rename("other", "state/drizzle")
         game.press(" q", "It isn't saved")
-        os.write(game.terminal, b"y")
+        game.type("y")
         game.wait_for("isn't the save that this game left")
         assert game.exit_code() == 1
         os.rename("state/drizzle", "other")

@@ -11,7 +11,7 @@ class Game:
             fcntl.ioctl(0, termios.TIOCSWINSZ, struct.pack("HHHH", 24, 80, 0, 0))
             os.environ["TERM"] = "xterm-256color"
             os.execv(os.environ["PROGRAM"], ["drizzle", *arguments])
-        os.write(self.terminal, typed_ahead.encode())
+        self.type(typed_ahead)
         os.write(ready, b".")
 
     def wait_for(self, pattern):
@@ -23,9 +23,12 @@ class Game:
             output += os.read(self.terminal, 1 << 16)
         return found
 
+    def type(self, keys):
+        os.write(self.terminal, keys.encode())
+
     def press(self, keys, until):
         # Only the cells that changed are sent, so Ctrl-L asks for the whole screen.
-        os.write(self.terminal, keys.encode() + b"\x0c")
+        self.type(keys + "\x0c")
         return self.wait_for(until)
 
     def exit_code(self):
@@ -42,7 +45,7 @@ class Game:
 
     def leave(self):
         self.press("q", r"Leave the garden\? It's saved")
-        os.write(self.terminal, b"y")
+        self.type("y")
         assert self.exit_code() == 0
 
 
