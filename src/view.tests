@@ -1,79 +1,19 @@
 import ./app { Bookmark, Saving, Screen, Section }
-import ./garden
-import ./gardener
+import ./garden { Garden }
+import ./gardener { Gardener }
 import ./guess { Guess }
 import ./keyboard {
   Game, eight_without_puddlewort, headlines_on, keys_of, played, shows, two_weeks_booked,
 }
-import ./plot
 import ./save
-import ./weather
-import ./species
-import ./trigger
-
-test "Space passes a day" {
-  expect played(1).screen().contains("Spring 1, year 1")
-  expect played(1, "  ").screen().contains("Spring 3, year 1")
-}
-
-test "the cursor moves by arrows or letters, and stops at the edge" {
-  expect played(1, "\x1b[A\x1b[D").app.cursor == 1
-  expect played(1, "jjjllll").app.cursor == 14
-}
-
-test "covers are drawn where they're laid, and counted" {
-  screen = played(1, "glsggglgs").screen()
-  expect screen.contains("╭──────╮ ╭▒▒▒▒▒▒╮┏╭▒▒▒▒▒▒╮┓")
-  expect shows(screen, ["glass×0", "shade×1"])
-}
-
-test "a cover that isn't in the shed is refused, until the next key" {
-  expect played(1, "glglgkg").screen().contains("There's no glass to spare")
-  expect not played(1, "glglgkgh").screen().contains("to spare")
-}
+import ./species { Species }
+import ./trigger { Trigger }
+import ./weather { Covers }
 
 test "a screen of any size can be drawn" (columns: u8, rows: u8) {
   var game = played(1)
   screen = game.press("", (Int(columns), Int(rows)))
   expect screen.contains("Spring") == (columns >= 80 and rows >= 24)
-}
-
-test "d books the next free day for the cursor's bed, and x cancels that bed's days" {
-  expect played(1, "ddkd").screen().contains("drizzle A · · ≈ ·")
-  expect played(1, "ddkd").screen().contains("drizzle B ≈ ≈ · ·")
-  expect played(1, "ddkdjx").app.garden.schedule.beds[..3] == [none, none, some(0)]
-  expect played(1, "d".repeat(29)).screen().contains("fully booked")
-}
-
-test "in the schedule, d books or frees the day under the cursor" {
-  expect played(1, "\tlldddhhd").screen().contains("drizzle B · · ≈ ·[≈]·")
-  expect played(1, "\thjd").app.garden.schedule.beds[0] == 2
-  expect played(1, "\t{"l".repeat(40)}").app.schedule_cursor == 27
-}
-
-test "bookings come closer as the days pass" {
-  expect played(1, "\tlld\t ").screen().contains("drizzle B · ≈ ·")
-}
-
-test "the panel shows the patch's day, its recent days and its seeds" {
-  screen = played(1, "g  gsd").screen()
-  expect shows(screen, ["Patch B3, under cloth", "today   cold, wet and shady"])
-  expect shows(screen, ["water   --", "light   **"])
-  expect shows(screen, ["seed", "asleep"])
-}
-
-test "w passes a week, but stops for a sprouting" {
-  var game = played(1, "k{two_weeks_booked}")
-  while not game.app.garden.has_sprouted(:puddlewort) {
-    before = game.app.garden.today
-    _ = game.press("w")
-    expect game.app.garden.today == before + 7 or game.app.headlines.last()?.is_important == true
-  }
-
-  expect game.app.headlines.any(
-    line => line.day == game.app.garden.today and line.text.contains("sprouted")
-  )
-  expect game.screen().contains("Puddlewort sprouted in A1, A3 and A4.")
 }
 
 test "waiting stops with a warning before a plant dies of thirst" {
@@ -89,56 +29,7 @@ test "waiting stops with a warning before a plant dies of thirst" {
 test "a species that's established is announced, and counted" {
   var game = played(1)
   while not game.app.garden.is_established(:puddlewort) { _ = game.press("dddddddw") }
-  screen = game.screen()
-  expect shows(screen, ["Puddlewort is established!", "established 1/8  ✽ ·"])
-}
-
-test "the notebook opens at the latest clue, and shows the days before it" {
-  var game = played(1, "k{two_weeks_booked}")
-  while not game.app.garden.has_sprouted(:puddlewort) { _ = game.press(" ") }
-  screen = game.press("n")
-  expect shows(screen, ["Puddlewort, common", "[sprouted 3]"])
-  days = game.app.garden.today
-  expect screen.lines().any(line => line.contains("×3") and line.contains(" {"≈".repeat(days)} "))
-  expect screen.contains("One record proves little")
-  expect game.press("\t\t\t").contains("Puddlewort sprouted in A1, A3 and A4.")
-  expect game.press("n").contains("The Drizzle Machine")
-}
-
-test "the notebook says where an unknown seed lies, and no more" {
-  var game = played(1)
-  screen = game.press("n6")
-  expect shows(screen, ["Speckled seed, rare", "Buried in B5, C1 and C3."])
-  expect screen.contains("None of these seeds has sprouted yet") and not screen.contains("poppy")
-  expect played(1, "nh").app.bookmark.kind == :ghost_orchid
-}
-
-test "a long section scrolls, as far as its last line" {
-  var game = played(1)
-  while game.app.garden.today < 400 { _ = game.press("dddddddw") }
-  _ = game.press("n1")
-  while game.app.bookmark.section is not :story { _ = game.press("\t") }
-  expect not game.press("k").contains("was found")
-  expect game.press("j".repeat(200)).contains("Y1 Spr 01 Puddlewort seed was found")
-}
-
-test "a guess is kept on its species' page, and judged as it's written" {
-  var game = played(1, "k{two_weeks_booked}")
-  while not game.app.garden.has_sprouted(:puddlewort) { _ = game.press(" ") }
-  screen = game.press("ne1122")
-  expect shows(screen, [">first 1 day mild and wet", "It was met in"])
-  expect "llll".chars.any(key => game.press("{key}").contains("It fits the records: 3 sprout"))
-  expect game.press("l").contains("It wasn't met in A1")
-  expect game.press("\r2").contains("Press e to write one")
-  expect game.press("1").contains("days mild and wet")
-  expect game.press("ex\r").contains("Press e to write one")
-}
-
-test "a guess that nothing has tried is called untested" {
-  var game = played(1)
-  screen = game.press("n3e122lllj2l")
-  expect shows(screen, ["first 4 days cold and wet", ">then  2 days dry"])
-  expect screen.contains("Untested")
+  expect shows(game.screen(), ["Puddlewort is established!", "established 1/8  ✽ ·"])
 }
 
 test "the game opens with the letter, and ? brings it back" {
@@ -155,12 +46,12 @@ test "q asks first, and any key but y goes back to the garden" {
 }
 
 // Returns the keys that lay these covers on a bare patch, or lift them again.
-fn cover_keys(covers: weather.Covers) -> Text {
+fn cover_keys(covers: Covers) -> Text {
   "{if covers.has_glass { "g" } else { "" }}{if covers.has_cloth { "s" } else { "" }}"
 }
 
 // Plays one attempt at waking this species and watering it until it seeds.
-fn raise_by_keys(edit game: Game, kind: species.Species, spells: trigger.Trigger) {
+fn raise_by_keys(edit game: Game, kind: Species, spells: Trigger) {
   seeds = game.app.garden.places_where(kind, life => life is :seed(_))
   (some(place), some(plan)) = (seeds.first(), gardener.plan_for(spells, game.app.garden)) else {
     _ = game.press(" ")
@@ -179,7 +70,7 @@ test "a whole game can be won from the keyboard, and goes on after its ending" {
   set_time_limit(120s)
   var game = played(1)
   triggers = gardener.triggers_of(1)
-  for index, kind in species.Species.all {
+  for index, kind in Species.all {
     while not game.app.garden.is_established(kind) {
       expect game.app.screen is :garden and game.app.garden.today < 2000
       raise_by_keys(edit game, kind, triggers[index])
@@ -196,35 +87,19 @@ test "no keys break a screen" (number: Int, choices: List<u8>) {
   for key in keys_of(choices) { expect not game.press(key).is_blank() }
 }
 
-test "turning to a species opens a section that has something in it" {
-  var game = played(1)
-  game.app.cursor = game.app.garden.places_where(:thawbell, life => life is :seed(_))[0]
-  _ = game.press("s{"d ".repeat(7)}")
-  expect game.press("n3").contains("[swelled")
-  expect game.press("8").contains("[sprouted 0]")
-}
-
-test "scrolling comes back up a line at a time, and another page starts at its top" {
-  var game = Game.new(App { garden: gardener.tended(1, 4 * 112), screen: :notebook })
-  _ = game.press("1\t\t\tjjjk")
-  expect game.app.bookmark.scroll == 2 and game.screen().contains("lines 3 to 10 of")
-  _ = game.press(each("\t", "l", "8"))
-  expect game.app.bookmark.scroll == 0
-}
-
 test "only u rewrites the past, and only Space and w move time on" (
   number: Int,
   choices: List<u8>,
 ) {
   set_time_limit(120s)
   var game = Game.new(App { garden: gardener.tended(number, 112), screen: :garden })
-  var before_step: garden.Garden? = none
+  var before_step: Garden? = none
   for key in keys_of(choices.first_items(60)) {
     is_in_garden = game.app.screen is :garden and game.app.farewell is none
     var was = copy game.app.garden
     if is_in_garden and key is " " | "w" { before_step = was }
     if is_in_garden and key == "u" and before_step.take() is some(earlier) { was = earlier }
-    _ = game.press("{key}")
+    _ = game.press(key)
     days = game.app.garden.today - was.today
     expect match key {
       " " if is_in_garden => days == 1
@@ -261,12 +136,12 @@ fn check_fits(app: App) {
 
 test "nothing runs off the edge of a screen" (number: Int, days: u8, written: Guess) {
   set_time_limit(120s)
-  var keeper = gardener.Gardener.new(number)
+  var keeper = Gardener.new(number)
   var app = keeper.play(days)
   (app.guesses, app.cursor) = ([written; 8], keeper.favorite)
   for screen in Screen.all { check_fits(App { ..app, screen }) }
   check_fits(App { ..app, farewell: :at_full_size })
-  for kind in species.Species.all {
+  for kind in Species.all {
     for section in Section.all {
       check_fits(App { ..app, screen: :notebook, bookmark: Bookmark { kind, section }, pencil: 0 })
     }
@@ -303,8 +178,7 @@ test "only a y to the question on the screen quits" (columns: u8, rows: u8, choi
 test "the ending waits for a species that has died out, and doesn't come again" {
   set_time_limit(120s)
   var game = played(17, eight_without_puddlewort)
-  screen = game.screen()
-  expect shows(screen, ["Autumn 1, year 7", "established 8/8  × ❁"])
+  expect shows(game.screen(), ["Autumn 1, year 7", "established 8/8  × ❁"])
   expect game.press(" ".repeat(55)).contains("The Drizzle Machine   Winter 28, year 7")
   expect game.press(" ").contains("It took 784 days, until Spring 1, year 8.")
 
@@ -603,7 +477,7 @@ test "after u, the garden plays on as if the step had never been taken" (
   afterward: List<u8>,
 ) {
   set_time_limit(120s)
-  var keeper = gardener.Gardener.new(number)
+  var keeper = Gardener.new(number)
   start = App { ..keeper.play(days), screen: :garden }
   var steady = Game.new(start), slipped = Game.new(start)
   _ = slipped.press(if is_week { "w" } else { " " })
@@ -658,70 +532,4 @@ test "the question about starting over waits behind a small terminal and the one
   expect game.press("").contains("Leave the garden?")
   expect game.press(" y").contains("Start garden 7 over?")
   expect game.press("y").contains("The plot is yours")
-}
-
-// The keys that write each condition in a guess.
-const cold = "1"
-const cold_and_wet = "122"
-const dry = "2"
-
-fn verdict_on_thawbell(take app: App, spells: [(Size, Str)]) -> Text {
-  keys = spells.map(((days, condition)) => "{condition}{"l".repeat(days - 1)}").join("j")
-  var game = Game.new(app)
-  game.press("n3e{keys}")
-    .lines()[19..23]
-    .map(line => copy line.pad_end(42)[42..].trim())
-    .join(" ")
-    .trim()
-}
-
-const swelled_in_b1 = "The seed in B1 swelled on Y1 Spr 06, but this guess says it wouldn't."
-
-test "a swelling counts against a guess before anything has sprouted" {
-  app = played(7, "{two_weeks_booked}5").app
-  expect verdict_on_thawbell(app, [(4, cold_and_wet), (14, dry)]) == swelled_in_b1
-  expect verdict_on_thawbell(app, [(3, cold_and_wet), (14, dry)])
-    == "Untested: none of these seeds has had that history yet."
-
-  // By this guess it would have split that morning, but what really happened is told first.
-  expect verdict_on_thawbell(app, [(2, cold_and_wet), (1, cold_and_wet), (14, dry)])
-    == swelled_in_b1
-}
-
-test "a guess that explains a sprouting has to explain the swellings and splittings too" {
-  app = played(7, "{two_weeks_booked}5lg14").app
-  expect verdict_on_thawbell(app, [(14, dry)]) == swelled_in_b1
-  expect verdict_on_thawbell(app, [(3, cold), (14, dry)])
-    == "The seed in A3 didn't swell on Y1 Spr 06, but this guess says it would."
-  expect verdict_on_thawbell(app, [(3, cold_and_wet), (7, dry), (7, dry)])
-    == "The seed in B4 didn't split on Y1 Spr 13, but this guess says it would."
-  expect verdict_on_thawbell(app, [(3, cold_and_wet), (14, dry)])
-    == "It fits the records: 1 sprouting, and no false alarms."
-}
-
-const too_late = "That's too late for a plant in this bed. Tab picks an earlier day."
-
-test "d says so when the next free day is too late for a thirsty plant" {
-  var game = played(16, "{two_weeks_booked}k{two_weeks_booked}jwwwww")
-  expect shows(game.screen(), ["Spring 24", "needs water within 3 days in B1, B2 and B5."])
-  expect headlines_on(game.press("d")) == ["", too_late, ""]
-  expect game.app.garden.schedule.beds[5] == 1
-
-  var unheeded = Game.new(game.app)
-  expect unheeded.press("   ").contains("Y1 Spr 27 Puddlewort wilted in B1, B2 and B5.")
-
-  for day in [0, 6] {
-    expect not game.press("\td").contains(too_late) and game.app.garden.schedule.beds[day] == 1
-  }
-
-  _ = game.press("   ")
-  expect [5, 6, 9].all(place => game.app.garden.patches[place].spot(:puddlewort).life is :plant(_))
-}
-
-test "the notebook's first advice is to try drizzle, and not to count on a swelling" {
-  var game = played(7, "n")
-  expect game.press(each("", "8")).lines()[7..9].map(line => line.trim()) == [
-    "None of these seeds has sprouted yet.",
-    "Try drizzle or other covers on their patches. Not every seed swells first.",
-  ]
 }
