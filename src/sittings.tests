@@ -1,75 +1,11 @@
 // These tests play the real main in a scene, where its runs share a simulated disk.
-import file_details
 import io
 import unix
-import extra/tui
-import server/scenarios {
-  HostProcess, read_file_bytes, remove_file, run_command, start_command, write_file,
-}
-import ./main
-
-type Player { process: HostProcess }
-
-// Starts the game on a terminal of its own.
-fn Player.new(arguments: Str) -> Player {
-  player = Player { process: start_command(arguments, has_terminal: true) }
-  scenarios.wait(1s)
-  player
-}
-
-fn Player.screen(self) -> Text {
-  var pane = tui.Pane.new(80, 24, 0)
-  _ = pane.push(@process.terminal_output().bytes)
-  pane.frame(0).text()
-}
-
-// Types the keys, and returns the screen.
-fn Player.press(self, keys: Str) -> Text {
-  @process.type_text(keys)
-  scenarios.wait(1s)
-  @screen()
-}
-
-fn Player.exit_code(self) -> Int? { @process.wait_for_exit(10s) }
-
-fn Player.leave(self) {
-  expect @press("q").contains("Leave the garden? It's saved.")
-  @process.type_text("y")
-  expect @exit_code() == 0
-}
-
-// Opens a garden, passes some days and leaves.
-fn play(number: Int, days: Size) {
-  player = Player.new("--garden {number}")
-  _ = player.press("\r{" ".repeat(days)}")
-  player.leave()
-}
-
-// Returns what a run that's refused prints.
-fn refusal(arguments: Str) -> Text {
-  process = start_command(arguments, has_terminal: true)
-  expect process.wait_for_exit(10s) == 1
-  process.stderr()
-}
-
-fn path_of(number: Int) -> Text { "state/drizzle/{number}.garden" }
-
-fn save_of(number: Int) -> List<u8> {
-  read_file_bytes(path_of(number)) else panic("there's no save")
-}
-
-fn listed() -> List<Text> {
-  run = run_command("--list")
-  expect run.exit_code == 0 and run.stderr == ""
-  run.stdout.lines().map(line => copy line)
-}
-
-fn remove_folder() {
-  scenarios.main_host().run_function(() => io.remove_tree("state/drizzle"))
-}
-
-fn on_a_machine(scene: fn()) {
-  scenarios.run(main.main, autostart: false, settings: ["XDG_STATE_HOME=state"], scene)
+import server/scenarios { read_file_bytes, remove_file, run_command, start_command, write_file }
+import ./keyboard { shows }
+import ./player {
+  Mishap, Player, beneath_question, listed, on_a_machine, path_of, play, refusal, remove_folder,
+  save_of, spring_day, suffer,
 }
 
 test "a garden comes back as it was left at Ctrl-C" with scenarios {
@@ -86,7 +22,7 @@ test "a garden comes back as it was left at Ctrl-C" with scenarios {
     expect screen.contains("drizzle B{" ≈".repeat(9)} ·")
     expect screen.lines()[20..23].join("").trim().ends_with("Striped seed swelled in B1 and B5.")
     page = second.press("n")
-    expect ["Striped seed", "[swelled 3]", "first 1 day mild"].all(words => page.contains(words))
+    expect shows(page, ["Striped seed", "[swelled 3]", "first 1 day mild"])
     expect second.press("nq").contains("--garden 7 opens it again.")
     _ = second.press(" ")
     second.leave()
@@ -172,7 +108,7 @@ test "a damaged save is refused, and left as it is until --start-over" with scen
 
 test "play goes on while saving fails, and says so until a save works" with scenarios {
   on_a_machine(() => {
-    write_file("state/drizzle", "in the way")
+    suffer(:folder_blocked)
     first = Player.new("--garden 7")
     expect first.press("\r").contains("NOT SAVED")
     question = first.press("q")
@@ -182,7 +118,7 @@ test "play goes on while saving fails, and says so until a save works" with scen
 
     second = Player.new("--garden 7")
     expect second.press("\r  ").contains("NOT SAVED")
-    remove_file("state/drizzle")
+    remove_folder()
     expect second.press(" ").contains("The Drizzle Machine   Spring 4, year 1")
     expect listed() == ["7  Spring 4, year 1  established 0/8"]
     second.leave()
@@ -194,11 +130,7 @@ test "a save that fails at Ctrl-C or a signal is reported, and ends the same way
     is_signal = each(false, true)
     for is_saving in [true, false] {
       game = Player.new("--garden 7")
-      if not is_saving {
-        remove_folder()
-        write_file("state/drizzle", "in the way")
-      }
-
+      if not is_saving { suffer(:folder_blocked) }
       if is_signal { game.process.signal(:term) } else { game.process.type_text("\x03") }
       expect game.exit_code() == if is_signal { 143 } else { 130 }
       expect game.process.stderr().contains("garden 7 isn't saved: ") == not is_saving
@@ -210,11 +142,10 @@ test "another game's save that turns up during play is never replaced" with scen
   on_a_machine(() => {
     play(7, each(0, 1, 2, 5))
     other = save_of(7)
-    remove_folder()
-    write_file("state/drizzle", "in the way")
+    suffer(:folder_blocked)
     game = Player.new(each("--garden 7", "--garden 7 --start-over"))
     _ = game.press("\r ")
-    remove_file("state/drizzle")
+    remove_folder()
     write_file(path_of(7), other)
     expect game.press(" ").contains("NOT SAVED")
     expect game.press("q").contains("It isn't saved.")
@@ -335,37 +266,18 @@ test "other mixes of the options are usage errors, and save nothing" with scenar
   })
 }
 
-type Obstacle = no_permission | link | folder
-
 test "a save that can't be read is refused, until --start-over" with scenarios {
   on_a_machine(() => {
+    play(7, 1)
     play(8, 1)
     kept = save_of(8)
-    obstacle = each(Obstacle.all)
-    scenarios.main_host().run_function(() => {
-      path: Path = "state/drizzle/7.garden"
-      match obstacle {
-        :no_permission => {
-          io.save(path, kept)
-          file_details.chmod(path, 0)
-        }
-        :link => file_details.make_symlink("8.garden", path)
-        :folder => io.make_folders(path)
-      }
-    })
-
+    suffer(each(Mishap.forbidden, :linked, :made_a_folder))
     message = refusal("--garden 7")
     expect message.contains("7.garden") and message.contains("--start-over")
     expect listed().has("7  damaged")
     Player.new("--garden 7 --start-over").leave()
     expect listed()[0] == "7  Spring 1, year 1  established 0/8" and save_of(8) == kept
   })
-}
-
-// Returns the day of spring that a screen or a line of the list shows, or 0 if it shows none.
-fn spring_day(text: Str) -> Int {
-  List.filled_by(28, day => day + 1).first_where(day => text.contains("Spring {day}, year 1"))
-    else 0
 }
 
 test "whatever fails, a save is whole and has each day that was shown as saved" with scenarios {
@@ -460,17 +372,13 @@ test "y doesn't start over on a small terminal, and a damaged save gets no quest
     with scenarios {
   on_a_machine(() => {
     play(7, 40)
-    small = Player { process: start_command("--garden 7 --start-over", has_terminal: true) }
+    small = Player.launch("--garden 7 --start-over")
     small.process.resize(40, 10)
     expect small.press("").contains("The garden needs")
     small.process.type_text("yqy")
     expect small.exit_code() == 0 and listed() == ["7  Summer 13, year 1  established 0/8"]
 
-    if each(true, false) {
-      write_file(path_of(7), save_of(7)[..20])
-    } else {
-      remove_file(path_of(7))
-    }
+    if each(true, false) { suffer(:overwritten(save_of(7)[..20])) } else { remove_file(path_of(7)) }
 
     expect Player.new("--garden 7 --start-over").screen().contains("The plot is yours")
   })
@@ -487,7 +395,7 @@ test "a saved garden is lost only to a y that's pressed with the question on the
   on_a_machine(() => {
     play(7, 2)
     arguments = if starts_over { "--garden 7 --start-over" } else { "--garden 7" }
-    game = Player { process: start_command(arguments, has_terminal: true) }
+    game = Player.launch(arguments)
 
     // The first turn comes before the program has drawn anything.
     var screen = "", day = 3, was_small = false
@@ -508,11 +416,11 @@ test "a saved garden is lost only to a y that's pressed with the question on the
 test "of the keys typed before the question appears, only Ctrl-C acts" with scenarios {
   on_a_machine(() => {
     play(7, 40)
-    hasty = Player { process: start_command("--garden 7 --start-over", has_terminal: true) }
+    hasty = Player.launch("--garden 7 --start-over")
     expect hasty.press("y".repeat(5000)).contains(start_over_question)
     hasty.process.signal(:kill)
 
-    sorry = Player { process: start_command("--garden 7 --start-over", has_terminal: true) }
+    sorry = Player.launch("--garden 7 --start-over")
     while not sorry.process.terminal_output().contains("\x1b[?1049h") { scenarios.wait(1ms) }
     expect not sorry.press("y\x03").contains(start_over_question) and sorry.exit_code() == 130
     expect listed() == ["7  Summer 13, year 1  established 0/8"]
@@ -524,17 +432,12 @@ const rescue: List<Text> = [
   "Stay, move that file away, and press q again to save.",
 ]
 
-// Returns the lines between the question about leaving and its keys.
-fn beneath_question(screen: Str) -> List<Text> {
-  screen.lines()[11..23].filter(line => not line.is_blank()).map(line => copy line.trim())
-}
-
 test "the question says how to rescue a garden whose save was damaged or replaced" with scenarios {
   on_a_machine(() => {
     game = Player.new("--garden 7")
     _ = game.press("\r   ")
     if each(true, false) {
-      write_file(path_of(7), save_of(7)[..20])
+      suffer(:overwritten(save_of(7)[..20]))
     } else {
       remove_file("state/drizzle/7.lock")
       Player.new("--garden 7").leave()
@@ -554,40 +457,6 @@ test "the question says how to rescue a garden whose save was damaged or replace
   })
 }
 
-type Mishap =
-  | overwritten(List<u8>)
-  | linked
-  | made_a_folder
-  | folder_blocked
-  | lock_taken
-  | disk_full
-  | disk_broken
-
-fn suffer(mishap: Mishap) {
-  match mishap {
-    :overwritten(contents) => write_file(path_of(7), contents)
-    :linked | :made_a_folder => scenarios.main_host().run_function(() => {
-      path: Path = "state/drizzle/7.garden"
-      io.remove(path)
-      if mishap is :linked {
-        file_details.make_symlink("8.garden", path)
-      } else {
-        io.make_folders(path)
-      }
-    })
-    :folder_blocked => {
-      remove_folder()
-      write_file("state/drizzle", "in the way")
-    }
-    :lock_taken => {
-      remove_file("state/drizzle/7.lock")
-      _ = Player.new("--garden 7")
-    }
-    :disk_full => scenarios.set_disk_fault(:full)
-    :disk_broken => scenarios.set_disk_fault(:error_after(0))
-  }
-}
-
 test "whatever stops a save, the player is told while they can still stay" (mishap: Mishap)
     with scenarios {
   set_time_limit(300s)
@@ -596,7 +465,7 @@ test "whatever stops a save, the player is told while they can still stay" (mish
     _ = game.press("\r ")
     suffer(mishap)
     told = beneath_question(game.press(" q"))
-    if mishap is :overwritten(_) | :linked | :made_a_folder {
+    if mishap is :overwritten(_) | :forbidden | :linked | :made_a_folder {
       expect told == rescue
       _ = game.press("\r")
       scenarios.main_host().run_function(() => io.rename("state/drizzle/7.garden", "state/away"))
