@@ -1,6 +1,6 @@
 // Plays the game by its keys for other tests, with no terminal and no saves.
 import extra/term_ui as ui
-import ./app { App }
+import ./app { App, Saving }
 import ./view
 
 pub type Game { pub app: App, session: ui.Session }
@@ -49,6 +49,9 @@ pub const eight_without_puddlewort = """
   jg7gkks6s7d111s5d1d1d1d2s15jjhs6s21kkhsd1d1d3g5gs5d74jjd3kkd1d1d3hg5gsd2d1s72
   lllsd6gs5s4gs24jjhs1d1d1d1d1g5gs11d16d3d1d1lg5gsd2d1hglshs6s5s4gs5d15
   """
+
+// One of each way that a save can stand.
+pub const savings: List<Saving> = [:due, :done, :displaced, :failed("the disk is full")]
 
 const every_key = "hjklgsdx\t wwwuunne123456789?\r\x1bq"
 

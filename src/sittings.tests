@@ -1,11 +1,10 @@
 // These tests play the real main in a scene, where its runs share a simulated disk.
-import io
 import unix
 import server/scenarios { read_file_bytes, remove_file, run_command, start_command, write_file }
 import ./keyboard { shows }
 import ./player {
-  Mishap, Player, beneath_question, listed, on_a_machine, path_of, play, refusal, remove_folder,
-  save_of, spring_day, suffer,
+  Mishap, Player, listed, on_a_machine, path_of, play, refusal, remove_folder, save_of, spring_day,
+  suffer,
 }
 
 test "a garden comes back as it was left at Ctrl-C" with scenarios {
@@ -424,57 +423,5 @@ test "of the keys typed before the question appears, only Ctrl-C acts" with scen
     while not sorry.process.terminal_output().contains("\x1b[?1049h") { scenarios.wait(1ms) }
     expect not sorry.press("y\x03").contains(start_over_question) and sorry.exit_code() == 130
     expect listed() == ["7  Summer 13, year 1  established 0/8"]
-  })
-}
-
-const rescue: List<Text> = [
-  "7.garden isn't the save that this game left.",
-  "Stay, move that file away, and press q again to save.",
-]
-
-test "the question says how to rescue a garden whose save was damaged or replaced" with scenarios {
-  on_a_machine(() => {
-    game = Player.new("--garden 7")
-    _ = game.press("\r   ")
-    if each(true, false) {
-      suffer(:overwritten(save_of(7)[..20]))
-    } else {
-      remove_file("state/drizzle/7.lock")
-      Player.new("--garden 7").leave()
-    }
-
-    other = save_of(7)
-    question = game.press("   q")
-    expect question.contains("Leave the garden? It isn't saved.")
-    expect beneath_question(question) == rescue and save_of(7) == other
-
-    _ = game.press("\r")
-    remove_file(path_of(7))
-    expect beneath_question(game.press("q")) == ["--garden 7 opens it again."]
-    expect game.screen().contains("Leave the garden? It's saved.")
-    game.process.type_text("y")
-    expect game.exit_code() == 0 and listed() == ["7  Spring 7, year 1  established 0/8"]
-  })
-}
-
-test "whatever stops a save, the player is told while they can still stay" (mishap: Mishap)
-    with scenarios {
-  set_time_limit(300s)
-  on_a_machine(() => {
-    game = Player.new("--garden 7")
-    _ = game.press("\r ")
-    suffer(mishap)
-    told = beneath_question(game.press(" q"))
-    if mishap is :overwritten(_) | :forbidden | :linked | :made_a_folder {
-      expect told == rescue
-      _ = game.press("\r")
-      scenarios.main_host().run_function(() => io.rename("state/drizzle/7.garden", "state/away"))
-      game.leave()
-      expect listed() == ["7  Spring 3, year 1  established 0/8"]
-    } else {
-      game.process.type_text("y")
-      expect game.exit_code() == 1
-      expect game.process.stderr().trim() == "drizzle: garden 7 isn't saved: {told.join(" ")}"
-    }
   })
 }

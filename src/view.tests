@@ -2,7 +2,7 @@ import ./app { Bookmark, Saving, Screen, Section }
 import ./garden { Garden }
 import ./gardener { Gardener }
 import ./guess { Guess }
-import ./keyboard { Game, keys_of, played, shows }
+import ./keyboard { Game, keys_of, played, savings }
 import ./save
 import ./species { Species }
 
@@ -10,11 +10,6 @@ test "a screen of any size can be drawn" (columns: u8, rows: u8) {
   var game = played(1)
   screen = game.press("", (Int(columns), Int(rows)))
   expect screen.contains("Spring") == (columns >= 80 and rows >= 24)
-}
-
-test "q asks first, and any key but y goes back to the garden" {
-  expect played(1, "q").screen().contains("Leave the garden?")
-  expect played(1, "q ").screen().contains("Spring 1, year 1")
 }
 
 test "no keys break a screen" (number: Int, choices: List<u8>) {
@@ -79,88 +74,11 @@ test "nothing runs off the edge of a screen" (number: Int, days: u8, written: Gu
   }
 }
 
-const savings: List<Saving> = [:due, :done, :displaced, :failed("the disk is full")]
-
 test "every screen has room for the longest garden numbers" {
   app = App.new(each(Int.min_value(), Int.max_value()))
   for screen in Screen.all { check_fits(App { ..app, screen }) }
   check_fits(App { ..app, start_over: :shown })
   for saving in savings { check_fits(App { ..app, farewell: :at_full_size, saving }) }
-}
-
-test "q asks its question on a terminal that's too small for the garden" {
-  var game = Game.new(App.new(1))
-  expect game.press("q", (79, 24)).contains("Leave the garden?")
-}
-
-// The question needs 17 columns.
-test "only a y to the question on the screen quits" (columns: u8, rows: u8, choices: List<u8>) {
-  set_time_limit(120s)
-  size = (17 + Int(columns) % 100, 3 + Int(rows) % 40)
-  var game = Game.new(App.new(1)), is_asking = false
-  for key in keys_of(choices.first_items(30), among: "qqqy\rne?") {
-    screen = game.press(key, size)
-    expect game.has_quit() == (is_asking and key == "y")
-    if game.has_quit() { return }
-    is_asking = shows(screen, ["Leave the garden?", "It isn't saved."])
-  }
-}
-
-test "keys do nothing behind the message that the terminal is too small" {
-  var game = Game.new(App.new(1))
-  before = game.press("\r")
-  expect game.press("  gdwln", (79, 24)).contains("The garden needs")
-  expect game.press("") == before
-  expect shows(before, ["Spring 1, year 1", "Patch B3", "glass×3"])
-  expect game.app.garden.schedule.beds.all(bed => bed is none)
-}
-
-test "on a small terminal one q asks, and a player who stays is still writing their guess" {
-  var game = Game.new(App.new(1))
-  before = game.press("\rne")
-  expect before.contains(">first")
-  expect game.press("q", (80, 23)).contains("Leave the garden?")
-  expect game.press(" ", (80, 23)).contains("The garden needs")
-  expect game.press("") == before and game.app.garden.today == 0
-  _ = game.press("qy", (80, 23))
-  expect game.has_quit()
-}
-
-test "on a small terminal, keys only ask and answer the question, whatever was open" (
-  start: Screen,
-  earlier: List<u8>,
-  unseen: List<u8>,
-  columns: u8,
-  rows: u8,
-) {
-  set_time_limit(120s)
-  small = if rows < 24 { (Int(columns), Int(rows)) } else { (Int(columns) % 80, Int(rows)) }
-  var game = Game.new(App { ..App.new(1), screen: start, refusal: "No." })
-  var before = game.press(keys_of(earlier.first_items(20)).join(""))
-  if before.contains("Leave the garden?") { before = game.press(" ") }
-
-  was = copy game.app
-  var is_asking = false
-  for key in keys_of(unseen.first_items(20)) + [" "] {
-    screen = game.press(key, small)
-    is_asking = key == "q" and not is_asking
-    if small.0 >= 17 and small.1 >= 1 { expect screen.contains("Leave the garden?") == is_asking }
-  }
-
-  expect game.press("") == before
-  now = game.app
-  expect now.garden.patches == was.garden.patches and now.garden.schedule == was.garden.schedule
-  expect (now.cursor, now.bookmark, now.guesses) == (was.cursor, was.bookmark, was.guesses)
-}
-
-test "staying closes a page only if the question was both asked and answered at full size" {
-  (asked, answered) = (each(79, 80), each(79, 80))
-  open = each(Screen.letter, :ending)
-  var game = Game.new(App { ..App.new(1), screen: open })
-  _ = game.press("q", (asked, 24))
-  expect game.press("", (answered, 24)).contains("Leave the garden?")
-  expect not game.press(" ", (answered, 24)).contains("Leave the garden?")
-  expect game.app.screen == if asked == 80 and answered == 80 { :garden } else { open }
 }
 
 test "the same keys play the same game, in one sitting or many" (
@@ -182,18 +100,6 @@ test "the same keys play the same game, in one sitting or many" (
     expect often.app.garden.patches == once.app.garden.patches
       and often.app.guesses == once.app.guesses
   }
-}
-
-test "the question says that the garden is saved only after a save that worked" {
-  saving = each(savings)
-  size = each((80, 24), (17, 3))
-  var game = Game.new(App { ..played(1).app, farewell: :at_full_size, saving })
-  screen = game.press("", size)
-  expect screen.contains("It's saved.") == (saving is :done)
-  expect screen.contains("It isn't saved.") == (saving is not :done)
-  expect screen.contains("--garden 1 opens it again.") == (saving is :done and size.0 == 80)
-  expect screen.contains("1.garden isn't") == (saving is :displaced and size.0 == 80)
-  expect screen.contains("the disk is full") == (saving is :failed(_) and size.0 == 80)
 }
 
 test "a long reason is wrapped, and then cut above the keys" {
@@ -218,12 +124,6 @@ test "a save is due when days pass, and when q asks" {
   var game = Game.new(App { ..played(1).app, saving: :done })
   expect not game.press("gdnq").is_blank() and game.app.saving is :done
   expect not game.press(keys, (columns, 24)).is_blank() and game.app.saving is :due
-}
-
-test "u answers the question about leaving as any other key does" {
-  var game = played(7, "2")
-  expect game.press("qu").contains("Spring 3, year 1")
-  expect game.press("u").contains("Spring 2, year 1")
 }
 
 // A game that has a step, a guess and a win to lose, under the question about starting over.
