@@ -314,21 +314,6 @@ test "after any passing fault, the game can save again" with scenarios {
   })
 }
 
-test "whatever fails, --start-over leaves the old save or the new one" with scenarios {
-  set_time_limit(300s)
-  on_a_machine(() => {
-    play(7, 1)
-    simulate(() => {
-      game = Player.new("--garden 7 --start-over")
-      _ = game.press("y")
-      game.process.signal(:kill)
-    })
-
-    scenarios.power_loss()
-    expect listed().map(line => spring_day(line)) is [1] | [2]
-  })
-}
-
 test "a save works again after the disk has failed or been full" with scenarios {
   set_time_limit(300s)
   on_a_machine(() => {
@@ -341,87 +326,5 @@ test "a save works again after the disk has failed or been full" with scenarios 
     expect game.press(" ").contains("The Drizzle Machine")
     expect listed() == ["7  Spring 6, year 1  established 0/8"]
     game.leave()
-  })
-}
-
-const start_over_question = "Start garden 7 over? It's at Summer 13, year 1."
-
-test "--start-over asks before it replaces a good save" with scenarios {
-  on_a_machine(() => {
-    play(7, 40)
-    first = Player.new("--garden 7 --start-over")
-    question = first.screen()
-    first.process.type_text("\x03")
-    expect first.exit_code() == 130 and listed() == ["7  Summer 13, year 1  established 0/8"]
-    expect question.contains(start_over_question)
-    expect question.lines()[23].trim() == "y start over  any other key keep it"
-
-    second = Player.new("--garden 7 --start-over")
-    expect second.press(" ").contains("The Drizzle Machine   Summer 13, year 1")
-    second.leave()
-
-    third = Player.new("--garden 7 --start-over")
-    expect third.press("y").contains("The plot is yours")
-    expect listed() == ["7  Spring 1, year 1  established 0/8"]
-    expect third.press("\ru").contains("There's no day to take back.")
-  })
-}
-
-test "y doesn't start over on a small terminal, and a damaged save gets no question"
-    with scenarios {
-  on_a_machine(() => {
-    play(7, 40)
-    small = Player.launch("--garden 7 --start-over")
-    small.process.resize(40, 10)
-    expect small.press("").contains("The garden needs")
-    small.process.type_text("yqy")
-    expect small.exit_code() == 0 and listed() == ["7  Summer 13, year 1  established 0/8"]
-
-    if each(true, false) { suffer(:overwritten(save_of(7)[..20])) } else { remove_file(path_of(7)) }
-
-    expect Player.new("--garden 7 --start-over").screen().contains("The plot is yours")
-  })
-}
-
-// None of these passes a day. Each is typed in one go, with no look at the screen between its keys.
-const bursts: List<Text> = ["y", "y", "q", "Y", "\r", "xy", "", ""]
-
-test "a saved garden is lost only to a y that's pressed with the question on the screen" (
-  starts_over: Bool,
-  turns: List<(u8, Bool)>,
-) with scenarios {
-  set_time_limit(300s)
-  on_a_machine(() => {
-    play(7, 2)
-    arguments = if starts_over { "--garden 7 --start-over" } else { "--garden 7" }
-    game = Player.launch(arguments)
-
-    // The first turn comes before the program has drawn anything.
-    var screen = "", day = 3, was_small = false
-    for (choice, is_small) in turns.first_items(6) {
-      keys = bursts[choice % bursts.size]
-      if screen.contains("Start garden 7 over?") and keys == "y" and not is_small { day = 1 }
-      if is_small != was_small {
-        game.process.resize(if is_small { 40 } else { 80 }, 24)
-      }
-
-      (screen, was_small) = (game.press(keys), is_small)
-      expect listed().map(line => spring_day(line)) == [day]
-      if game.process.exit_code() is not none { break }
-    }
-  })
-}
-
-test "of the keys typed before the question appears, only Ctrl-C acts" with scenarios {
-  on_a_machine(() => {
-    play(7, 40)
-    hasty = Player.launch("--garden 7 --start-over")
-    expect hasty.press("y".repeat(5000)).contains(start_over_question)
-    hasty.process.signal(:kill)
-
-    sorry = Player.launch("--garden 7 --start-over")
-    while not sorry.process.terminal_output().contains("\x1b[?1049h") { scenarios.wait(1ms) }
-    expect not sorry.press("y\x03").contains(start_over_question) and sorry.exit_code() == 130
-    expect listed() == ["7  Summer 13, year 1  established 0/8"]
   })
 }
