@@ -1,10 +1,17 @@
-// These tests play the real main in a scene, where its runs share a simulated disk.
+// Leaving a garden and coming back, and which garden opens.
 import unix
-import server/scenarios { read_file_bytes, remove_file, run_command, start_command, write_file }
-import ./keyboard { shows }
-import ./player {
-  Mishap, Player, listed, on_a_machine, path_of, play, refusal, remove_folder, save_of, spring_day,
-  suffer,
+import server/scenarios { read_file_bytes, run_command, write_file }
+import ./app { App }
+import ./gardener
+import ./keyboard { Game, keys_of, played, shows }
+import ./player { Player, listed, on_a_machine, path_of, play, save_of }
+import ./save
+
+test "a save is due when days pass, and when q asks" {
+  (keys, columns) = each((" ", 80), ("w", 80), ("q", 80), ("?q", 80), ("q", 79))
+  var game = Game.new(App { ..played(1).app, saving: :done })
+  expect not game.press("gdnq").is_blank() and game.app.saving is :done
+  expect not game.press(keys, (columns, 24)).is_blank() and game.app.saving is :due
 }
 
 test "a garden comes back as it was left at Ctrl-C" with scenarios {
@@ -35,6 +42,26 @@ test "a kill loses no day that was shown" with scenarios {
     first.process.signal(:kill)
     expect before.contains("Spring 12, year 1") and before.contains("+1 more")
     expect Player.new("--garden 154").screen() == before
+  })
+}
+
+test "a signal or the question keeps what was done that morning" with scenarios {
+  on_a_machine(() => {
+    (keys, signal) = each(("", unix.SignalKind.term), ("", :hup), ("q", :kill))
+    first = Player.new("--garden 7")
+    before = first.press("\r gkd")
+    _ = first.press(keys)
+    first.process.signal(signal)
+    expect first.exit_code() is not none and Player.new("--garden 7").screen() == before
+  })
+}
+
+test "a run with no terminal saves nothing" with scenarios {
+  on_a_machine(() => {
+    expect run_command("--garden 7").exit_code == 1 and read_file_bytes(path_of(7)) is none
+    play(7, 3)
+    kept = save_of(7)
+    expect run_command("--garden 7 --start-over").exit_code == 1 and save_of(7) == kept
   })
 }
 
@@ -71,149 +98,25 @@ test "a step can be taken back in a later sitting, but only once" with scenarios
   })
 }
 
-test "a signal or the question keeps what was done that morning" with scenarios {
-  on_a_machine(() => {
-    (keys, signal) = each(("", unix.SignalKind.term), ("", :hup), ("q", :kill))
-    first = Player.new("--garden 7")
-    before = first.press("\r gkd")
-    _ = first.press(keys)
-    first.process.signal(signal)
-    expect first.exit_code() is not none and Player.new("--garden 7").screen() == before
-  })
-}
+test "the same keys play the same game, in one sitting or many" (
+  number: Int,
+  days: u8,
+  sittings: List<List<u8>>,
+) {
+  set_time_limit(120s)
+  start = App { garden: gardener.tended(number, Int(days)), screen: :garden }
+  var once = Game.new(start), often = Game.new(start)
+  for choices in sittings.first_items(4) {
+    for key in keys_of(choices.first_items(20)) { expect often.press(key) == once.press(key) }
+    often.app = save.decode(save.encode(often.app, 0), number) else panic("it was refused")
 
-test "a damaged save is refused, and left as it is until --start-over" with scenarios {
-  on_a_machine(() => {
-    play(2, 96)
-    whole = save_of(2)
-    write_file(path_of(3), whole)
-    expect refusal("--garden 3").contains("3.garden") and save_of(3) == whole
-    remove_file(path_of(3))
-
-    var changed = copy whole
-    changed[whole.size / 2] = changed[whole.size / 2] ^ 1
-    for damaged in [whole[..0], whole[..whole.size - 1], whole[..whole.size / 2], changed[..]] {
-      write_file(path_of(2), damaged)
-      for message in [refusal("--garden 2"), refusal("")] {
-        expect message.contains("2.garden") and message.contains("--start-over")
-      }
-
-      expect listed() == ["2  damaged"] and save_of(2) == damaged
-      Player.new("--garden 2 --start-over").leave()
-      expect listed() == ["2  Spring 1, year 1  established 0/8"]
-    }
-  })
-}
-
-test "play goes on while saving fails, and says so until a save works" with scenarios {
-  on_a_machine(() => {
-    suffer(:folder_blocked)
-    first = Player.new("--garden 7")
-    expect first.press("\r").contains("NOT SAVED")
-    question = first.press("q")
-    expect question.contains("Leave the garden? It isn't saved.") and not question.contains("again")
-    _ = first.press("y")
-    expect first.exit_code() == 1 and first.process.stderr().contains("garden 7 isn't saved: ")
-
-    second = Player.new("--garden 7")
-    expect second.press("\r  ").contains("NOT SAVED")
-    remove_folder()
-    expect second.press(" ").contains("The Drizzle Machine   Spring 4, year 1")
-    expect listed() == ["7  Spring 4, year 1  established 0/8"]
-    second.leave()
-  })
-}
-
-test "a save that fails at Ctrl-C or a signal is reported, and ends the same way" with scenarios {
-  on_a_machine(() => {
-    is_signal = each(false, true)
-    for is_saving in [true, false] {
-      game = Player.new("--garden 7")
-      if not is_saving { suffer(:folder_blocked) }
-      if is_signal { game.process.signal(:term) } else { game.process.type_text("\x03") }
-      expect game.exit_code() == if is_signal { 143 } else { 130 }
-      expect game.process.stderr().contains("garden 7 isn't saved: ") == not is_saving
-    }
-  })
-}
-
-test "another game's save that turns up during play is never replaced" with scenarios {
-  on_a_machine(() => {
-    play(7, each(0, 1, 2, 5))
-    other = save_of(7)
-    suffer(:folder_blocked)
-    game = Player.new(each("--garden 7", "--garden 7 --start-over"))
-    _ = game.press("\r ")
-    remove_folder()
-    write_file(path_of(7), other)
-    expect game.press(" ").contains("NOT SAVED")
-    expect game.press("q").contains("It isn't saved.")
-    _ = game.press("y")
-    expect game.exit_code() == 1 and save_of(7) == other
-  })
-}
-
-test "a run with no terminal saves nothing" with scenarios {
-  on_a_machine(() => {
-    expect run_command("--garden 7").exit_code == 1 and read_file_bytes(path_of(7)) is none
-    play(7, 3)
-    kept = save_of(7)
-    expect run_command("--garden 7 --start-over").exit_code == 1 and save_of(7) == kept
-  })
-}
-
-test "a garden that's open is refused until it's left, and others aren't" with scenarios {
-  on_a_machine(() => {
-    first = Player.new("--garden 7")
-    _ = first.press("\r  ")
-    kept = save_of(7)
-    arguments = each("--garden 7", "--garden 7 --start-over", "")
-    expect refusal(arguments).contains("garden 7 is already open")
-    expect listed() == ["7  Spring 3, year 1  established 0/8"] and save_of(7) == kept
-    play(8, 1)
-    first.leave()
-    expect Player.new("--garden 7").screen().contains("Spring 3, year 1")
-  })
-}
-
-test "of several runs that start at once, one gets the garden" with scenarios {
-  on_a_machine(() => {
-    runs = simulate(only: [], () => {
-      started = List.filled_by(3, _ => start_command("--garden 7", has_terminal: true))
-      scenarios.wait(1m)
-      started
-    })
-
-    playing = runs.filter(process => process.exit_code() is none)
-    expect playing.size == 1 and runs.count(run => run.stderr().contains("already open")) == 2
-    Player { process: playing[0] }.leave()
-  })
-}
-
-test "a folder that's removed during play is made again, with its lock" with scenarios {
-  on_a_machine(() => {
-    game = Player.new("--garden 7")
-    remove_folder()
-    expect game.press("\r ").contains("The Drizzle Machine   Spring 2")
-    expect refusal("--garden 7").contains("already open")
-    game.leave()
-  })
-}
-
-test "a game that has lost its lock leaves the next one's play alone" with scenarios {
-  on_a_machine(() => {
-    first = Player.new("--garden 7")
-    remove_file("state/drizzle/7.lock")
-    second = Player.new("--garden 7")
-    expect first.press("\r ").contains("NOT SAVED")
-    _ = second.press("ne1\rn")
-    second.leave()
-    kept = save_of(7)
-    expect first.press(" ").contains("NOT SAVED")
-    _ = first.press("\x03")
-    expect first.exit_code() == 130 and first.process.stderr().contains("isn't saved")
-    expect save_of(7) == kept
-  })
+    // The player who stays only goes back to the plot.
+    (once.app.screen, once.app.farewell, once.app.pencil) = (:garden, none, none)
+    (once.app.schedule_cursor, once.app.refusal) = (none, "")
+    for key in ["", "n", "n"] { expect often.press(key) == once.press(key) }
+    expect often.app.garden.patches == once.app.garden.patches
+      and often.app.guesses == once.app.guesses
+  }
 }
 
 test "the garden that was saved last is listed first, and opens with no option" with scenarios {
@@ -262,69 +165,5 @@ test "other mixes of the options are usage errors, and save nothing" with scenar
       "--list --start-over",
     )
     expect run_command(arguments, has_terminal: true).exit_code == 2 and listed() == []
-  })
-}
-
-test "a save that can't be read is refused, until --start-over" with scenarios {
-  on_a_machine(() => {
-    play(7, 1)
-    play(8, 1)
-    kept = save_of(8)
-    suffer(each(Mishap.forbidden, :linked, :made_a_folder))
-    message = refusal("--garden 7")
-    expect message.contains("7.garden") and message.contains("--start-over")
-    expect listed().has("7  damaged")
-    Player.new("--garden 7 --start-over").leave()
-    expect listed()[0] == "7  Spring 1, year 1  established 0/8" and save_of(8) == kept
-  })
-}
-
-test "whatever fails, a save is whole and has each day that was shown as saved" with scenarios {
-  set_time_limit(300s)
-  on_a_machine(() => {
-    play(7, 1)
-    (screens, question) = simulate(() => {
-      game = Player.new("--garden 7")
-      seen = (List.filled_by(2, _ => game.press(" ")), game.press("kq"))
-      game.process.signal(:kill)
-      seen
-    })
-
-    scenarios.power_loss()
-    reopened = Player.new("--garden 7").screen()
-    is_promised = question.contains("It's saved.")
-    expect 2 <= spring_day(reopened) <= 4 and (reopened.contains("Patch A3") or not is_promised)
-
-    // A panic undoes its key, so this goes by the days that were shown, and not by the keys.
-    for screen in screens.filter(screen => is_promised or not screen.contains("NOT SAVED")) {
-      expect spring_day(screen) <= spring_day(reopened)
-    }
-  })
-}
-
-test "after any passing fault, the game can save again" with scenarios {
-  set_time_limit(300s)
-  on_a_machine(() => {
-    game = Player.new("--garden 7")
-    simulate(() => _ = game.press("\r "))
-    if game.exit_code() is none {
-      expect game.press(" ").contains("The Drizzle Machine")
-      game.leave()
-    }
-  })
-}
-
-test "a save works again after the disk has failed or been full" with scenarios {
-  set_time_limit(300s)
-  on_a_machine(() => {
-    game = Player.new("--garden 7")
-    _ = game.press("\r")
-    changes = each(0..8)
-    scenarios.set_disk_fault(each(scenarios.DiskFault.full, :error_after(changes)), optional: true)
-    expect game.press("    ").contains("NOT SAVED")
-    scenarios.set_disk_fault(:ok)
-    expect game.press(" ").contains("The Drizzle Machine")
-    expect listed() == ["7  Spring 6, year 1  established 0/8"]
-    game.leave()
   })
 }

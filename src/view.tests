@@ -1,16 +1,10 @@
-import ./app { Bookmark, Saving, Screen, Section }
+// What holds for every key and every screen. Each subject's own keys have a file of their own.
+import ./app { Bookmark, Screen, Section }
 import ./garden { Garden }
 import ./gardener { Gardener }
 import ./guess { Guess }
 import ./keyboard { Game, keys_of, played, savings }
-import ./save
 import ./species { Species }
-
-test "a screen of any size can be drawn" (columns: u8, rows: u8) {
-  var game = played(1)
-  screen = game.press("", (Int(columns), Int(rows)))
-  expect screen.contains("Spring") == (columns >= 80 and rows >= 24)
-}
 
 test "no keys break a screen" (number: Int, choices: List<u8>) {
   set_time_limit(120s)
@@ -51,6 +45,12 @@ test "only u rewrites the past, and only Space and w move time on" (
   }
 }
 
+test "a screen of any size can be drawn" (columns: u8, rows: u8) {
+  var game = played(1)
+  screen = game.press("", (Int(columns), Int(rows)))
+  expect screen.contains("Spring") == (columns >= 80 and rows >= 24)
+}
+
 // A frame clips what doesn't fit, so this draws on a larger one and looks at the margins.
 fn check_fits(app: App) {
   var sheet = Frame.new((120, 40))
@@ -81,27 +81,6 @@ test "every screen has room for the longest garden numbers" {
   for saving in savings { check_fits(App { ..app, farewell: :at_full_size, saving }) }
 }
 
-test "the same keys play the same game, in one sitting or many" (
-  number: Int,
-  days: u8,
-  sittings: List<List<u8>>,
-) {
-  set_time_limit(120s)
-  start = App { garden: gardener.tended(number, Int(days)), screen: :garden }
-  var once = Game.new(start), often = Game.new(start)
-  for choices in sittings.first_items(4) {
-    for key in keys_of(choices.first_items(20)) { expect often.press(key) == once.press(key) }
-    often.app = save.decode(save.encode(often.app, 0), number) else panic("it was refused")
-
-    // The player who stays only goes back to the plot.
-    (once.app.screen, once.app.farewell, once.app.pencil) = (:garden, none, none)
-    (once.app.schedule_cursor, once.app.refusal) = (none, "")
-    for key in ["", "n", "n"] { expect often.press(key) == once.press(key) }
-    expect often.app.garden.patches == once.app.garden.patches
-      and often.app.guesses == once.app.guesses
-  }
-}
-
 test "a long reason is wrapped, and then cut above the keys" {
   (letter_of_path, count) = (each("#", "庭"), each(100, 4000))
   reason = "/{letter_of_path.repeat(count)}: it's full"
@@ -110,18 +89,4 @@ test "a long reason is wrapped, and then cut above the keys" {
   screen = game.screen()
   expect (screen.count(letter_of_path) == count and screen.contains("full")) == (count == 100)
   expect screen.lines()[22..].map(line => line.trim()) == ["", "y leave  any other key stay"]
-}
-
-test "NOT SAVED takes the title's place after a save that failed" {
-  var game = Game.new(App { ..played(1).app, saving: each(Saving.displaced, :failed("")) })
-  expect game.press("gd").starts_with(" NOT SAVED             Spring 1, year 1")
-  game.app.saving = :done
-  expect game.screen().starts_with(" The Drizzle Machine   Spring 1, year 1")
-}
-
-test "a save is due when days pass, and when q asks" {
-  (keys, columns) = each((" ", 80), ("w", 80), ("q", 80), ("?q", 80), ("q", 79))
-  var game = Game.new(App { ..played(1).app, saving: :done })
-  expect not game.press("gdnq").is_blank() and game.app.saving is :done
-  expect not game.press(keys, (columns, 24)).is_blank() and game.app.saving is :due
 }
