@@ -1,10 +1,11 @@
 // Saves that can't be opened, and saves that fail.
 import server/scenarios { remove_file, write_file }
 import ./app { App, Saving }
-import ./keyboard { Game, played }
+import ./keyboard { Game, played, shows }
+import ./main
 import ./player {
-  Mishap, Player, listed, on_a_machine, path_of, play, refusal, remove_folder, save_of, spring_day,
-  suffer,
+  Mishap, Player, beneath_question, listed, on_a_machine, path_of, play, refusal, remove_folder,
+  save_of, spring_day, suffer,
 }
 
 test "a damaged save is refused, and left as it is until --start-over" with scenarios {
@@ -44,6 +45,23 @@ test "a save that can't be read is refused, until --start-over" with scenarios {
   })
 }
 
+test "--start-over doesn't replace a folder that has a file in it" with scenarios {
+  on_a_machine(() => {
+    inside = "{path_of(7)}/seeds.txt"
+    write_file(inside, "poppy")
+    game = Player.new("--garden 7 --start-over")
+    expect game.screen().contains("The plot is yours")
+    expect shows(game.press("\r "), ["NOT SAVED", "Spring 2, year 1"])
+    question = game.press("q")
+    reason = beneath_question(question).join(" ")
+    expect question.contains("It isn't saved.")
+    expect reason.contains("7.garden") and reason.ends_with("it's a folder")
+    game.process.type_text("y")
+    expect game.exit_code() == 1
+    expect scenarios.read_file(inside) == "poppy" and listed() == ["7  damaged"]
+  })
+}
+
 test "NOT SAVED takes the title's place after a save that failed" {
   var game = Game.new(App { ..played(1).app, saving: each(Saving.displaced, :failed("")) })
   expect game.press("gd").starts_with(" NOT SAVED             Spring 1, year 1")
@@ -67,6 +85,21 @@ test "play goes on while saving fails, and says so until a save works" with scen
     expect second.press(" ").contains("The Drizzle Machine   Spring 4, year 1")
     expect listed() == ["7  Spring 4, year 1  established 0/8"]
     second.leave()
+  })
+}
+
+test "with neither variable set, a garden is played without a save" with scenarios {
+  scenarios.run(main.main, autostart: false, () => {
+    reason = "neither XDG_STATE_HOME nor HOME is set"
+    expect listed() == []
+    game = Player.new("--garden 7")
+    expect shows(game.press("\r "), ["NOT SAVED", "Spring 2, year 1"])
+    question = game.press("q")
+    expect question.lines()[10].trim() == "Leave the garden? It isn't saved."
+    expect beneath_question(question) == [reason]
+    game.process.type_text("y")
+    expect game.exit_code() == 1
+    expect game.process.stderr().trim() == "drizzle: garden 7 isn't saved: {reason}"
   })
 }
 

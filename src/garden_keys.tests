@@ -1,5 +1,7 @@
 // What the keys do on the garden's screen. take_back.tests has u.
+import server/scenarios
 import ./keyboard { Game, headlines_on, played, shows, two_weeks_booked }
+import ./player { Player, listed, on_a_machine }
 
 test "the cursor moves by arrows or letters, and stops at the edge" {
   expect played(1, "\x1b[A\x1b[D").app.cursor == 1
@@ -35,6 +37,17 @@ test "in the schedule, d books or frees the day under the cursor" {
   expect played(1, "\tlldddhhd").screen().contains("drizzle B · · ≈ ·[≈]·")
   expect played(1, "\thjd").app.garden.schedule.beds[0] == 2
   expect played(1, "\t{"l".repeat(40)}").app.schedule_cursor == 27
+}
+
+test "in the schedule, d takes another bed's day, and freeing it doesn't give it back" {
+  var game = played(7, "ddddddj\tddd")
+  expect shows(game.screen(), ["drizzle B · · · ≈ ≈ ≈ ·", "drizzle C ≈ ≈ ≈[·]·"])
+  expect headlines_on(game.screen()) == ["", "", ""]
+
+  screen = game.press("hhhddd")
+  expect screen.contains("drizzle B · · · ≈ ≈ ≈{" ·".repeat(22)}")
+  expect screen.contains("drizzle C · · ·[·]·{" ·".repeat(23)}")
+  expect headlines_on(screen) == ["", "", ""]
 }
 
 const too_late = "That's too late for a plant in this bed. Tab picks an earlier day."
@@ -77,4 +90,25 @@ test "w passes a week, but stops for a sprouting" {
     line => line.day == game.app.garden.today and line.text.contains("sprouted")
   )
   expect game.screen().contains("Puddlewort sprouted in A1, A3 and A4.")
+}
+
+test "the README's first garden plays as it says" {
+  var game = played(7, two_weeks_booked)
+  expect shows(game.press("w"), ["Spring 6, year 1", "Striped seed swelled in B1, B4 and B5."])
+  expect shows(game.press("w"), ["Spring 8, year 1", "Button daisy sprouted in B2 and B5."])
+  expect shows(game.press("ww"), ["Spring 13, year 1", "Puddlewort sprouted in B2 and B5."])
+  expect shows(game.press("n"), ["Puddlewort, common", "[sprouted 2]"])
+  expect game.press("nq").contains("Leave the garden?")
+}
+
+test "a key that has no use in the garden changes nothing" with scenarios {
+  printable = List.filled_by(95, at => "{Char(u8(32 + at))}")
+  unused = printable.filter(key => not "hjklgsdxwun?q ".contains(key)) + ["\r", "\x1b", "\x7f"]
+  on_a_machine(() => {
+    game = Player.new("--garden 7")
+    before = game.press("\rgd   ")
+    for key in unused { expect game.press(key) == before }
+    game.leave()
+    expect listed() == ["7  Spring 4, year 1  established 0/8"]
+  })
 }

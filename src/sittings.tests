@@ -154,6 +154,23 @@ test "the garden that was saved last is listed first, and opens with no option" 
   })
 }
 
+test "gardens 7 and -7 each have their own save and lock" with scenarios {
+  on_a_machine(() => {
+    play(7, 3)
+    negative = Player.new("--garden -7")
+    expect negative.screen().contains("from the last keeper of garden -7")
+    _ = negative.press("\r     ")
+    positive = Player.new("--garden 7")
+    expect positive.screen().contains("Spring 4, year 1")
+    positive.leave()
+    negative.leave()
+
+    expect [7, -7].all(number => read_file_bytes(path_of(number)) is not none)
+    expect listed()
+      == ["-7  Spring 6, year 1  established 0/8", "7  Spring 4, year 1  established 0/8"]
+  })
+}
+
 test "other mixes of the options are usage errors, and save nothing" with scenarios {
   on_a_machine(() => {
     arguments = each(

@@ -58,6 +58,27 @@ test "--start-over asks before it replaces a good save" with scenarios {
   })
 }
 
+test "the question outlasts Ctrl-L and Ctrl-Z, and its garden counts as saved last" with scenarios {
+  on_a_machine(() => {
+    play(7, 3)
+    play(8, 1)
+    lines: List<Text> = [
+      "8  Spring 2, year 1  established 0/8",
+      "7  Spring 4, year 1  established 0/8",
+    ]
+    expect listed() == lines
+
+    game = Player.new("--garden 7 --start-over")
+    question = game.screen()
+    expect question.contains("Start garden 7 over? It's at Spring 4, year 1.")
+    expect game.press("\x0c") == question
+    expect game.press("\x1a") != question
+    game.process.signal(:cont)
+    expect game.press("") == question and listed() == lines.reversed()
+    expect game.press("\x1b").contains("The Drizzle Machine   Spring 4, year 1")
+  })
+}
+
 test "y doesn't start over on a small terminal, and a damaged save gets no question"
     with scenarios {
   on_a_machine(() => {
