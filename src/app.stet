@@ -18,11 +18,10 @@ pub data Headline { day: Size, topic: Topic, text: Text, is_important: Bool = tr
 
 pub type Screen = letter | garden | notebook | ending
 
-// Where the player was when they asked to leave.
-pub type Farewell = at_full_size | on_small_terminal
+pub type LeaveQuestion = closed | asked_at_full_size | asked_on_small_terminal
 
-// Whether the latest frame had the question about starting over. Only then can it be answered.
-pub type Offer = hidden | shown
+// It's unseen until a frame has shown it, and again whenever something covers it.
+pub type StartOverQuestion = closed | unseen | seen
 
 // How the latest save went. One that's due is made before the next frame is shown.
 pub type Saving =
@@ -53,10 +52,9 @@ pub data Step {
 pub data App {
   garden: Garden,
   screen: Screen = :letter,
-  // While the question about leaving is up, it covers the screen.
-  farewell: Farewell? = none,
-  // The question about starting over covers the screen too, and lies beneath that one.
-  start_over: Offer? = none,
+  // These cover the screen while they're open, as `question.front` says.
+  leave_question: LeaveQuestion = :closed,
+  start_over_question: StartOverQuestion = :closed,
   // This stays true if a species dies out afterward, so that the ending comes only once.
   is_won: Bool = false,
   bookmark: Bookmark = Bookmark {},
@@ -116,7 +114,9 @@ pub fn App.toggle_cover(edit self, cover: Cover) {
   }
 }
 
-pub fn App.ask_to_leave(edit self, farewell: Farewell) { (@farewell, @saving) = (farewell, :due) }
+pub fn App.ask_to_leave(edit self, asked: LeaveQuestion) {
+  (@leave_question, @saving) = (asked, :due)
+}
 
 // Returns true if the morning brings something that the player may want to act on.
 pub fn App.pass_day(edit self) -> Bool {

@@ -32,7 +32,7 @@ test "only a y to the question on the screen quits" (columns: u8, rows: u8, choi
 test "the question says that the garden is saved only after a save that worked" {
   saving = each(savings)
   size = each((80, 24), (17, 3))
-  var game = Game.new(App { ..played(1).app, farewell: :at_full_size, saving })
+  var game = Game.new(App { ..played(1).app, leave_question: :asked_at_full_size, saving })
   screen = game.press("", size)
   expect screen.contains("It's saved.") == (saving is :done)
   expect screen.contains("It isn't saved.") == (saving is not :done)

@@ -1,6 +1,5 @@
-// The pages of plain words: the letter that explains the game, the ending, and two questions.
+// The pages of plain words: the letter that explains the game, and the ending.
 import extra/tui { Frame }
-import ./app { App, Saving }
 import ./calendar
 import ./garden { Garden }
 import ./page
@@ -41,7 +40,7 @@ pub fn draw_letter(edit frame: Frame, garden: Garden) {
     ("The Drizzle Machine", page.heading),
     ("   from the last keeper of garden {garden.number}", page.faint),
   ])
-  for down, line in letter.lines() { frame.put(3, 3 + down, line, page.plain) }
+  page.put_lines(edit frame, 3, 3, letter)
   for index, (key, action) in keys {
     (column, row) = if index < 5 { (3, 17 + index) } else { (43, 17 + index - 5) }
     frame.put(column, row, key, page.accent)
@@ -63,51 +62,13 @@ pub fn draw_ending(edit frame: Frame, garden: Garden) {
   }
 
   frame.put(3, 12, "▀".repeat(page.columns - 6), page.ink(94))
-  put_centered(edit frame, 14, "The garden is awake.", page.heading)
-  put_centered(edit frame, 16, "All eight flowers are seeding themselves again.", page.plain)
-  put_centered(
+  page.put_centered(edit frame, 14, "The garden is awake.", page.heading)
+  page.put_centered(edit frame, 16, "All eight flowers are seeding themselves again.", page.plain)
+  page.put_centered(
     edit frame,
     17,
     "It took {garden.today} days, until {calendar.long_date(garden.today)}.",
     page.plain,
   )
   page.put_keys(edit frame, [("enter", "keep gardening"), ("q", "quit")])
-}
-
-pub fn draw_start_over(edit frame: Frame, garden: Garden) {
-  question = "Start garden {garden.number} over? It's at {calendar.long_date(garden.today)}."
-  put_centered(edit frame, 10, question, page.heading)
-  page.put_keys(edit frame, [("y", "start over"), ("any other key", "keep it")])
-}
-
-pub table whether_saved(saving: Saving) -> Str {
-  :done => "It's saved."
-  else  => "It isn't saved."
-}
-
-pub fn draw_farewell(edit frame: Frame, app: App) {
-  put_centered(edit frame, 10, "Leave the garden? {whether_saved(app.saving)}", page.heading)
-  style = if app.saving is :done { page.faint } else { page.plain }
-  text = about_the_save(app.saving, app.garden.number)
-  for down, line in tui.wrap([tui.Run { text, style }], page.columns - 6).first_items(10) {
-    put_centered(edit frame, 12 + down, line.map(run => run.text).join("").trim_end(), style)
-  }
-
-  page.put_keys(edit frame, [("y", "leave"), ("any other key", "stay")])
-}
-
-fn about_the_save(saving: Saving, number: Int) -> Text {
-  match saving {
-    :due => ""
-    :done => "--garden {number} opens it again."
-    :displaced => """
-      {number}.garden isn't the save that this game left.
-      Stay, move that file away, and press q again to save.
-      """
-    :failed(reason) => reason
-  }
-}
-
-fn put_centered(edit frame: Frame, row: Int, text: Str, style: tui.Style) {
-  frame.put((page.columns - tui.display_width(text)) / 2, row, text, style)
 }

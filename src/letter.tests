@@ -1,3 +1,4 @@
+import ./app { App }
 import ./gardener
 import ./keyboard { Game, eight_without_puddlewort, played, shows }
 import ./trigger { Trigger }

@@ -4,10 +4,10 @@
 import cli
 import io
 import screen_io { ScreenIo }
-import tasks
 import terminal
 import extra/term_ui as ui
 import ./app { App }
+import ./question
 import ./shelf
 import ./slot { Slot }
 import ./view
@@ -55,11 +55,7 @@ fn run_on_screen(edit sitting: Sitting) -> ui.Ending {
 // Nothing is saved outside this, so a run with no terminal changes no save.
 fn play(edit sitting: Sitting, screen: terminal.Screen) -> ui.Ending {
   sitting.slot.save(edit sitting.app)
-
-  // What was typed before the question about starting over appears isn't an answer to it.
-  if view.is_offering(sitting.app, screen.size()) and take_typed_ahead().has(ctrl_c) {
-    return :interrupted
-  }
+  if question.take_typed_ahead(sitting.app, screen.size()).has(ctrl_c) { return :interrupted }
 
   options = ui.Options { uses_mouse: false, uses_alt: false }
   ending = ui.run(
@@ -74,13 +70,6 @@ fn play(edit sitting: Sitting, screen: terminal.Screen) -> ui.Ending {
   // A player who quits has just been told how the question's save went.
   if ending is :interrupted { sitting.slot.save(edit sitting.app) }
   ending
-}
-
-// Returns the keys that are waiting. If input has ended or failed, term_ui will find that too.
-fn take_typed_ahead() -> List<u8> {
-  var typed = List<u8>()
-  while tasks.limit_waits(10ms, () => Stdin.read(4096)) is :ok(keys) { typed.extend(keys) }
-  typed
 }
 
 fn print_saves(folder: Path) {

@@ -7,6 +7,8 @@ import ./weather { Day, Light, Warmth, Water }
 pub const columns = 80
 pub const rows = 24
 
+pub fn is_too_small(size: (Int, Int)) -> Bool { size.0 < columns or size.1 < rows }
+
 pub const paper: Color = :numbered(234)
 
 pub fn ink(color: u8) -> Style { Style { color: :numbered(color), background: paper } }
@@ -35,6 +37,14 @@ pub fn put_wrapped(edit frame: Frame, column: Int, row: Int, width: Size, text: 
   for down, line in tui.wrap([tui.Run { text, style }], width) {
     frame.put_row(column, row + down, line)
   }
+}
+
+pub fn put_centered(edit frame: Frame, row: Int, text: Str, style: Style) {
+  frame.put((columns - tui.display_width(text)) / 2, row, text, style)
+}
+
+pub fn put_lines(edit frame: Frame, column: Int, row: Int, text: Str) {
+  for down, line in text.lines() { frame.put(column, row + down, line, plain) }
 }
 
 // Lists keys, and what they do, along the bottom.

@@ -111,7 +111,7 @@ test "the same keys play the same game, in one sitting or many" (
     often.app = save.decode(save.encode(often.app, 0), number) else panic("it was refused")
 
     // The player who stays only goes back to the plot.
-    (once.app.screen, once.app.farewell, once.app.pencil) = (:garden, none, none)
+    (once.app.screen, once.app.leave_question, once.app.pencil) = (:garden, :closed, none)
     (once.app.schedule_cursor, once.app.refusal) = (none, "")
     for key in ["", "n", "n"] { expect often.press(key) == once.press(key) }
     expect often.app.garden.patches == once.app.garden.patches

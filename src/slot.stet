@@ -83,7 +83,7 @@ pub fn open(folder: Path?, number: Int, starts_over: Bool) -> (App, Slot) {
         and if app is some(loaded) {
           identical(result.0, App {
             ..loaded,
-            start_over: if starts_over { :hidden } else { none },
+            start_over_question: if starts_over { :unseen } else { :closed },
           })
         }
     }
@@ -108,7 +108,10 @@ pub fn open(folder: Path?, number: Int, starts_over: Bool) -> (App, Slot) {
   match slot.kept {
     :nothing => {}
     :contents(contents) => if save.decode(contents, number) is some(saved) {
-      return (App { ..saved, start_over: if starts_over { :hidden } else { none } }, slot)
+      return (
+        App { ..saved, start_over_question: if starts_over { :unseen } else { :closed } },
+        slot,
+      )
     } else if not starts_over {
       fail Refusal.damaged(number, path)
     }

@@ -6,27 +6,29 @@ import ./player { Player, listed, on_a_machine, path_of, play, save_of, spring_d
 import ./save
 
 // A game that has a step, a guess and a win to lose, under the question about starting over.
-fn offered_a_fresh_start() -> Game {
-  var game = Game.new(App { ..played(7, "dg3ne1\rn").app, is_won: true, start_over: :hidden })
+fn asked_to_start_over() -> Game {
+  var game =
+    Game.new(App { ..played(7, "dg3ne1\rn").app, is_won: true, start_over_question: :unseen })
   expect game.press("").contains("Start garden 7 over? It's at Spring 4, year 1.")
   game
 }
 
 test "y leaves nothing of the old game" {
-  var game = offered_a_fresh_start()
+  var game = asked_to_start_over()
   expect game.press("y").contains("The plot is yours")
   expect save.encode(game.app, 0) == save.encode(App.new(7), 0)
 }
 
 test "any other key only closes the question about starting over" {
-  var game = offered_a_fresh_start(), unasked = Game.new(App { ..game.app, start_over: none })
+  var game = asked_to_start_over()
+  var unasked = Game.new(App { ..game.app, start_over_question: :closed })
   key = each("q", " ", "w", "u", "d", "g", "n", "?", "Y", "\r", "\x1b[A", "\x19", "\x1b[Z")
   expect game.press("{key}y") == unasked.press("") and not game.has_quit()
   expect save.encode(game.app, 0) == save.encode(unasked.app, 0)
 }
 
 test "the question about starting over waits behind a small terminal and the one about leaving" {
-  var game = offered_a_fresh_start()
+  var game = asked_to_start_over()
   expect game.press("y \x19", (40, 10)).contains("The garden needs")
   expect game.press("y").contains("Start garden 7 over?")
   expect game.press("q", (40, 10)).contains("Leave the garden?")

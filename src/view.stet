@@ -1,6 +1,6 @@
 // Which screen is shown, and what each key does there.
 import extra/term_ui as ui
-import extra/tui { Frame, Key }
+import extra/tui { Frame, Key, Mods }
 import ./app { App, Step }
 import ./garden_screen
 import ./guess { Line, LineNumber }
@@ -8,74 +8,51 @@ import ./letter
 import ./notebook_screen
 import ./page
 import ./plot { Direction }
+import ./question
+import ./question_screen
 
 // This runs again after every key, so the game changes only inside the handler.
 //
 // `size` comes straight from the terminal, since term_ui may hear of a resize after the next key.
 pub fn show(edit app: App, size: (Int, Int)) {
-  (columns, rows) = size
-  ui.intercept_keys(event => {
-    match event {
-      :key(:char('y'), :plain) if app.farewell is not none => ui.quit()
-      :key(key, :plain) => press(edit app, key, columns, rows)
-      // At any size, term_ui quits at Ctrl-C and repaints at Ctrl-L.
-      :key(:char('c' | 'l'), :ctrl) => return false
-      :key(:char('z'), :ctrl) => return is_too_small(columns, rows)
-      // Any other key keeps the garden, even one with a modifier.
-      :key(_, _) if is_offering(app, size) => press(edit app, :escape, columns, rows)
-      else => return is_too_small(columns, rows)
+  ui.intercept_keys(event => match event {
+    // At any size, term_ui quits at Ctrl-C and repaints at Ctrl-L.
+    :key(:char('c' | 'l'), :ctrl) => false
+    :key(:char('z'), :ctrl) => page.is_too_small(size)
+    :key(key, mods) => {
+      if press(edit app, key, mods, size) { ui.quit() }
+      true
     }
-
-    true
+    else => page.is_too_small(size)
   })
 
   ui.with_size((width, height) => {
-    if app.start_over is not none { watch_offer(edit app, (width, height)) }
+    question.watch_start_over(edit app, (width, height))
     ui.canvas((edit frame) => draw(edit frame, app))
   })
 }
 
-// Keys that arrive together are handled with no frame between them. Even the shortest timer waits
-// for a frame, so it tells when the question has reached the terminal.
-fn watch_offer(edit app: App, drawn_size: (Int, Int)) {
-  if not is_offering(app, drawn_size) {
-    app.start_over = :hidden
-  } else if ui.after("offer", 1us) {
-    app.start_over = :shown
-  }
-}
-
-// Returns whether a terminal of this size gets the question about starting over.
-pub fn is_offering(app: App, size: (Int, Int)) -> Bool {
-  app.start_over is not none and app.farewell is none and not is_too_small(size.0, size.1)
-}
-
-fn is_too_small(columns: Int, rows: Int) -> Bool { columns < page.columns or rows < page.rows }
-
 fn draw(edit frame: Frame, app: App) {
-  page.clear(edit frame)
-  if is_too_small(frame.columns, frame.rows) { return draw_cramped(edit frame, app) }
+  if page.is_too_small((frame.columns, frame.rows)) { return draw_front(edit frame, app) }
 
+  page.clear(edit frame)
   var sheet = Frame.new((page.columns, page.rows))
-  draw_screen(edit sheet, app)
+  draw_front(edit sheet, app)
   frame.put_frame((frame.columns - page.columns) / 2, (frame.rows - page.rows) / 2, sheet)
 }
 
-// A player can still leave from a terminal that's too small to play on.
-fn draw_cramped(edit frame: Frame, app: App) {
-  text: Text = if app.farewell is not none {
-    "Leave the garden?\n{letter.whether_saved(app.saving)}\nPress y to leave."
-  } else {
-    "The garden needs\n{page.columns} by {page.rows} cells."
+fn draw_front(edit sheet: Frame, app: App) {
+  page.clear(edit sheet)
+  match question.front(app, (sheet.columns, sheet.rows)) {
+    :leave_question => question_screen.draw_leave(edit sheet, app)
+    :too_small =>
+      page.put_lines(edit sheet, 0, 0, "The garden needs\n{page.columns} by {page.rows} cells.")
+    :start_over_question => question_screen.draw_start_over(edit sheet, app.garden)
+    :screen => draw_screen(edit sheet, app)
   }
-
-  for row, line in text.lines() { frame.put(0, row, line, page.plain) }
 }
 
 fn draw_screen(edit sheet: Frame, app: App) {
-  page.clear(edit sheet)
-  if app.farewell is not none { return letter.draw_farewell(edit sheet, app) }
-  if app.start_over is not none { return letter.draw_start_over(edit sheet, app.garden) }
   match app.screen {
     :letter => letter.draw_letter(edit sheet, app.garden)
     :ending => letter.draw_ending(edit sheet, app.garden)
@@ -84,23 +61,36 @@ fn draw_screen(edit sheet: Frame, app: App) {
   }
 }
 
-fn press(edit app: App, key: Key, columns: Int, rows: Int) {
+// Returns true if the player leaves.
+fn press(edit app: App, key: Key, mods: Mods, size: (Int, Int)) -> Bool {
+  spec is_small = size.0 < 80 or size.1 < 24
+  spec is_plain = mods is :plain
+  spec was_asked_to_leave = (old app).leave_question is not :closed
+
+  // Only a y to its question leaves, and that changes nothing.
+  claim result == (was_asked_to_leave and is_plain and key is :char('y'))
+  claim if result { identical(app, old app) }
+
   // While the garden can't be seen, a key can only ask or answer the question about leaving.
-  claim if columns < 80 or rows < 24 {
-    identical(app, App { ..old app, farewell: app.farewell, saving: app.saving })
-      and (app.farewell is not none) == (key is :char('q') and (old app).farewell is none)
+  claim if is_small and is_plain and not result {
+    identical(app, App { ..old app, leave_question: app.leave_question, saving: app.saving })
+      and (app.leave_question is not :closed) == (key is :char('q') and not was_asked_to_leave)
   }
 
   // Only a y to the question on the screen starts over, and any other key there just closes it.
-  spec is_uncovered = columns >= 80 and rows >= 24 and (old app).farewell is none
-  spec is_answering = is_uncovered and (old app).start_over == :shown
-  spec is_starting_over = is_answering and key is :char('y')
-  claim app.start_over == if is_answering { none } else { (old app).start_over }
+  spec is_uncovered = not is_small and not was_asked_to_leave
+  spec is_answering = is_uncovered and (old app).start_over_question is :seen
+  spec is_starting_over = is_answering and is_plain and key is :char('y')
+  claim app.start_over_question
+    == if is_answering { :closed } else { (old app).start_over_question }
   claim if is_starting_over {
     app.garden.moves.is_empty() and app.screen is :letter and not app.is_won
   } else if is_answering {
-    identical(app, App { ..old app, start_over: none })
+    identical(app, App { ..old app, start_over_question: :closed })
   }
+
+  // Anywhere else, a key with a modifier does nothing.
+  claim if not is_plain and not is_answering { identical(app, old app) }
 
   // No key brings the ending but the one that wins the game, and a game stays won.
   claim if (old app).is_won and not is_starting_over { app.is_won }
@@ -109,7 +99,10 @@ fn press(edit app: App, key: Key, columns: Int, rows: Int) {
   }
 
   // The step to take back begins just before the latest Space or w, and u uses it up.
-  spec is_in_garden = is_uncovered and (old app).start_over is none and (old app).screen is :garden
+  spec is_in_garden = is_plain
+    and is_uncovered
+    and (old app).start_over_question is :closed
+    and (old app).screen is :garden
   spec is_taking_back = is_in_garden and key is :char('u') and (old app).last_step is not none
   claim app.last_step
     == if is_in_garden and key is :char(' ' | 'w') {
@@ -146,31 +139,26 @@ fn press(edit app: App, key: Key, columns: Int, rows: Int) {
   }
 
   // Asking to leave, each new day and each way back wait for a fresh save. No key counts as one.
-  spec is_going_back = is_taking_back or is_starting_over
-  claim app.saving
-    == if app.farewell is not none or app.garden.today != (old app).garden.today or is_going_back {
-      :due
-    } else {
-      (old app).saving
-    }
-
-  if is_too_small(columns, rows) {
-    is_asking = key is :char('q') and app.farewell is none
-    if is_asking { app.ask_to_leave(:on_small_terminal) } else { app.farewell = none }
-    return
+  claim {
+    is_asking = app.leave_question is not :closed and not was_asked_to_leave
+    is_another_day = app.garden.today != (old app).garden.today
+    is_due = is_asking or is_another_day or is_taking_back or is_starting_over
+    app.saving == if is_due { :due } else { (old app).saving }
   }
 
-  if app.farewell.take() is some(asked) {
-    if asked is :at_full_size { app.screen = :garden }
-    return
+  is_yes = key is :char('y') and mods is :plain
+  match (question.front(app, size), mods) {
+    (:leave_question, :plain) => return question.answer_leave(edit app, is_yes, size)
+    (:too_small, :plain) => if key is :char('q') { app.ask_to_leave(:asked_on_small_terminal) }
+    (:start_over_question, _) => question.answer_start_over(edit app, is_yes)
+    (:screen, :plain) => press_on_screen(edit app, key)
+    else => {}
   }
 
-  if app.start_over is some(offer) {
-    if offer is :hidden { return }
-    if key is :char('y') { app = App.new(app.garden.number) } else { app.start_over = none }
-    return
-  }
+  false
+}
 
+fn press_on_screen(edit app: App, key: Key) {
   app.refusal.clear()
   match app.screen {
     :letter | :ending => press_on_page(edit app, key)
@@ -192,7 +180,7 @@ table direction_of(key: Key) -> Direction? {
 fn press_on_page(edit app: App, key: Key) {
   match key {
     :enter | :escape | :char('?') => app.screen = :garden
-    :char('q') => app.ask_to_leave(:at_full_size)
+    :char('q') => app.ask_to_leave(:asked_at_full_size)
     else => {}
   }
 }
@@ -216,7 +204,7 @@ fn press_in_garden(edit app: App, key: Key) {
     :char('u') => app.take_back()
     :char('n') => app.screen = :notebook
     :char('?') => app.screen = :letter
-    :char('q') => app.ask_to_leave(:at_full_size)
+    :char('q') => app.ask_to_leave(:asked_at_full_size)
     else => {}
   }
 }

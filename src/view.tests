@@ -20,7 +20,7 @@ test "only u rewrites the past, and only Space and w move time on" (
   var game = Game.new(App { garden: gardener.tended(number, 112), screen: :garden })
   var before_step: Garden? = none
   for key in keys_of(choices.first_items(60)) {
-    is_in_garden = game.app.screen is :garden and game.app.farewell is none
+    is_in_garden = game.app.screen is :garden and game.app.leave_question is :closed
     var was = copy game.app.garden
     if is_in_garden and key is " " | "w" { before_step = was }
     if is_in_garden and key == "u" and before_step.take() is some(earlier) { was = earlier }
@@ -54,7 +54,7 @@ test "a screen of any size can be drawn" (columns: u8, rows: u8) {
 // A frame clips what doesn't fit, so this draws on a larger one and looks at the margins.
 fn check_fits(app: App) {
   var sheet = Frame.new((120, 40))
-  draw_screen(edit sheet, app)
+  draw_front(edit sheet, app)
   for row, line in sheet.text().lines() {
     expect line.trim_end().char_count() <= if row < 24 { 80 } else { 0 }
   }
@@ -66,7 +66,7 @@ test "nothing runs off the edge of a screen" (number: Int, days: u8, written: Gu
   var app = keeper.play(days)
   (app.guesses, app.cursor) = ([written; 8], keeper.favorite)
   for screen in Screen.all { check_fits(App { ..app, screen }) }
-  check_fits(App { ..app, farewell: :at_full_size })
+  check_fits(App { ..app, leave_question: :asked_at_full_size })
   for kind in Species.all {
     for section in Section.all {
       check_fits(App { ..app, screen: :notebook, bookmark: Bookmark { kind, section }, pencil: 0 })
@@ -77,14 +77,17 @@ test "nothing runs off the edge of a screen" (number: Int, days: u8, written: Gu
 test "every screen has room for the longest garden numbers" {
   app = App.new(each(Int.min_value(), Int.max_value()))
   for screen in Screen.all { check_fits(App { ..app, screen }) }
-  check_fits(App { ..app, start_over: :shown })
-  for saving in savings { check_fits(App { ..app, farewell: :at_full_size, saving }) }
+  check_fits(App { ..app, start_over_question: :seen })
+  for saving in savings {
+    check_fits(App { ..app, leave_question: :asked_at_full_size, saving })
+  }
 }
 
 test "a long reason is wrapped, and then cut above the keys" {
   (letter_of_path, count) = (each("#", "庭"), each(100, 4000))
   reason = "/{letter_of_path.repeat(count)}: it's full"
-  var game = Game.new(App { ..played(1).app, farewell: :at_full_size, saving: :failed(reason) })
+  var game =
+    Game.new(App { ..played(1).app, leave_question: :asked_at_full_size, saving: :failed(reason) })
   check_fits(game.app)
   screen = game.screen()
   expect (screen.count(letter_of_path) == count and screen.contains("full")) == (count == 100)
