@@ -70,8 +70,8 @@ pub data App {
   left_out: Size = 0,
   // The one step that can be taken back.
   last_step: Step? = none,
-  // Why the last key did nothing, or not enough.
-  refusal: Text = "",
+  // A refusal or a warning, which takes the headlines' place until the next key.
+  message: Text = "",
   saving: Saving = :due,
 }
 
@@ -99,10 +99,10 @@ pub fn App.book_drizzle(edit self) {
     @move_cursor(:right)
   } else if @garden.schedule.book_next(@bed()) is some(day) {
     if @garden.is_too_late(@bed(), day) {
-      @refusal = "That's too late for a plant in this bed. Tab picks an earlier day."
+      @message = "That's too late for a plant in this bed. Tab picks an earlier day."
     }
   } else {
-    @refusal = "The machine is fully booked."
+    @message = "The machine is fully booked."
   }
 }
 
@@ -110,7 +110,7 @@ pub fn App.cancel_drizzle(edit self) { @garden.schedule.cancel(@bed()) }
 
 pub fn App.toggle_cover(edit self, cover: Cover) {
   if not @garden.toggle_cover(@cursor, cover) {
-    @refusal = "There's no {cover.name} to spare. Lift one from another patch first."
+    @message = "There's no {cover.name} to spare. Lift one from another patch first."
   }
 }
 
@@ -250,11 +250,11 @@ pub fn App.take_back(edit self) {
         saving: :due,
       })
   } else {
-    identical(self, App { ..old self, refusal: @refusal })
+    identical(self, App { ..old self, message: @message })
   }
 
   some(step) = @last_step.take() else {
-    @refusal = "There's no day to take back."
+    @message = "There's no day to take back."
     return
   }
 

@@ -291,10 +291,10 @@ fn check_late_drizzle(number: Int) -> Int {
     var planner = App { ..app, schedule_cursor: Ahead(free) }
     planner.book_drizzle()
     app.book_drizzle()
-    expect planner.refusal.is_empty() and app.garden.schedule == planner.garden.schedule
+    expect planner.message.is_empty() and app.garden.schedule == planner.garden.schedule
 
     is_too_late = loses_a_plant(app.garden, app.bed(), free)
-    expect app.refusal.contains("too late") == is_too_late
+    expect app.message.contains("too late") == is_too_late
     if is_too_late { warnings += 1 }
   }
 

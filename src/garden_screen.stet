@@ -54,8 +54,8 @@ table tally_mark(kind: Species, is_established: Bool, is_lost: Bool) -> page.Mar
 }
 
 fn draw_headlines(edit frame: Frame, app: App) {
-  if not app.refusal.is_empty() {
-    return frame.put(1, headlines_top + 1, app.refusal, page.alarm)
+  if not app.message.is_empty() {
+    return frame.put(1, headlines_top + 1, app.message, page.alarm)
   }
 
   for down, headline in app.headlines {

@@ -112,7 +112,7 @@ test "the same keys play the same game, in one sitting or many" (
 
     // The player who stays only goes back to the plot.
     (once.app.screen, once.app.leave_question, once.app.pencil) = (:garden, :closed, none)
-    (once.app.schedule_cursor, once.app.refusal) = (none, "")
+    (once.app.schedule_cursor, once.app.message) = (none, "")
     for key in ["", "n", "n"] { expect often.press(key) == once.press(key) }
     expect often.app.garden.patches == once.app.garden.patches
       and often.app.guesses == once.app.guesses

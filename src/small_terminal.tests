@@ -36,7 +36,7 @@ test "on a small terminal, keys only ask and answer the question, whatever was o
 ) {
   set_time_limit(120s)
   small = if rows < 24 { (Int(columns), Int(rows)) } else { (Int(columns) % 80, Int(rows)) }
-  var game = Game.new(App { ..App.new(1), screen: start, refusal: "No." })
+  var game = Game.new(App { ..App.new(1), screen: start, message: "No." })
   var before = game.press(keys_of(earlier.first_items(20)).join(""))
   if before.contains("Leave the garden?") { before = game.press(" ") }
 

@@ -159,7 +159,7 @@ fn press(edit app: App, key: Key, mods: Mods, size: (Int, Int)) -> Bool {
 }
 
 fn press_on_screen(edit app: App, key: Key) {
-  app.refusal.clear()
+  app.message.clear()
   match app.screen {
     :letter | :ending => press_on_page(edit app, key)
     :garden => press_in_garden(edit app, key)
