@@ -1,11 +1,6 @@
-// The player's guess at a trigger, and how it stands up to the records. It's judged by what
-// happened and never by the real trigger, so a wrong guess can fit until an experiment shows it up.
-import ./garden { Garden }
-import ./plot { Place }
-import ./species { Species }
-import ./spot { Note, Spot }
+// The player's guess at a trigger, and the writing of its lines. verdict.stet judges it.
 import ./trigger { Condition, Spell, SpellDays, Trigger, max_spell_days, max_spells }
-import ./weather { Day, Light, Warmth, Water }
+import ./weather { Light, Warmth, Water }
 
 // A line with no days isn't part of the guess.
 pub data Line { condition: Condition = Condition {}, days: SpellDays? = none }
@@ -43,189 +38,4 @@ pub fn Guess.spells(self) -> Trigger? {
     condition: line.condition,
     days,
   })))
-}
-
-// A stirring is a swelling if one spell is done, and a splitting if two are.
-pub type Mistake =
-  | expected_a_sprouting
-  | missed_a_sprouting
-  | expected_a_stirring(spells_done: Size)
-  | missed_a_stirring(spells_done: Size)
-
-pub data Objection { day: Size, place: Place, mistake: Mistake }
-
-// `explained` counts the sproutings that the guess predicts to the day.
-pub data Verdict { sproutings: Size = 0, explained: Size = 0, latest_objection: Objection? = none }
-
-// The days that one seed lay in the soil.
-data Burial { sown: Size, end: Size, has_sprouted: Bool }
-
-fn burials(spot: Spot, today: Size) -> List<Burial> {
-  claim every burial: Burial {
-    result.has(burial)
-      == if burial.has_sprouted {
-        spot.notes.has(Note { day: burial.end, event: :sprouted(burial.sown) })
-      } else {
-        spot.life is :seed(seed) and seed.sown == burial.sown and burial.end == today
-      }
-  }
-
-  var found = List<Burial>()
-  for note in spot.notes {
-    if note.event is :sprouted(sown) {
-      found.push(Burial { sown, end: note.day, has_sprouted: true })
-    }
-  }
-
-  if spot.life is :seed(seed) {
-    found.push(Burial { sown: seed.sown, end: today, has_sprouted: false })
-  }
-
-  found
-}
-
-// With these spells, the seed would have sprouted just when it did, or would still be asleep.
-spec fn Burial.fits(self, spells: Trigger, diary: [Day]) -> Bool {
-  @sown <= @end <= diary.size
-    and if @has_sprouted {
-      @sown < @end
-        and trigger.has_met(spells, diary[@sown..@end])
-        and trigger.sleeps_through(spells, diary[@sown..@end - 1])
-    } else {
-      trigger.sleeps_through(spells, diary[@sown..@end])
-    }
-}
-
-// With these spells, the seed would have swelled or split as the note says.
-spec fn Burial.would_stir(self, note: Note, spells: Trigger, diary: [Day]) -> Bool {
-  note.event is :stirred(sown, done)
-    and sown == @sown < note.day <= @end <= diary.size
-    and trigger.has_just_done(done, spells, diary[@sown..note.day])
-}
-
-// With these spells, a spot's seeds would have swelled and split on just the mornings they did.
-spec fn stir_as_noted(buried: [Burial], notes: [Note], spells: Trigger, diary: [Day]) -> Bool {
-  every note: Note {
-    (note.event is :stirred(_, _) and notes.has(note))
-      == any burial in buried { burial.would_stir(note, spells, diary) }
-  }
-}
-
-pub fn judge(spells: Trigger, garden: Garden, kind: Species) -> Verdict {
-  // There's no objection exactly when the guess is right about each seed that there has been.
-  claim (result.latest_objection is none) == every patch in garden.patches {
-    seeds = burials(patch.spot(kind), garden.today)
-    every burial in seeds { burial.fits(spells, patch.diary) }
-      and stir_as_noted(seeds, patch.spot(kind).notes, spells, patch.diary)
-  }
-
-  verdict = judge_sproutings(spells, garden, kind)
-  if verdict.latest_objection is not none { return verdict }
-
-  var objections = List<Objection>()
-  for place, patch in garden.patches {
-    invariant objections.is_empty() == every done in garden.patches[..place] {
-      seeds = burials(done.spot(kind), garden.today)
-      stir_as_noted(seeds, done.spot(kind).notes, spells, done.diary)
-    }
-
-    buried = burials(patch.spot(kind), garden.today)
-    objections.append(wrong_stirrings(buried, patch.spot(kind).notes, spells, patch.diary, place))
-  }
-
-  Verdict { ..verdict, latest_objection: objections.max_by(objection => objection.day) }
-}
-
-// Returns the stirrings in one patch that the spells miss, and then those they wrongly expect.
-fn wrong_stirrings(
-  buried: [Burial],
-  notes: [Note],
-  spells: Trigger,
-  diary: [Day],
-  place: Place,
-) -> List<Objection> {
-  claim result.is_empty() == stir_as_noted(buried, notes, spells, diary)
-
-  seen = Set.of(notes)
-  expected = expected_stirrings(buried, spells, diary)
-  missed = notes.filter_map(note => {
-    :stirred(_, done) = note.event else return none
-    if expected.has(note) { return none }
-    Objection { day: note.day, place, mistake: :missed_a_stirring(done) }
-  })
-
-  unfounded = expected.keys().filter_map(note => {
-    :stirred(_, done) = note.event else return none
-    if seen.has(note) { return none }
-    Objection { day: note.day, place, mistake: :expected_a_stirring(done) }
-  })
-
-  missed + unfounded
-}
-
-// Returns the notes of swelling and splitting that these seeds would have with these spells.
-fn expected_stirrings(buried: [Burial], spells: Trigger, diary: [Day]) -> Set<Note> {
-  claim every note: Note {
-    result.has(note) == any burial in buried { burial.would_stir(note, spells, diary) }
-  }
-
-  var expected = Set<Note>()
-  for at, burial in buried {
-    invariant every note: Note {
-      expected.has(note) == any done in buried[..at] { done.would_stir(note, spells, diary) }
-    }
-
-    spec earlier = expected
-    stirrings = trigger.stirrings(spells, diary[..burial.end], burial.sown)
-    for count, stirring in stirrings {
-      invariant every note: Note {
-        expected.has(note)
-          == (earlier.has(note)
-            or (note.event is :stirred(sown, spells_done)
-              and sown == burial.sown
-              and stirrings[..count].has(trigger.Stirring { day: note.day, spells_done })))
-      }
-
-      expected.add(Note { day: stirring.day, event: :stirred(burial.sown, stirring.spells_done) })
-    }
-  }
-
-  expected
-}
-
-fn judge_sproutings(spells: Trigger, garden: Garden, kind: Species) -> Verdict {
-  claim (result.latest_objection is none) == every patch in garden.patches {
-    every burial in burials(patch.spot(kind), garden.today) { burial.fits(spells, patch.diary) }
-  }
-
-  var verdict = Verdict {}, objections = List<Objection>()
-  for place, patch in garden.patches {
-    invariant objections.is_empty() == every done in garden.patches[..place] {
-      every burial in burials(done.spot(kind), garden.today) { burial.fits(spells, done.diary) }
-    }
-
-    spec had_none = objections.is_empty()
-    buried = burials(patch.spot(kind), garden.today)
-    for at, burial in buried {
-      invariant objections.is_empty()
-        == (had_none and every done in buried[..at] { done.fits(spells, patch.diary) })
-
-      if burial.has_sprouted { verdict.sproutings += 1 }
-      predicted = trigger.days_to_wake(spells, patch.diary[burial.sown..burial.end])
-        .map(days => burial.sown + days)
-
-      // A guess is right about a seed when it predicts the very day, or none for one still asleep.
-      prove burial.fits(spells, patch.diary)
-        == if burial.has_sprouted { predicted == burial.end } else { predicted is none }
-      if burial.has_sprouted and predicted == burial.end {
-        verdict.explained += 1
-      } else if predicted is some(day) {
-        objections.push(Objection { day, place, mistake: :expected_a_sprouting })
-      } else if burial.has_sprouted {
-        objections.push(Objection { day: burial.end, place, mistake: :missed_a_sprouting })
-      }
-    }
-  }
-
-  Verdict { ..verdict, latest_objection: objections.max_by(objection => objection.day) }
 }

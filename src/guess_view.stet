@@ -2,10 +2,11 @@
 import extra/tui { Frame }
 import ./calendar
 import ./garden { Garden }
-import ./guess { Guess, LineNumber, Verdict }
+import ./guess { Guess, LineNumber }
 import ./page
 import ./plot
 import ./species { Species }
+import ./verdict { Verdict, judge }
 import ./words
 
 const top = 18
@@ -28,7 +29,7 @@ pub fn draw(edit frame: Frame, garden: Garden, kind: Species, written: Guess, pe
   }
 
   if written.spells() is some(spells) {
-    verdict = guess.judge(spells, garden, kind)
+    verdict = judge(spells, garden, kind)
     style = if verdict.latest_objection is none { page.plain } else { page.alarm }
     width = page.columns - verdict_left
     page.put_wrapped(edit frame, verdict_left, top + 1, width, verdict_text(verdict), style)

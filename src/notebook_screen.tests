@@ -1,6 +1,7 @@
 import ./gardener
 import ./guess
 import ./reader { Sheet }
+import ./verdict { Mistake, judge }
 
 fn sheet_of(app: App) -> Sheet { Sheet.drawn_by((edit frame) => draw(edit frame, app)) }
 
@@ -85,8 +86,8 @@ test "the sentence below the records tells of their days in order" {
 }
 
 // Returns the kinds of mistake that came up.
-fn check_verdicts(days_tended: Size) -> Set<guess.Mistake> {
-  var app = App { garden: gardener.tended(1, days_tended) }, mistakes = Set<guess.Mistake>()
+fn check_verdicts(days_tended: Size) -> Set<Mistake> {
+  var app = App { garden: gardener.tended(1, days_tended) }, mistakes = Set<Mistake>()
   for index, real in gardener.triggers_of(1) {
     kind = Species.all[index]
     app.bookmark = Bookmark { kind }
@@ -97,7 +98,7 @@ fn check_verdicts(days_tended: Size) -> Set<guess.Mistake> {
       }
 
       spells = app.guesses[index].spells() else panic("it was just written")
-      verdict = guess.judge(spells, app.garden, kind)
+      verdict = judge(spells, app.garden, kind)
       sheet = sheet_of(app)
       shown = [19, 20, 21, 22].map(row => sheet.at(42, row)).join(" ")
       objection = verdict.latest_objection else {
