@@ -345,6 +345,13 @@ fn Garden.sow(edit self, place: Place, kind: Species, origin: Origin) {
   @patches[place].spots[Int(kind)].sow(origin, @today)
 }
 
+// Returns none unless there's a seed here that's now swollen or split.
+pub fn Garden.stir(self, place: Place, kind: Species) -> trigger.Stir? {
+  claim (result?.spells_done() else 0) == @spells_done(place, kind)
+
+  trigger.stir_after(@spells_done(place, kind))
+}
+
 // A seed shows how many of its spells are behind it, by swelling and then splitting.
 pub fn Garden.spells_done(self, place: Place, kind: Species) -> Size {
   claim match @patches[place].spots[Int(kind)].life {

@@ -6,7 +6,8 @@ import ./guess { Guess, LineNumber }
 import ./page
 import ./plot
 import ./species { Species }
-import ./verdict { Verdict, judge }
+import ./trigger { Stir }
+import ./verdict { Objection, Verdict, judge }
 import ./words
 
 const top = 18
@@ -46,23 +47,29 @@ fn verdict_text(verdict: Verdict) -> Text {
     return "It fits the records: {sproutings}, and no false alarms."
   }
 
+  // A stirring is held only against a guess that explains every sprouting, so a count adds nothing.
+  is_about_sprouting = objection.mistake is :expected_a_sprouting | :missed_a_sprouting
+  reason = objection_text(objection)
+  if is_about_sprouting and verdict.sproutings > 0 {
+    "{reason} It explains {verdict.explained} of {sproutings}."
+  } else {
+    reason
+  }
+}
+
+fn objection_text(objection: Objection) -> Text {
   (patch, date) = (plot.name(objection.place), calendar.short_date(objection.day))
-  reason = match objection.mistake {
+  match objection.mistake {
     :expected_a_sprouting => "It was met in {patch} on {date}, but the seed didn't sprout."
     :missed_a_sprouting => "It wasn't met in {patch} on {date}, but the seed sprouted."
-    :expected_a_stirring(spells_done) => {
-      stir = if spells_done == 1 { "swell" } else { "split" }
-      return "The seed in {patch} didn't {stir} on {date}, but this guess says it would."
-    }
-    :missed_a_stirring(spells_done) => {
-      stirred = if spells_done == 1 { "swelled" } else { "split" }
-      return "The seed in {patch} {stirred} on {date}, but this guess says it wouldn't."
-    }
+    :expected_a_stirring(stir) =>
+      "The seed in {patch} didn't {verb(stir)} on {date}, but this guess says it would."
+    :missed_a_stirring(stir) =>
+      "The seed in {patch} {stir.name} on {date}, but this guess says it wouldn't."
   }
+}
 
-  if verdict.sproutings == 0 {
-    reason
-  } else {
-    "{reason} It explains {verdict.explained} of {sproutings}."
-  }
+table verb(stir: Stir) -> Str {
+  :swelled => "swell"
+  :split   => "split"
 }

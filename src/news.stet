@@ -19,15 +19,15 @@ pub table Happening | verb: Str {
 }
 
 pub table happening_of(event: Event) -> Happening {
-  :arrived(:inherited) => :inherited
-  :arrived(:scattered) => :scattered
-  :arrived(:bird)      => :brought
-  :stirred(_, 1)       => :swelled
-  :stirred(_, _)       => :split
-  :sprouted(_)         => :sprouted
-  :bloomed             => :bloomed
-  :wilted              => :wilted
-  :reseeded            => :reseeded
+  :arrived(:inherited)  => :inherited
+  :arrived(:scattered)  => :scattered
+  :arrived(:bird)       => :brought
+  :stirred(_, :swelled) => :swelled
+  :stirred(_, :split)   => :split
+  :sprouted(_)          => :sprouted
+  :bloomed              => :bloomed
+  :wilted               => :wilted
+  :reseeded             => :reseeded
 }
 
 pub data Item { day: Size, kind: Species, happening: Happening, places: List<Place> }

@@ -17,10 +17,10 @@ pub data Record { day: Size, place: Place, before: List<Day> }
 
 // If the event is this milestone, returns the day that its seed was sown.
 table sown_if(milestone: Milestone, event: Event) -> Size? {
-  :sprouted | :sprouted(sown)   => sown
-  :swelled  | :stirred(sown, 1) => sown
-  :split    | :stirred(sown, 2) => sown
-  _         | _                 => none
+  :sprouted | :sprouted(sown)          => sown
+  :swelled  | :stirred(sown, :swelled) => sown
+  :split    | :stirred(sown, :split)   => sown
+  _         | _                        => none
 }
 
 // Returns a record of each time that this species reached the milestone, newest first.
@@ -86,8 +86,8 @@ spec fn times_reached(patch: Patch, kind: Species, milestone: Milestone) -> Int 
 spec fn tells_of(note: Note, milestone: Milestone) -> Bool {
   match milestone {
     :sprouted => note.event is :sprouted(_)
-    :swelled => note.event is :stirred(_, 1)
-    :split => note.event is :stirred(_, 2)
+    :swelled => note.event is :stirred(_, :swelled)
+    :split => note.event is :stirred(_, :split)
   }
 }
 

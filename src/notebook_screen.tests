@@ -111,10 +111,10 @@ fn check_verdicts(days_tended: Size) -> Set<Mistake> {
       expect shown.starts_with(match objection.mistake {
         :expected_a_sprouting => "It was met in {patch} on {date},"
         :missed_a_sprouting => "It wasn't met in {patch} on {date},"
-        :expected_a_stirring(1) => "The seed in {patch} didn't swell on {date},"
-        :expected_a_stirring(_) => "The seed in {patch} didn't split on {date},"
-        :missed_a_stirring(1) => "The seed in {patch} swelled on {date},"
-        :missed_a_stirring(_) => "The seed in {patch} split on {date},"
+        :expected_a_stirring(:swelled) => "The seed in {patch} didn't swell on {date},"
+        :expected_a_stirring(:split) => "The seed in {patch} didn't split on {date},"
+        :missed_a_stirring(:swelled) => "The seed in {patch} swelled on {date},"
+        :missed_a_stirring(:split) => "The seed in {patch} split on {date},"
       })
 
       expect shown.contains("It explains {verdict.explained} of {verdict.sproutings} sprouting")

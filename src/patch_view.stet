@@ -6,6 +6,7 @@ import ./plot { Place }
 import ./plot_view
 import ./species { Species }
 import ./spot { Plant }
+import ./trigger { Stir }
 import ./weather { Covers }
 import ./words
 
@@ -62,16 +63,16 @@ fn draw_occupant(edit frame: Frame, row: Int, garden: Garden, place: Place, kind
       if plant.is_thirsty() { page.alarm } else { page.plain },
     )
   } else {
-    done = garden.spells_done(place, kind)
-    frame.put(left, row, plot_view.seed_glyph(done), page.ink(flower.color))
-    frame.put(left + 16, row, seed_text(done), if done == 0 { page.faint } else { page.accent })
+    stir = garden.stir(place, kind)
+    frame.put(left, row, plot_view.seed_glyph(stir), page.ink(flower.color))
+    frame.put(left + 16, row, seed_text(stir), if stir is none { page.faint } else { page.accent })
   }
 }
 
-table seed_text(spells_done: Size) -> Str {
-  0    => "asleep"
-  1    => "swollen"
-  else => "split"
+table seed_text(stir: Stir?) -> Str {
+  none     => "asleep"
+  :swelled => "swollen"
+  :split   => "split"
 }
 
 fn plant_text(plant: Plant) -> Text {

@@ -5,6 +5,7 @@ import ./page
 import ./plot { Place }
 import ./species { Species, species_count }
 import ./spot { Plant }
+import ./trigger { Stir }
 import ./weather { Covers, Warmth, Water }
 
 const left = 3
@@ -88,7 +89,7 @@ fn draw_patch(edit frame: Frame, garden: Garden, place: Place) {
     match patch.spot(kind).life {
       :empty => {}
       :seed(_) =>
-        frame.put(at, row + 3, seed_glyph(garden.spells_done(place, kind)), on(soil, flower.color))
+        frame.put(at, row + 3, seed_glyph(garden.stir(place, kind)), on(soil, flower.color))
       :plant(plant) => {
         frame.put(at, row + 2, stem_glyph(plant), stem_style(plant, air))
         if plant.is_in_bloom() {
@@ -108,10 +109,10 @@ fn stem_style(plant: Plant, air: Color) -> Style {
 
 fn on(background: Color, color: u8) -> Style { Style { color: :numbered(color), background } }
 
-pub table seed_glyph(spells_done: Size) -> Str {
-  0    => "•"
-  1    => "o"
-  else => "Ø"
+pub table seed_glyph(stir: Stir?) -> Str {
+  none     => "•"
+  :swelled => "o"
+  :split   => "Ø"
 }
 
 pub fn stem_glyph(plant: Plant) -> Str {

@@ -103,5 +103,7 @@ test "a save from the first version still grows the same garden" {
   check_same(app, App { ..busy_game(), last_step: none })
   for _ in 0..(3 * 112) { _ = app.pass_day() }
   notes = app.garden.patches.map(patch => patch.spots.map(spot => spot.notes))
-  expect crc.crc32(0, "{notes}") == 2745024983
+
+  // The checksum is that version's, whose notes had a number for each kind of stirring.
+  expect crc.crc32(0, "{notes}".replace("swelled", "1").replace("split", "2")) == 2745024983
 }

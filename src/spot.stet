@@ -3,7 +3,7 @@
 // A patch's `diary` lists the days that it has had, so the diary's size is today's number.
 part spot_rules
 
-import ./trigger { Progress, Trigger, has_met }
+import ./trigger { Progress, Stir, Trigger, has_met }
 import ./weather { Day }
 
 // A plant grows on each day that isn't cold.
@@ -24,7 +24,7 @@ pub type Origin = inherited | scattered | bird
 
 pub type Event =
   | arrived(Origin)
-  | stirred(sown: Size, spells_done: Size)
+  | stirred(sown: Size, stir: Stir)
   | sprouted(sown: Size)
   | bloomed
   | wilted
@@ -95,8 +95,10 @@ fn Seed.after(self, spells: Trigger, diary: [Day]) -> (Life, Event?) {
   if progress.has_finished(spells, spells.size) { return (:plant(Plant {}), :sprouted(@sown)) }
 
   life: Life = :seed(Seed { sown: @sown, progress })
-  done = progress.spells_done(spells)
-  (life, if done > @progress.spells_done(spells) { :stirred(@sown, done) } else { none })
+  (
+    life,
+    if progress.stir_since(@progress, spells) is some(stir) { :stirred(@sown, stir) } else { none },
+  )
 }
 
 // A plant that reseeds leaves a seed in its own place.

@@ -29,7 +29,7 @@ test "a seed stirs, sprouts, blooms and reseeds" {
   spot = spot_after([(4, cold_wet), (2, hot_dry), (20, mild_wet)])
   expect story(spot) == [
     (0, :arrived(:inherited)),
-    (3, :stirred(0, 1)),
+    (3, :stirred(0, :swelled)),
     (6, :sprouted(0)),
     (14, :bloomed),
     (26, :reseeded),
@@ -74,5 +74,6 @@ test "a split seed isn't noted as swelling when its last spell repeats its first
     _ = spot.pass_day(spells, diary)
   }
 
-  expect story(spot)[1..] == [(3, :stirred(0, 1)), (5, :stirred(0, 2)), (10, :sprouted(0))]
+  expect story(spot)[1..]
+    == [(3, :stirred(0, :swelled)), (5, :stirred(0, :split)), (10, :sprouted(0))]
 }

@@ -65,8 +65,10 @@ spec fn could_follow(event: Event, stage: Stage, spells: Trigger, days: [Day]) -
   match stage {
     :vacant => event is :arrived(origin) and may_arrive(origin, days.size)
     :buried(since) => 0 <= since <= days.size and match event {
-      :stirred(sown, done) =>
-        sown == since and 0 < done < spells.size and has_met(spells[..done], days[since..])
+      :stirred(sown, stir) => {
+        done = stir.spells_done()
+        sown == since and done < spells.size and has_met(spells[..done], days[since..])
+      }
       :sprouted(sown) => sown == since and has_met(spells, days[since..])
       else => false
     }
@@ -144,7 +146,7 @@ spec fn describes(event: Event?, before: Life, after: Life, spells: Trigger) -> 
     (:seed(was), :seed(now)) => {
       done = now.progress.spells_done(spells)
       if done > was.progress.spells_done(spells) {
-        event == some(:stirred(was.sown, done))
+        event is some(:stirred(sown, stir)) and sown == was.sown and stir.spells_done() == done
       } else {
         event is none
       }

@@ -11,6 +11,23 @@ pub type SpellDays = Int where 1 <= it <= max_spell_days
 pub data Spell { condition: Condition, days: SpellDays }
 pub type Trigger = List<Spell> where 1 <= it.size <= max_spells
 
+// How a seed shows that it's on its way.
+pub type Stir = swelled | split
+
+pub table stir_after(spells_done: Size) -> Stir? {
+  0    => none
+  1    => :swelled
+  else => :split
+}
+
+// Claims write these numbers out, so that they check the code's.
+pub spec fn Stir.spells_done(self) -> Int {
+  match self {
+    :swelled => 1
+    :split => 2
+  }
+}
+
 pub fn Condition.allows(self, day: Day) -> Bool {
   (@warmth is none or @warmth == some(day.warmth))
     and (@water is none or @water == some(day.water))
@@ -50,11 +67,11 @@ pub spec fn has_done(done: Int, spells: [Spell], days: [Day]) -> Bool {
     and every more in (done + 1)..spells.size { not is_past(more, spells, days) }
 }
 
-// The last of these days put more spells behind a seed: it swelled if `done` is 1, and split if 2.
-pub spec fn has_just_done(done: Int, spells: [Spell], days: [Day]) -> Bool {
+// The last of these days put more spells behind a seed, so that it stirred in this way.
+pub spec fn has_just_stirred(stir: Stir, spells: [Spell], days: [Day]) -> Bool {
   days.size > 0
-    and has_done(done, spells, days)
-    and any fewer in 0..done { has_done(fewer, spells, days[..days.size - 1]) }
+    and has_done(stir.spells_done(), spells, days)
+    and any fewer in 0..stir.spells_done() { has_done(fewer, spells, days[..days.size - 1]) }
 }
 
 // The first `count` spells were met, and every day since then has suited the next one.
@@ -119,6 +136,12 @@ pub fn Progress.spells_done(self, trigger: Trigger) -> Size {
   0
 }
 
+// A seed stirs when it gains a spell, and not when it shrinks back to fewer.
+pub fn Progress.stir_since(self, earlier: Progress, trigger: Trigger) -> Stir? {
+  done = @spells_done(trigger)
+  if done > earlier.spells_done(trigger) { stir_after(done) } else { none }
+}
+
 // Returns after how many of these days a seed with this trigger would sprout.
 pub fn days_to_wake(spells: Trigger, days: [Day]) -> Size? {
   claim match result {
@@ -142,7 +165,7 @@ pub fn days_to_wake(spells: Trigger, days: [Day]) -> Size? {
 }
 
 // A swelling or a splitting, and the morning when it's seen.
-pub data Stirring { day: Size, spells_done: Size }
+pub data Stirring { day: Size, stir: Stir }
 
 // Returns when a seed with this trigger would swell or split, if it stayed buried from `sown` on.
 pub fn stirrings(spells: Trigger, diary: [Day], sown: Size) -> List<Stirring> {
@@ -150,7 +173,7 @@ pub fn stirrings(spells: Trigger, diary: [Day], sown: Size) -> List<Stirring> {
   claim every stirring: Stirring {
     result.has(stirring)
       == (sown < stirring.day <= diary.size
-        and has_just_done(stirring.spells_done, spells, diary[sown..stirring.day]))
+        and has_just_stirred(stirring.stir, spells, diary[sown..stirring.day]))
   }
 
   var progress = Progress.new(), found = List<Stirring>()
@@ -160,12 +183,13 @@ pub fn stirrings(spells: Trigger, diary: [Day], sown: Size) -> List<Stirring> {
 
     proof counts_spells_done(progress, spells, diary[sown..at])
     proof keeps_following(progress, spells, diary[sown..at], diary[at])
-    before = progress.spells_done(spells)
+    before = progress
     progress = progress.after(spells, diary[at])
 
     proof counts_spells_done(progress, spells, diary[sown..at + 1])
-    spells_done = progress.spells_done(spells)
-    if spells_done > before { found.push(Stirring { day: at + 1, spells_done }) }
+    if progress.stir_since(before, spells) is some(stir) {
+      found.push(Stirring { day: at + 1, stir })
+    }
   }
 
   found

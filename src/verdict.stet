@@ -4,15 +4,14 @@ import ./garden { Garden }
 import ./plot { Place }
 import ./species { Species }
 import ./spot { Note, Spot }
-import ./trigger { Trigger }
+import ./trigger { Stir, Trigger }
 import ./weather { Day }
 
-// A stirring is a swelling if one spell is done, and a splitting if two are.
 pub type Mistake =
   | expected_a_sprouting
   | missed_a_sprouting
-  | expected_a_stirring(spells_done: Size)
-  | missed_a_stirring(spells_done: Size)
+  | expected_a_stirring(Stir)
+  | missed_a_stirring(Stir)
 
 pub data Objection { day: Size, place: Place, mistake: Mistake }
 
@@ -60,9 +59,9 @@ spec fn Burial.fits(self, spells: Trigger, diary: [Day]) -> Bool {
 
 // With these spells, the seed would have swelled or split as the note says.
 spec fn Burial.would_stir(self, note: Note, spells: Trigger, diary: [Day]) -> Bool {
-  note.event is :stirred(sown, done)
+  note.event is :stirred(sown, stir)
     and sown == @sown < note.day <= @end <= diary.size
-    and trigger.has_just_done(done, spells, diary[@sown..note.day])
+    and trigger.has_just_stirred(stir, spells, diary[@sown..note.day])
 }
 
 // With these spells, a spot's seeds would have swelled and split on just the mornings they did.
@@ -111,15 +110,15 @@ fn wrong_stirrings(
   seen = Set.of(notes)
   expected = expected_stirrings(buried, spells, diary)
   missed = notes.filter_map(note => {
-    :stirred(_, done) = note.event else return none
+    :stirred(_, stir) = note.event else return none
     if expected.has(note) { return none }
-    Objection { day: note.day, place, mistake: :missed_a_stirring(done) }
+    Objection { day: note.day, place, mistake: :missed_a_stirring(stir) }
   })
 
   unfounded = expected.keys().filter_map(note => {
-    :stirred(_, done) = note.event else return none
+    :stirred(_, stir) = note.event else return none
     if seen.has(note) { return none }
-    Objection { day: note.day, place, mistake: :expected_a_stirring(done) }
+    Objection { day: note.day, place, mistake: :expected_a_stirring(stir) }
   })
 
   missed + unfounded
@@ -143,12 +142,12 @@ fn expected_stirrings(buried: [Burial], spells: Trigger, diary: [Day]) -> Set<No
       invariant every note: Note {
         expected.has(note)
           == (earlier.has(note)
-            or (note.event is :stirred(sown, spells_done)
+            or (note.event is :stirred(sown, stir)
               and sown == burial.sown
-              and stirrings[..count].has(trigger.Stirring { day: note.day, spells_done })))
+              and stirrings[..count].has(trigger.Stirring { day: note.day, stir })))
       }
 
-      expected.add(Note { day: stirring.day, event: :stirred(burial.sown, stirring.spells_done) })
+      expected.add(Note { day: stirring.day, event: :stirred(burial.sown, stirring.stir) })
     }
   }
 

@@ -109,6 +109,10 @@ fn plain_stage(spells: Trigger, days: [Day]) -> Size {
   0
 }
 
+fn plain_stir(stage: Size) -> Stir {
+  if stage == 1 { :swelled } else { :split }
+}
+
 // Goes back a morning at a time, from A1 to C5, to the first seed that the guess is wrong about.
 fn plain_stirring_objection(spells: Trigger, played: Garden, kind: Species) -> Objection? {
   for day in reverse 1..=played.today {
@@ -120,12 +124,12 @@ fn plain_stirring_objection(spells: Trigger, played: Garden, kind: Species) -> O
 
       was = plain_stage(spells, patch.diary[fell.day..day - 1])
       now = plain_stage(spells, patch.diary[fell.day..day])
-      if notes.first_where(note => note.day == day)?.event is some(:stirred(_, done)) {
-        if now <= was or now != done {
-          return Objection { day, place, mistake: :missed_a_stirring(done) }
+      if notes.first_where(note => note.day == day)?.event is some(:stirred(_, stir)) {
+        if now <= was or plain_stir(now) != stir {
+          return Objection { day, place, mistake: :missed_a_stirring(stir) }
         }
       } else if now > was {
-        return Objection { day, place, mistake: :expected_a_stirring(now) }
+        return Objection { day, place, mistake: :expected_a_stirring(plain_stir(now)) }
       }
     }
   }
