@@ -80,32 +80,94 @@ pub fn judge(spells: Trigger, garden: Garden, kind: Species) -> Verdict {
       and stir_as_noted(seeds, patch.spot(kind).notes, spells, patch.diary)
   }
 
-  verdict = judge_sproutings(spells, garden, kind)
-  if verdict.latest_objection is not none { return verdict }
+  var findings = Findings {}
+  findings.weigh(:sproutings, spells, garden, kind)
 
-  var objections = List<Objection>()
-  for place, patch in garden.patches {
-    invariant objections.is_empty() == every done in garden.patches[..place] {
-      seeds = burials(done.spot(kind), garden.today)
-      stir_as_noted(seeds, done.spot(kind).notes, spells, done.diary)
-    }
-
-    buried = burials(patch.spot(kind), garden.today)
-    objections.append(wrong_stirrings(buried, patch.spot(kind).notes, spells, patch.diary, place))
+  // An objection about a sprouting is told before any about a stirring, however late.
+  if findings.objections.is_empty() { findings.weigh(:stirrings, spells, garden, kind) }
+  Verdict {
+    sproutings: findings.sproutings,
+    explained: findings.explained,
+    latest_objection: findings.objections.max_by(objection => objection.day),
   }
-
-  Verdict { ..verdict, latest_objection: objections.max_by(objection => objection.day) }
 }
 
-// Returns the stirrings in one patch that the spells miss, and then those they wrongly expect.
-fn wrong_stirrings(
+type Evidence = sproutings | stirrings
+
+data Findings { sproutings: Size = 0, explained: Size = 0, objections: List<Objection> = [] }
+
+// Adds what this evidence says of the spells, from A1 to C5.
+fn Findings.weigh(edit self, evidence: Evidence, spells: Trigger, garden: Garden, kind: Species) {
+  claim @objections.is_empty()
+    == ((old @objections).is_empty() and every patch in garden.patches {
+      evidence.bears_out(spells, patch.spot(kind), patch.diary, garden.today)
+    })
+
+  for place, patch in garden.patches {
+    invariant @objections.is_empty()
+      == ((old @objections).is_empty() and every done in garden.patches[..place] {
+        evidence.bears_out(spells, done.spot(kind), done.diary, garden.today)
+      })
+
+    buried = burials(patch.spot(kind), garden.today)
+    match evidence {
+      :sproutings => @add_sproutings(buried, spells, patch.diary, place)
+      :stirrings => @add_stirrings(buried, patch.spot(kind).notes, spells, patch.diary, place)
+    }
+  }
+}
+
+spec fn Evidence.bears_out(self, spells: Trigger, spot: Spot, diary: [Day], today: Size) -> Bool {
+  seeds = burials(spot, today)
+  match self {
+    :sproutings => every burial in seeds { burial.fits(spells, diary) }
+    :stirrings => stir_as_noted(seeds, spot.notes, spells, diary)
+  }
+}
+
+// Counts one patch's sproutings, and objects to each that the spells miss or wrongly expect.
+fn Findings.add_sproutings(
+  edit self,
+  buried: [Burial],
+  spells: Trigger,
+  diary: [Day],
+  place: Place,
+) {
+  claim @objections.is_empty()
+    == ((old @objections).is_empty() and every burial in buried { burial.fits(spells, diary) })
+
+  for at, burial in buried {
+    invariant @objections.is_empty()
+      == ((old @objections).is_empty() and every done in buried[..at] { done.fits(spells, diary) })
+
+    if burial.has_sprouted { @sproutings += 1 }
+    predicted =
+      trigger.days_to_wake(spells, diary[burial.sown..burial.end]).map(days => burial.sown + days)
+
+    // A guess is right about a seed when it predicts the very day, or none for one still asleep.
+    prove burial.fits(spells, diary)
+      == if burial.has_sprouted { predicted == burial.end } else { predicted is none }
+    if burial.has_sprouted and predicted == burial.end {
+      @explained += 1
+    } else if predicted is some(day) {
+      @objections.push(Objection { day, place, mistake: :expected_a_sprouting })
+    } else if burial.has_sprouted {
+      @objections.push(Objection { day: burial.end, place, mistake: :missed_a_sprouting })
+    }
+  }
+}
+
+// Objects to the stirrings in one patch that the spells miss, and then those they wrongly expect.
+fn Findings.add_stirrings(
+  edit self,
   buried: [Burial],
   notes: [Note],
   spells: Trigger,
   diary: [Day],
   place: Place,
-) -> List<Objection> {
-  claim result.is_empty() == stir_as_noted(buried, notes, spells, diary)
+) {
+  claim @objections.is_empty()
+    == ((old @objections).is_empty() and stir_as_noted(buried, notes, spells, diary))
 
   seen = Set.of(notes)
   expected = expected_stirrings(buried, spells, diary)
@@ -121,7 +183,7 @@ fn wrong_stirrings(
     Objection { day: note.day, place, mistake: :expected_a_stirring(stir) }
   })
 
-  missed + unfounded
+  @objections.append(missed + unfounded)
 }
 
 // Returns the notes of swelling and splitting that these seeds would have with these spells.
@@ -152,41 +214,4 @@ fn expected_stirrings(buried: [Burial], spells: Trigger, diary: [Day]) -> Set<No
   }
 
   expected
-}
-
-fn judge_sproutings(spells: Trigger, garden: Garden, kind: Species) -> Verdict {
-  claim (result.latest_objection is none) == every patch in garden.patches {
-    every burial in burials(patch.spot(kind), garden.today) { burial.fits(spells, patch.diary) }
-  }
-
-  var verdict = Verdict {}, objections = List<Objection>()
-  for place, patch in garden.patches {
-    invariant objections.is_empty() == every done in garden.patches[..place] {
-      every burial in burials(done.spot(kind), garden.today) { burial.fits(spells, done.diary) }
-    }
-
-    spec had_none = objections.is_empty()
-    buried = burials(patch.spot(kind), garden.today)
-    for at, burial in buried {
-      invariant objections.is_empty()
-        == (had_none and every done in buried[..at] { done.fits(spells, patch.diary) })
-
-      if burial.has_sprouted { verdict.sproutings += 1 }
-      predicted = trigger.days_to_wake(spells, patch.diary[burial.sown..burial.end])
-        .map(days => burial.sown + days)
-
-      // A guess is right about a seed when it predicts the very day, or none for one still asleep.
-      prove burial.fits(spells, patch.diary)
-        == if burial.has_sprouted { predicted == burial.end } else { predicted is none }
-      if burial.has_sprouted and predicted == burial.end {
-        verdict.explained += 1
-      } else if predicted is some(day) {
-        objections.push(Objection { day, place, mistake: :expected_a_sprouting })
-      } else if burial.has_sprouted {
-        objections.push(Objection { day: burial.end, place, mistake: :missed_a_sprouting })
-      }
-    }
-  }
-
-  Verdict { ..verdict, latest_objection: objections.max_by(objection => objection.day) }
 }
