@@ -5,6 +5,7 @@ import ./guess { Guess, LineNumber }
 import ./news
 import ./notebook { Milestone }
 import ./plot { Bed, Direction, Place }
+import ./saving { Saving }
 import ./schedule { Ahead, Schedule }
 import ./species { Species, species_count }
 import ./spot
@@ -22,13 +23,6 @@ pub type LeaveQuestion = closed | asked_at_full_size | asked_on_small_terminal
 
 // It's unseen until a frame has shown it, and again whenever something covers it.
 pub type StartOverQuestion = closed | unseen | seen
-
-// How the latest save went. One that's due is made before the next frame is shown.
-pub type Saving =
-  | due
-  | done
-  | displaced  // Something else has taken the save's place.
-  | failed(reason: Text)
 
 pub table Section | milestone: Milestone? {
   sprouted        | :sprouted

@@ -1,7 +1,7 @@
 // Saves that can't be opened, and saves that fail.
 import server/scenarios { remove_file, write_file }
-import ./app { App, Saving }
-import ./keyboard { Game, played, shows }
+import ./app { App }
+import ./keyboard { Game, played, savings, shows }
 import ./main
 import ./player {
   Mishap, Player, beneath_question, listed, on_a_machine, path_of, play, refusal, remove_folder,
@@ -63,7 +63,8 @@ test "--start-over doesn't replace a folder that has a file in it" with scenario
 }
 
 test "NOT SAVED takes the title's place after a save that failed" {
-  var game = Game.new(App { ..played(1).app, saving: each(Saving.displaced, :failed("")) })
+  var game =
+    Game.new(App { ..played(1).app, saving: each(savings.filter(saving => saving is :failed(_))) })
   expect game.press("gd").starts_with(" NOT SAVED             Spring 1, year 1")
   game.app.saving = :done
   expect game.screen().starts_with(" The Drizzle Machine   Spring 1, year 1")

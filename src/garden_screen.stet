@@ -12,7 +12,7 @@ import ./species { Species }
 const headlines_top = page.rows - 1 - headline_count
 
 pub fn draw(edit frame: Frame, app: App) {
-  if app.saving is :displaced | :failed(_) {
+  if app.saving is :failed(_) {
     frame.put(1, 0, "NOT SAVED", page.alarm)
   } else {
     frame.put(1, 0, "The Drizzle Machine", page.heading)

@@ -1,6 +1,8 @@
 // Plays the game by its keys for other tests, with no terminal and no saves.
+import io
 import extra/term_ui as ui
-import ./app { App, Saving }
+import ./app { App }
+import ./saving { Saving }
 import ./view
 
 pub type Game { pub app: App, session: ui.Session }
@@ -51,7 +53,12 @@ pub const eight_without_puddlewort = """
   """
 
 // One of each way that a save can stand.
-pub const savings: List<Saving> = [:due, :done, :displaced, :failed("the disk is full")]
+pub const savings: List<Saving> = [
+  :due,
+  :done,
+  :failed(:displaced("1.garden")),
+  :failed(:disk(io.error("1.garden", :full))),
+]
 
 const every_key = "hjklgsdx\t wwwuunne123456789?\r\x1bq"
 

@@ -37,8 +37,8 @@ test "the question says that the garden is saved only after a save that worked" 
   expect screen.contains("It's saved.") == (saving is :done)
   expect screen.contains("It isn't saved.") == (saving is not :done)
   expect screen.contains("--garden 1 opens it again.") == (saving is :done and size.0 == 80)
-  expect screen.contains("1.garden isn't") == (saving is :displaced and size.0 == 80)
-  expect screen.contains("the disk is full") == (saving is :failed(_) and size.0 == 80)
+  expect screen.contains("1.garden isn't") == (saving is :failed(:displaced(_)) and size.0 == 80)
+  expect screen.contains("the disk is full") == (saving is :failed(:disk(_)) and size.0 == 80)
 }
 
 const rescue: List<Text> = [

@@ -115,10 +115,10 @@ pub fn main() -> u8 {
     return io.report(1, "drizzle: can't use the terminal: {e}")
   }
 
-  trouble = sitting.slot.trouble
-  if trouble is some(reason) { Log.line("drizzle: garden {number} isn't saved: {reason}") }
+  saving = sitting.app.saving
+  if saving is :failed(trouble) { Log.line("drizzle: garden {number} isn't saved: {trouble}") }
   match ending {
-    :quit => if trouble is none { 0 } else { 1 }
+    :quit => if saving is :done { 0 } else { 1 }
     :interrupted => 130  // as a shell reports Ctrl-C
   }
 }

@@ -1,9 +1,10 @@
 // The questions about starting over and about leaving, each of which fills the screen.
 import extra/tui { Frame }
-import ./app { App, Saving }
+import ./app { App }
 import ./calendar
 import ./garden { Garden }
 import ./page
+import ./saving { Saving }
 
 pub fn draw_start_over(edit frame: Frame, garden: Garden) {
   question = "Start garden {garden.number} over? It's at {calendar.long_date(garden.today)}."
@@ -37,10 +38,10 @@ fn about_the_save(saving: Saving, number: Int) -> Text {
   match saving {
     :due => ""
     :done => "--garden {number} opens it again."
-    :displaced => """
+    :failed(trouble) if trouble.has_file_in_the_way() => """
       {number}.garden isn't the save that this game left.
       Stay, move that file away, and press q again to save.
       """
-    :failed(reason) => reason
+    :failed(trouble) => "{trouble}"
   }
 }

@@ -1,8 +1,9 @@
 // One garden's save, from when the garden is opened until it's left. Only this module writes files.
 import file_changes { Snapshot }
 import io
-import ./app { App, Saving }
+import ./app { App }
 import ./save
+import ./saving { Trouble }
 import ./shelf { Found }
 
 // Keeps the open garden's lock. It's outside the Slot, since term_ui copies that for each key.
@@ -30,30 +31,6 @@ pub Refusal is Shown {
 
 fn how_to_start_over(number: Int) -> LogLine { "--garden {number} --start-over replaces it." }
 
-// Why a save failed.
-pub type Trouble = no_folder | open_elsewhere | not_ours(Path) | disk(io.Error)
-
-pub Trouble is Shown {
-  fn text(self) -> LogLine {
-    match self {
-      :no_folder => "neither XDG_STATE_HOME nor HOME is set"
-      :open_elsewhere => "it's open in another terminal"
-      :not_ours(path) => "{path} isn't the save that this game left, so it was kept"
-      :disk(cause) => "{cause}"
-    }
-  }
-}
-
-fn Trouble.outcome(self) -> Saving {
-  claim result is :displaced | :failed(_)
-
-  match self {
-    // The second is a file that was replaced between the look at it and the write.
-    :not_ours(_) | :disk(io.Error { reason: :changed, .. }) => :displaced
-    else => :failed("{self}")
-  }
-}
-
 pub type Slot {
   folder: Path?,
   number: Int,
@@ -62,7 +39,6 @@ pub type Slot {
   lock: io.Stat? = none,
   // The save as this game opened it or last left it.
   kept: Found,
-  pub readonly trouble: Trouble? = none,
 }
 
 // Returns the saved game, or a fresh one if there's no save. With `starts_over`, a good save opens
@@ -130,24 +106,22 @@ pub fn Slot.save(edit self, edit app: App) {
     any Slot.write(_, written) returned _ { written == save.encode(old app, @stamp) }
   }
 
-  // The game is told of the same trouble that would be printed on leaving.
-  claim app.saving == if @trouble is some(trouble) { trouble.outcome() } else { :done }
+  claim app.saving is :done | :failed(_)
   claim identical(app, App { ..old app, saving: app.saving })
 
   contents = save.encode(app, @stamp)
 
   // Keys are still acted on and drawn after a signal, so that mustn't cancel their saves.
   as_cleanup(() => @write(contents)) catch e {
-    trouble: Trouble = match e {
-      Trouble(known) => known
-      io.Error(cause) => :disk(cause)
+    app.saving = match e {
+      Trouble(trouble) => :failed(trouble)
+      io.Error(cause) => :failed(:disk(cause))
     }
 
-    (@trouble, app.saving) = (trouble, trouble.outcome())
     return
   }
 
-  (@trouble, app.saving) = (none, :done)
+  app.saving = :done
 }
 
 fn Slot.write(edit self, contents: [u8]) {
@@ -175,7 +149,7 @@ fn Slot.write(edit self, contents: [u8]) {
   @hold_lock(folder)
   path = shelf.save_path(folder, @number)
   found = shelf.look(path)
-  if not @may_replace(found) { fail Trouble.not_ours(path) }
+  if not @may_replace(found) { fail Trouble.displaced(path) }
   replace_whole(folder, @number, found, contents)
   @kept = :contents(contents)
 }

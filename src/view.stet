@@ -143,7 +143,7 @@ fn press(edit app: App, key: Key, mods: Mods, size: (Int, Int)) -> Bool {
     is_asking = app.leave_question is not :closed and not was_asked_to_leave
     is_another_day = app.garden.today != (old app).garden.today
     is_due = is_asking or is_another_day or is_taking_back or is_starting_over
-    app.saving == if is_due { :due } else { (old app).saving }
+    if is_due { app.saving is :due } else { identical(app.saving, (old app).saving) }
   }
 
   is_yes = key is :char('y') and mods is :plain

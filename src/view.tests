@@ -1,4 +1,5 @@
 // What holds for every key and every screen. Each subject's own keys have a file of their own.
+import io
 import ./app { Bookmark, Screen, Section }
 import ./garden { Garden }
 import ./gardener { Gardener }
@@ -85,9 +86,13 @@ test "every screen has room for the longest garden numbers" {
 
 test "a long reason is wrapped, and then cut above the keys" {
   (letter_of_path, count) = (each("#", "庭"), each(100, 4000))
-  reason = "/{letter_of_path.repeat(count)}: it's full"
-  var game =
-    Game.new(App { ..played(1).app, leave_question: :asked_at_full_size, saving: :failed(reason) })
+  cause = io.Error { path: "/{letter_of_path.repeat(count)}", reason: :full }
+  var game = Game.new(App {
+    ..played(1).app,
+    leave_question: :asked_at_full_size,
+    saving: :failed(:disk(cause)),
+  })
+
   check_fits(game.app)
   screen = game.screen()
   expect (screen.count(letter_of_path) == count and screen.contains("full")) == (count == 100)
