@@ -41,14 +41,11 @@ pub type Slot {
   kept: Found,
 }
 
-// Returns the saved game, or a fresh one if there's no save. With `starts_over`, a good save opens
-// under a question, and a bad one gives way to a fresh game.
+// Returns the saved game, or a fresh one if there's no save.
 pub fn open(folder: Path?, number: Int, starts_over: Bool) -> (App, Slot) {
-  // A game takes over a file only by carrying on from it, or by starting over.
-  claim if succeeds and not starts_over and result.1.kept is not :nothing {
-    result.1.kept is :contents(contents) and any save.decode(read, _) returned app {
-      read == contents and app is some(loaded) and identical(loaded, result.0)
-    }
+  // Without `starts_over`, a save that can't be read or is damaged is refused.
+  claim if succeeds and not starts_over {
+    result.1.kept is not :unreadable(_, _) and save.decode never returned none
   }
 
   // Whatever the options, a good save opens as the game that it holds.
@@ -65,6 +62,7 @@ pub fn open(folder: Path?, number: Int, starts_over: Bool) -> (App, Slot) {
     }
   }
 
+  // The save that those two speak of is the one that was found on the disk.
   claim if succeeds and result.1.kept is not :nothing {
     any shelf.look(_) returned seen { seen == result.1.kept }
   }
@@ -81,22 +79,30 @@ pub fn open(folder: Path?, number: Int, starts_over: Bool) -> (App, Slot) {
 
   path = shelf.save_path(place, number)
   slot.kept = shelf.look(path) catch e { fail Refusal.unreadable(number, e) }
-  match slot.kept {
-    :nothing => {}
-    :contents(contents) => if save.decode(contents, number) is some(saved) {
-      return (
-        App { ..saved, start_over_question: if starts_over { :unseen } else { :closed } },
-        slot,
-      )
-    } else if not starts_over {
-      fail Refusal.damaged(number, path)
-    }
-    :unreadable(_, reason) => if not starts_over {
-      fail Refusal.unreadable(number, io.error(path, reason))
-    }
+  app = if starts_over {
+    open_to_start_over(slot.kept, number)
+  } else {
+    open_to_carry_on(slot.kept, number, path)
   }
 
-  (App.new(number), slot)
+  (app, slot)
+}
+
+fn open_to_carry_on(found: Found, number: Int, path: Path) -> App {
+  match found {
+    :nothing => App.new(number)
+    :contents(contents) => save.decode(contents, number) else fail Refusal.damaged(number, path)
+    :unreadable(_, reason) => fail Refusal.unreadable(number, io.error(path, reason))
+  }
+}
+
+// A good save opens under the question, and a bad one gives way to a fresh game.
+fn open_to_start_over(found: Found, number: Int) -> App {
+  if found is :contents(contents) and save.decode(contents, number) is some(saved) {
+    App { ..saved, start_over_question: :unseen }
+  } else {
+    App.new(number)
+  }
 }
 
 // Saves the game, and notes in it how that went.
