@@ -2,20 +2,13 @@
 import ./calendar
 import ./garden { Cover, Garden }
 import ./guess { Guess, LineNumber }
+import ./headlines { Headline, headline_count }
 import ./news
 import ./notebook { Milestone }
 import ./plot { Bed, Direction, Place }
 import ./saving { Saving }
 import ./schedule { Ahead, Schedule }
 import ./species { Species, species_count }
-import ./spot
-
-pub const headline_count = 3
-
-// A morning's headlines are told in this order.
-pub type Topic = growth | new_seed | thirst | established | died_out
-
-pub data Headline { day: Size, topic: Topic, text: Text, is_important: Bool = true }
 
 pub type Screen = letter | garden | notebook | ending
 
@@ -132,7 +125,7 @@ pub fn App.pass_day(edit self) -> Bool {
   @saving = :due
 
   items = news.this_morning(@garden)
-  morning = morning_headlines(@garden, items, unfinished, living)
+  morning = headlines.this_morning(@garden, items, unfinished, living)
   @post(morning)
 
   // The notebook will open at the latest clue.
@@ -145,43 +138,7 @@ pub fn App.pass_day(edit self) -> Bool {
   is_ending or morning.any(headline => headline.is_important)
 }
 
-// Returns all of this morning's headlines. The later that one comes, the sooner it gets room.
-// `unfinished` has the species that weren't established yesterday, and `living` those that were
-// alive then.
-fn morning_headlines(
-  garden: Garden,
-  items: [news.Item],
-  unfinished: [Species],
-  living: [Species],
-) -> List<Headline> {
-  day = garden.today
-  var morning = items.map(item => Headline {
-    day,
-    topic: if item.is_new_seed() { :new_seed } else { :growth },
-    text: item.text(garden),
-    is_important: item.is_important(garden),
-  })
-
-  established = unfinished.filter(kind => garden.is_established(kind))
-  for kind in established {
-    morning.push(Headline { day, topic: :established, text: "{kind.title} is established!" })
-  }
-
-  // With the eighth species, earlier losses are told again, since the ending waits for them.
-  is_eighth = not established.is_empty() and established.size == unfinished.size
-  for kind in Species.all.filter(kind => garden.is_lost(kind) and (living.has(kind) or is_eighth)) {
-    text = "{kind.title} has died out. A bird will bring a seed in spring."
-    morning.push(Headline { day, topic: :died_out, text })
-  }
-
-  for text in news.thirst_warnings(garden, spot.thirsty_days) {
-    morning.push(Headline { day, topic: :thirst, text })
-  }
-
-  morning
-}
-
-// Shows as many of a morning's headlines as there's room for, from the last.
+// Shows as many of a morning's headlines as there's room for, and counts the rest.
 fn App.post(edit self, morning: [Headline]) {
   // Each important one is either shown or counted, and no other is counted.
   spec shown = min(morning.size, 3)
@@ -190,7 +147,7 @@ fn App.post(edit self, morning: [Headline]) {
   claim @headlines.last_items(shown).count(headline => headline.is_important) + @left_out
     == morning.count(headline => headline.is_important)
 
-  fresh = morning.last_items(headline_count).sorted_by(headline => Int(headline.topic))
+  fresh = headlines.to_show(morning)
   @left_out = morning[..morning.size - fresh.size].count(headline => headline.is_important)
   @headlines = copy (@headlines + fresh).last_items(headline_count)
 }

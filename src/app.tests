@@ -58,7 +58,7 @@ data Due { turn: Int, text: Text, is_important: Bool = true }
 fn headlines_due(was: Garden, now: Garden) -> List<Due> {
   var morning = news.this_morning(now).map(item => Due {
     turn: if item.happening is :scattered | :brought { 2 } else { 1 },
-    text: item.text(now),
+    text: headlines.tell(item, now),
     is_important: match item.happening {
       :brought => true
       :scattered | :bloomed => false
@@ -161,7 +161,7 @@ test "a species' headlines are in the order of its story" (number: Int) {
     now = day.after.garden
     shown = day.after.headlines.filter(line => line.day == now.today).map(line => copy line.text)
     for kind in Species.all {
-      story = news.about(now, kind, now.today).map(item => item.text(now))
+      story = news.about(now, kind, now.today).map(item => headlines.tell(item, now))
       expect shown.filter(text => story.has(text)) == story.filter(text => shown.has(text))
     }
   }
@@ -247,7 +247,7 @@ test "thirst gets room first and then dying out, which is told once and last" {
 
   // Play hardly ever brings these together, so this makes up a yesterday: Puddlewort was the last
   // to be established, and Button daisy was still alive.
-  morning = morning_headlines(app.garden, [], [:puddlewort], Species.all)
+  morning = headlines.this_morning(app.garden, [], [:puddlewort], Species.all)
   expect morning.map(line => line.topic) == [:established, :died_out, :thirst]
   app.post(morning)
   expect app.headlines.map(line => line.topic) == [:thirst, :established, :died_out]

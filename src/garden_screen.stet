@@ -1,8 +1,9 @@
 // The main screen.
 import extra/tui { Frame }
-import ./app { App, Headline, headline_count }
+import ./app { App }
 import ./calendar
 import ./garden { Garden }
+import ./headlines { Headline, headline_count }
 import ./page
 import ./patch_view
 import ./plot_view

@@ -1,3 +1,4 @@
+// Headlines as a player sees them. app.tests compares years of them with a plain model.
 import ./keyboard { Game, eight_without_puddlewort, headlines_on, played, shows, two_weeks_booked }
 
 const puddlewort_died_out = "Puddlewort has died out. A bird will bring a seed in spring."

@@ -1,22 +1,21 @@
-// The garden's notes, told as a story: one item for each thing that a species did on a day.
+// The garden's notes, gathered into one item for each thing that a species did on a day.
+// headlines.stet puts them into words.
 import ./garden { Garden }
 import ./plot { Place }
 import ./species { Species }
 import ./spot { Event }
-import ./words
 
 // These are in order of importance, with the least first.
-pub table Happening | verb: Str {
-  inherited         | "was found in"
-  scattered         | "fell on"
-  bloomed           | "bloomed in"
-  swelled           | "swelled in"
-  split             | "split in"
-  brought           | "was dropped by a bird on"
-  wilted            | "wilted in"
-  reseeded          | "reseeded in"
-  sprouted          | "sprouted in"
-}
+pub type Happening =
+  | inherited
+  | scattered
+  | bloomed
+  | swelled
+  | split
+  | brought
+  | wilted
+  | reseeded
+  | sprouted
 
 pub table happening_of(event: Event) -> Happening {
   :arrived(:inherited)  => :inherited
@@ -69,31 +68,4 @@ pub fn Item.is_clue(self, garden: Garden) -> Bool {
 
 pub fn Item.is_important(self, garden: Garden) -> Bool {
   @happening is :brought or @is_clue(garden)
-}
-
-pub fn Item.text(self, garden: Garden) -> Text {
-  is_plant = @happening is :bloomed | :wilted | :reseeded | :sprouted
-  subject = if is_plant { copy @kind.title } else { words.seed_name(garden, @kind) }
-  "{subject} {@happening.verb} {words.places(@places)}."
-}
-
-// Returns a warning for each species that needs care and has a plant with just this long to live.
-pub fn thirst_warnings(garden: Garden, days_left: Int) -> List<Text> {
-  var warnings = List<Text>()
-  for kind in Species.all {
-    thirsty = garden.places_where(kind, life => {
-      life is :plant(plant) and plant.days_of_water() == days_left
-    })
-
-    if not thirsty.is_empty() and not can_be_left_alone(garden, kind) {
-      warnings.push("{kind.title} needs water within {days_left} days in {words.places(thirsty)}.")
-    }
-  }
-
-  warnings
-}
-
-// A seed outlasts any drought, so an established species that has one can lose its plants.
-fn can_be_left_alone(garden: Garden, kind: Species) -> Bool {
-  garden.patches.any(patch => patch.spot(kind).life is :seed(_)) and garden.is_established(kind)
 }

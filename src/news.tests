@@ -1,5 +1,7 @@
 import ./gardener
+import ./headlines { tell }
 import ./plot
+import ./words
 
 fn garden_after_drizzle(days: Int) -> Garden {
   var garden = Garden.new(1)
@@ -31,12 +33,12 @@ test "the story has every note once, in order" (number: Int, days: u8) {
 
 test "seeds that sprout together are one item" {
   garden = garden_after_drizzle(14)
-  expect about(garden, :puddlewort, 1)[0].text(garden) == "Puddlewort sprouted in A1, A3 and A4."
+  expect tell(about(garden, :puddlewort, 1)[0], garden) == "Puddlewort sprouted in A1, A3 and A4."
 }
 
 test "a species isn't named before it has sprouted" {
   garden = Garden.new(1)
-  expect about(garden, :ember_poppy, 0).map(item => item.text(garden))
+  expect about(garden, :ember_poppy, 0).map(item => tell(item, garden))
     == ["Speckled seed was found in B5, C1 and C3."]
 }
 
@@ -81,7 +83,7 @@ test "each morning's news says what an onlooker saw" {
         }
       }
 
-      told = this_morning(garden).map(item => item.text(garden))
+      told = this_morning(garden).map(item => tell(item, garden))
       expect told.sorted()
         == seen.map((sight, places) => "{sight} {words.places(places)}.").sorted()
       all_told.add(told.join(" "))
@@ -95,7 +97,7 @@ test "each morning's news says what an onlooker saw" {
 
 test "a seed that falls where a plant has just wilted comes after the wilting" {
   garden = gardener.tended(2, 419)
-  expect about(garden, :puddlewort, 419).map(item => item.text(garden)) == [
+  expect about(garden, :puddlewort, 419).map(item => tell(item, garden)) == [
     "Puddlewort wilted in A1.",
     "Puddlewort reseeded in A2 A3 B3 C4 C5.",
     "Puddlewort seed fell on A1.",

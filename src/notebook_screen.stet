@@ -4,6 +4,7 @@ import ./app { App, Bookmark, Section }
 import ./calendar
 import ./garden { Garden }
 import ./guess_view
+import ./headlines
 import ./news
 import ./notebook { Milestone, Record, days_compared }
 import ./page { Mark }
@@ -192,7 +193,7 @@ fn draw_story(edit frame: Frame, garden: Garden, open_at: Bookmark) {
   for down, item in items[open_at.scroll..].first_items(list_rows) {
     page.put_line(edit frame, 1, list_top + down, [
       (calendar.short_date(item.day), page.faint),
-      (" {item.text(garden)}", page.plain),
+      (" {headlines.tell(item, garden)}", page.plain),
     ])
   }
 

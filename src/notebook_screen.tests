@@ -138,7 +138,7 @@ test "the story is drawn newest first, back to the first day" {
   var app = App { garden: gardener.tended(1, 4 * 112) }
   for kind in Species.all {
     story = news.about(app.garden, kind, 0)
-      .map(item => "{calendar.short_date(item.day)} {item.text(app.garden)}")
+      .map(item => "{calendar.short_date(item.day)} {headlines.tell(item, app.garden)}")
     app.bookmark = Bookmark { kind, section: :story }
     expect last_scroll(app.garden, app.bookmark) == max(story.size - 8, 0)
     for scroll in 0..=max(story.size - 8, 0) {

@@ -2,9 +2,10 @@
 // them, so no trigger is in it, and no save can bring in a garden that breaks the rules.
 import bytes { Bytes }
 import crc
-import ./app { App, Bookmark, Headline, Step }
+import ./app { App, Bookmark, Step }
 import ./garden { Garden, Move }
 import ./guess { Guess }
+import ./headlines { Headline }
 import ./plot { Place }
 import ./schedule { Schedule }
 import ./species { species_count }

@@ -50,8 +50,7 @@ pub fn run_of_days(days: Int, had: Condition) -> Text {
 pub fn summary(stretches: [Stretch]) -> Text {
   if stretches.is_empty() { return "These have no day in common." }
   told = stretches.last_items(3)
-  parts =
-    told.map(stretch => "{stretch.days.with_noun("day", "days")} {condition(stretch.condition)}")
+  parts = told.map(stretch => run_of_days(stretch.days, stretch.condition))
   "All {if told.size < stretches.size { "ended with" } else { "came after" }} {parts.join(", then ")}."
 }
 
