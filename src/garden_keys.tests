@@ -92,13 +92,20 @@ test "w passes a week, but stops for a sprouting" {
   expect game.screen().contains("Puddlewort sprouted in A1, A3 and A4.")
 }
 
-test "the README's first garden plays as it says" {
-  var game = played(7, two_weeks_booked)
-  expect shows(game.press("w"), ["Spring 6, year 1", "Striped seed swelled in B1, B4 and B5."])
-  expect shows(game.press("w"), ["Spring 8, year 1", "Button daisy sprouted in B2 and B5."])
-  expect shows(game.press("ww"), ["Spring 13, year 1", "Puddlewort sprouted in B2 and B5."])
-  expect shows(game.press("n"), ["Puddlewort, common", "[sprouted 2]"])
-  expect game.press("nq").contains("Leave the garden?")
+test "the README's first garden plays as it says" with scenarios {
+  on_a_machine(() => {
+    game = Player.new("--garden 7")
+    expect game.press("\r{two_weeks_booked}").contains("Patch B3")
+    expect shows(game.press("w"), ["Spring 6, year 1", "Striped seed swelled in B1, B4 and B5."])
+    expect shows(game.press("w"), ["Spring 8, year 1", "Button daisy sprouted in B2 and B5."])
+    expect shows(game.press("ww"), ["Spring 13, year 1", "Puddlewort sprouted in B2 and B5."])
+
+    record = "Y1 Spr 13 ×2           mmcccccmmmmm          ≈≈≈≈≈≈≈≈≈≈≈≈          ************"
+    expect shows(game.press("n"), ["Puddlewort, common", "[sprouted 2]", record])
+    _ = game.press("n")
+    game.leave()
+    expect listed() == ["7  Spring 13, year 1  established 0/8"]
+  })
 }
 
 test "a key that has no use in the garden changes nothing" with scenarios {
