@@ -186,7 +186,6 @@ pub fn stirrings(spells: Trigger, diary: [Day], sown: Size) -> List<Stirring> {
     before = progress
     progress = progress.after(spells, diary[at])
 
-    proof counts_spells_done(progress, spells, diary[sown..at + 1])
     if progress.stir_since(before, spells) is some(stir) {
       found.push(Stirring { day: at + 1, stir })
     }

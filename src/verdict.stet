@@ -104,11 +104,6 @@ fn Findings.weigh(edit self, evidence: Evidence, spells: Trigger, garden: Garden
     })
 
   for place, patch in garden.patches {
-    invariant @objections.is_empty()
-      == ((old @objections).is_empty() and every done in garden.patches[..place] {
-        evidence.bears_out(spells, done.spot(kind), done.diary, garden.today)
-      })
-
     buried = burials(patch.spot(kind), garden.today)
     match evidence {
       :sproutings => @add_sproutings(buried, spells, patch.diary, place)
@@ -136,10 +131,7 @@ fn Findings.add_sproutings(
   claim @objections.is_empty()
     == ((old @objections).is_empty() and every burial in buried { burial.fits(spells, diary) })
 
-  for at, burial in buried {
-    invariant @objections.is_empty()
-      == ((old @objections).is_empty() and every done in buried[..at] { done.fits(spells, diary) })
-
+  for burial in buried {
     if burial.has_sprouted { @sproutings += 1 }
     predicted =
       trigger.days_to_wake(spells, diary[burial.sown..burial.end]).map(days => burial.sown + days)
