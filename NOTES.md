@@ -23,7 +23,7 @@ None.
 ### Weather and seeds
 - A year is four seasons of 28 days. A season's first week may have a snap of other air, and its last three keep their usual air: mild, hot, mild and cold.
 - A patch is wet only on a day when rain or drizzle reaches it.
-- Puddlewort always wants a mild wet spell, and Thawbell a cold wet one and then 14 dry days. Only their first spells' lengths depend on the garden's number.
+- Puddlewort always wants a mild wet spell, and Thawbell a cold wet one and then 14 dry days. Of those two triggers, only the first spell's length depends on the garden's number.
 - Nothing may come between two spells. A day that breaks a spell starts the seed over, even if it would have suited the spell before.
 - A split seed can shrink back to swollen, and that isn't noted as a swelling.
 

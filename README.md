@@ -40,7 +40,7 @@ A trigger is one to three spells, and a spell is some days in a row of one kind 
 
 The notebook lines up the days before each swelling, splitting and sprouting, and shows what they have in common. It also tells each species' story. You can pencil in a guess at a trigger, and the notebook will say whether its records bear the guess out, or give an objection.
 
-A plant grows on days that aren't cold. It blooms after 8 of them and reseeds after 20, but 8 dry days in a row kill it. A species is established once it has reseeded, or for the three rare ones, once it has done so in two different years. While an established species has no seed or plant left, its mark in the tally at the top right is `×`, until a bird brings a seed in spring. You win on the first morning when all eight are established and alive, and you can go on gardening afterward.
+A plant grows on days that aren't cold. It blooms after 8 of them and reseeds after 20, but 8 dry days in a row kill it. Two species are common, three scarce and three rare. A species is established once it has reseeded, or for the rare ones, once it has done so in two different years. While an established species has no seed or plant left, its mark in the tally at the top right is `×`, until a bird brings a seed in spring. You win on the first morning when all eight are established and each has a seed or plant, and you can go on gardening afterward.
 
 | Key | In the garden | In the notebook |
 |-|-|-|
@@ -110,7 +110,7 @@ A save holds your moves, from which the garden is grown again, so it has no trig
 - The game counts a garden as saved only once it has written that garden, as it then stood, without a failure.
 - Before it writes, the game looks at what's there, and goes on only if it finds nothing, the file that it opened, or one that it has written since.
 - Without `--start-over`, a save that the game can't read or finds damaged is refused, and any other opens as the game that it holds.
-- With `--start-over`, a good save still opens as the game that it holds, under the question. Only `y` then starts over, and only when the terminal is large enough and the game believes that you can see the question. Any other key that the game gets then just closes the question.
+- With `--start-over`, a good save still opens as the game that it holds, under the question. Only `y` then starts over, and only when the terminal is large enough and the game believes that you can see the question. Any other key then just closes the question, apart from Ctrl-C, Ctrl-L and Ctrl-Z.
 - If a save opens, it gives back the same moves, bookings, chosen patch, headlines and count, guesses, notebook page and step to take back, and whether the game is won.
 - Nothing but opening and saving a garden changes a file, so `--list` doesn't.
 
